@@ -1,0 +1,19 @@
+// Helpers for the tests that run the whole server on a simulated network, disk and clock.
+import server/scenarios { Reply, TestClient, anonymous, as_user }
+import ./main
+
+// The path of the paper that most scenes are about.
+pub const moths = "/papers/10.1000%2Fmoths"
+
+pub fn with_server(scene: fn()) { scenarios.run(main.main, scene) }
+
+pub fn sign_up(name: Str) -> TestClient {
+  as_user(name).with_login(anonymous().post("/join", "name={name}&password={name}+password", :form))
+}
+
+pub fn send_copy(client: TestClient, file: Str, paper: Str = moths) -> Reply {
+  part = "--edge\r\ncontent-disposition: form-data; name="
+  body = "{part}\"file\"; filename=\"for-ann.pdf\"\r\n\r\n{file}\r\n--edge--\r\n"
+  client.with_header("content-type", "multipart/form-data; boundary=edge")
+    .call_with_bytes("POST", "{paper}/copies", body)
+}
