@@ -1,11 +1,18 @@
-// Signing up and logging in. Every member is a contributor.
-import server/http { Anyone, NoLimit, Request, Response, SignedIn }
+// Signing up, logging in and appointing curators. Every member is a contributor.
+import error
+import server/http { Anyone, NoLimit, Request, Response, SignedIn, Staff }
 import server/members
 import server/verbs { Verbs }
 import ./state { database }
 
+// Curators are the server's `Staff`. An admin is a curator who can appoint and dismiss others.
+pub const curator_role = 1
+pub const admin_role = 2
+
 pub fn add_routes(edit router: http.Router<Text>) {
   router.write("POST /logout", log_out)
+  router.write("PUT /curators/:id", appoint_curator)
+  router.write("DELETE /curators/:id", dismiss_curator)
 
   // These hash a password, so they get a longer time limit.
   router.with(members.slow, group => {
@@ -25,4 +32,23 @@ fn log_in(_: Anyone<NoLimit>, request: Request) -> Response {
 
 fn log_out(caller: SignedIn<Text>, request: Request) -> Response {
   members.log_out(request, caller, database)
+}
+
+fn appoint_curator(caller: Staff<Text>, request: Request, id: Str) -> Response {
+  set_role(caller, request, id, curator_role)
+}
+
+fn dismiss_curator(caller: Staff<Text>, request: Request, id: Str) -> Response {
+  set_role(caller, request, id, 0)
+}
+
+fn set_role(caller: Staff<Text>, request: Request, member_id: Str, role: Int) -> Response {
+  database.write(request, caller, (_, tx) => {
+    if tx.role < admin_role {
+      fail error.forbidden("only an admin can choose the curators")
+    }
+
+    members.set_role(edit tx, member_id, role, members.as_staff(caller), database)
+    http.empty(204)
+  })
 }

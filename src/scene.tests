@@ -5,7 +5,13 @@ import ./main
 // The path of the paper that most scenes are about.
 pub const moths = "/papers/10.1000%2Fmoths"
 
-pub fn with_server(scene: fn()) { scenarios.run(main.main, scene) }
+pub fn with_server(scene: fn()) {
+  scenarios.run(main.main, settings: ["ADMIN_NAME=root", "ADMIN_PASSWORD=a long secret"], scene)
+}
+
+pub fn admin() -> TestClient {
+  as_user("root").with_login(anonymous().post("/login", "name=root&password=a+long+secret", :form))
+}
 
 pub fn sign_up(name: Str) -> TestClient {
   as_user(name).with_login(anonymous().post("/join", "name={name}&password={name}+password", :form))

@@ -4,11 +4,17 @@ import server/saved_state { Tx }
 import server/store
 import ./paper_id { PaperId }
 
+// A download is never named as its contributor named it, since that name may be a reader's.
+pub table FileKind | media_type: Str            | file_name: Str {
+  pdf              | "application/pdf"          | "paper.pdf"
+  other            | "application/octet-stream" | "paper"
+}
+
 // One file that a contributor sent.
 pub data PaperCopy {
   paper: PaperId,
   file: attachments.File,
-  is_pdf: Bool,
+  kind: FileKind,
   contributor: Text,
   uploaded_at: Moment,
 }

@@ -5,7 +5,7 @@ fn copy_of(file: Str) -> PaperCopy {
   PaperCopy {
     paper: "moths",
     file: attachments.fake_file(file),
-    is_pdf: true,
+    kind: :pdf,
     contributor: "ann",
     uploaded_at: Moment.epoch(),
   }

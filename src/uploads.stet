@@ -6,7 +6,7 @@ import server/attachments
 import server/http { Request, Response, SignedIn }
 import server/verbs { Verbs }
 import ./paper_id { PaperId }
-import ./state { database, PaperCopy, State }
+import ./state { database, FileKind, PaperCopy, State }
 
 const max_upload_bytes = 64 << 20
 
@@ -21,7 +21,7 @@ data Receipt is Json { id: Text, paper: Text, sha256: Text }
 fn upload(caller: SignedIn<Text>, paper: http.WithSlashes, form: multipart.Form) -> Response {
   of_paper = paper_id.from_path(paper)
   sent = form.file("file") else fail error.bad_request("the form has no file called \"file\"")
-  is_pdf = sent.content.starts_with("%PDF-")
+  kind: FileKind = if sent.content.starts_with("%PDF-") { :pdf } else { :other }
   folder = database.upload_folder()
   attachments.create_many(
     caller,
@@ -33,7 +33,7 @@ fn upload(caller: SignedIn<Text>, paper: http.WithSlashes, form: multipart.Form)
       row = PaperCopy {
         paper: of_paper,
         file: files[0],
-        is_pdf,
+        kind,
         contributor: tx.user_id,
         uploaded_at: tx.now,
       }

@@ -1,0 +1,49 @@
+import tasks
+import server/scenarios { anonymous }
+import ./scene { admin, moths, send_copy, sign_up, with_server }
+
+with scenarios
+
+test "a curator gets a file as it was sent, but not under its sender's name" {
+  with_server(() => {
+    ann = sign_up("ann")
+    path = "/copies/{send_copy(ann, "%PDF-a\r\n\u{0}").text_at("id")}/file"
+    sent = admin().get(path)
+    expect sent.body == "%PDF-a\r\n\u{0}" and sent.header("content-type") == "application/pdf"
+    expect sent.contains("paper.pdf") and not sent.contains("for-ann")
+    expect ann.get(path).status() == 403 and anonymous().get(path).status() == 401
+  })
+}
+
+test "a paper's copies are listed in pages, oldest first" {
+  with_server(() => {
+    curator = admin()
+    ids = ["a", "b", "c"].map(file => send_copy(curator, file).text_at("id"))
+    _ = send_copy(curator, "d", paper: "/papers/bats")
+    first = curator.get("{moths}/copies?limit=2")
+    expect first.text_at("copies.0.id") == ids[0] and first.text_at("copies.1.id") == ids[1]
+
+    rest = curator.get("{moths}/copies?from={first.text_at("next")}")
+    expect rest.int_at("copies.size") == 1 and rest.text_at("copies.0.id") == ids[2]
+  })
+}
+
+test "whatever fails, an acknowledged upload is kept and a retry doesn't store it twice" {
+  set_time_limit(5m)
+  with_server(() => {
+    curator = admin()
+    replies = simulate(() => tasks.map_index(2, i => send_copy(curator, "file {i}")))
+    for i, reply in replies {
+      if reply.end is :status(201) {
+        expect curator.get("/copies/{reply.text_at("id")}/file").body == "file {i}"
+      }
+    }
+
+    for i in 0..2 {
+      id = send_copy(curator, "file {i}").text_at("id")
+      expect curator.get("/copies/{id}/file").body == "file {i}"
+    }
+
+    expect curator.get("{moths}/copies").int_at("copies.size") == 2
+  })
+}
