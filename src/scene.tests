@@ -1,4 +1,5 @@
 // Helpers for the tests that run the whole server on a simulated network, disk and clock.
+import json
 import server/scenarios { Reply, TestClient, anonymous, as_user }
 import ./main
 
@@ -17,9 +18,19 @@ pub fn sign_up(name: Str) -> TestClient {
   as_user(name).with_login(anonymous().post("/join", "name={name}&password={name}+password", :form))
 }
 
-pub fn send_copy(client: TestClient, file: Str, paper: Str = moths) -> Reply {
+pub fn send_copy(
+  client: TestClient,
+  file: Str,
+  pages: [Text] = ["Moths fly."],
+  paper: Str = moths,
+) -> Reply {
+  send_form(client, file, json.encode(pages), paper)
+}
+
+pub fn send_form(client: TestClient, file: Str, pages_json: Str, paper: Str = moths) -> Reply {
   part = "--edge\r\ncontent-disposition: form-data; name="
-  body = "{part}\"file\"; filename=\"for-ann.pdf\"\r\n\r\n{file}\r\n--edge--\r\n"
+  body = "{part}\"file\"; filename=\"for-ann.pdf\"\r\n\r\n{file}\r\n"
+    + "{part}\"pages\"\r\n\r\n{pages_json}\r\n--edge--\r\n"
   client.with_header("content-type", "multipart/form-data; boundary=edge")
     .call_with_bytes("POST", "{paper}/copies", body)
 }

@@ -1,28 +1,25 @@
 // These tests break each rule in `State.rules` on purpose. The routes never do, so nothing else
 // would notice if a rule were weakened or removed.
+import ./samples { add_copy }
 
-fn copy_of(file: Str) -> PaperCopy {
-  PaperCopy {
-    paper: "moths",
-    file: attachments.fake_file(file),
-    kind: :pdf,
-    contributor: "ann",
-    uploaded_at: Moment.epoch(),
-  }
-}
-
-// Returns the rule that a contributor would break by this edit of a State with one copy, "c".
-fn broken_by(make_edit: fn(edit State)) -> Text? {
+// Returns whether someone in this role may make this edit of a State that has one copy, "c".
+fn is_allowed(role: Int, make_edit: fn(edit State)) -> Bool {
   var before = State {}
-  before.copies.insert("c", copy_of("stamped"))
-  var after = copy before, tx = saved_state.fake_tx("ann", Moment.epoch())
+  add_copy(edit before, "c")
+  var after = copy before, tx = saved_state.fake_tx("ann", Moment.epoch(), role)
   make_edit(edit after)
   saved_state.run_rules(before, after, edit tx)
-  (tx.broken_rule?.text()).map(line => copy Str(line))
+  tx.broken_rule is none
 }
 
 test "a stored copy is never edited" {
-  expect broken_by(state => state.copies.insert("d", copy_of("clean"))) is none
-  expect broken_by(state => state.copies.put("c", copy_of("clean")))
-    == "a stored copy is never edited"
+  role = each(0..=2)
+  expect is_allowed(role, state => add_copy(edit state, "d"))
+  expect not is_allowed(role, state => state.copies.put("c", samples.row("unstamped")))
+  expect not is_allowed(role, state => state.texts.put("c", Transcript { pages: ["Moths"] }))
+}
+
+test "a copy and its text are kept together" {
+  expect not is_allowed(1, state => state.texts.remove("c"))
+  expect not is_allowed(1, state => state.copies.insert("d", samples.row("d")))
 }

@@ -3,12 +3,19 @@ import error
 import json { Json }
 import multipart
 import server/attachments
-import server/http { Request, Response, SignedIn }
+import server/http { Response, SignedIn }
 import server/verbs { Verbs }
-import ./paper_id { PaperId }
+import ./paper_id
 import ./state { database, FileKind, PaperCopy, State }
+import ./transcript { Transcript }
 
 const max_upload_bytes = 64 << 20
+const max_text_bytes = 4 << 20
+const max_lines = 200_000
+const max_copies_per_paper = 1_000
+
+// The library's quota only counts the files.
+const max_text_bytes_per_contributor = 10 << 30
 
 pub fn add_routes(edit router: http.Router<Text>) {
   router.with(http.Options { max_body: max_upload_bytes, memory: 512 << 20, cpu: 2s }, group => {
@@ -21,7 +28,12 @@ data Receipt is Json { id: Text, paper: Text, sha256: Text }
 fn upload(caller: SignedIn<Text>, paper: http.WithSlashes, form: multipart.Form) -> Response {
   of_paper = paper_id.from_path(paper)
   sent = form.file("file") else fail error.bad_request("the form has no file called \"file\"")
+  error.check(not sent.content.is_empty(), "the file is empty")
   kind: FileKind = if sent.content.starts_with("%PDF-") { :pdf } else { :other }
+  text = read_text(
+    form.fields.get("pages") else fail error.bad_request("the form has no field called \"pages\"")
+  )
+
   folder = database.upload_folder()
   attachments.create_many(
     caller,
@@ -34,27 +46,58 @@ fn upload(caller: SignedIn<Text>, paper: http.WithSlashes, form: multipart.Form)
         paper: of_paper,
         file: files[0],
         kind,
+        text_bytes: text.size(),
         contributor: tx.user_id,
         uploaded_at: tx.now,
       }
 
-      if earlier_upload(state, row) is some(id) { return receipt(200, id, row) }
+      if earlier_upload(state, row, text) is some(id) { return receipt(200, id, row) }
 
+      check_quotas(state, row)
       id = tx.new_id()
       state.copies.insert(id, row)
+      state.texts.insert(id, text)
       receipt(201, id, row)
     },
   )
 }
 
-// Returns the id of the copy that this upload repeats, if any.
-fn earlier_upload(state: State, row: PaperCopy) -> Text? {
+fn read_text(pages_json: Str) -> Transcript {
+  if pages_json.size > max_text_bytes { fail error.new(413, "\"pages\" is over 4 MiB") }
+  pages = json.try_decode<List<Text>>(pages_json)
+  text = Transcript { pages: error.check_field("pages", pages, "must be a JSON array of strings") }
+  if text.line_count() > max_lines { fail error.new(413, "the text has over 200,000 lines") }
+
+  // A copy with no text would pass for clean, whatever is stamped on it.
+  has_text = text.pages.any(page => not transcript.ink_of(page).is_empty())
+  error.check(has_text, "the pages have no text", code: "no_text")
+  text
+}
+
+// Returns the id of the copy that this upload repeats, if any. A file has only one text, or it
+// could be held back as one copy and served as another.
+fn earlier_upload(state: State, row: PaperCopy, text: Transcript) -> Text? {
   (id, earlier) = try state.copies.find(it => it.sha256, row.file.sha256)
   if earlier.paper != row.paper {
     fail error.conflict("this file is stored under another paper", code: "other_paper")
   }
 
+  if state.text_of(id) != text {
+    fail error.conflict("this file is stored with another text", code: "other_text")
+  }
+
   id
+}
+
+fn check_quotas(state: State, row: PaperCopy) {
+  if state.copies.count_by(it => it.paper, row.paper) >= max_copies_per_paper {
+    fail error.conflict("this paper has 1,000 copies already", code: "too_many_copies")
+  }
+
+  if state.copies.sum_by(it => it.text_bytes, row.contributor) + row.text_bytes
+      > max_text_bytes_per_contributor {
+    fail error.forbidden("you have sent too much text", code: "over_quota")
+  }
 }
 
 fn receipt(status: u16, id: Str, row: PaperCopy) -> Response {

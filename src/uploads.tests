@@ -1,6 +1,7 @@
 import tasks
 import server/scenarios { anonymous }
-import ./scene { moths, send_copy, sign_up, with_server }
+import ./samples
+import ./scene { moths, send_copy, send_form, sign_up, with_server }
 
 with scenarios
 
@@ -38,4 +39,49 @@ test "when two contributors send one file at once, it's stored once" {
     expect replies.map(reply => reply.status()).sorted() == [200, 201]
     expect replies[0].body == replies[1].body
   })
+}
+
+test "one file can't have two texts" {
+  with_server(() => {
+    ann = sign_up("ann")
+    expect send_copy(ann, "%PDF-a", ["Moths fly.\nDownloaded by Ann"]).status() == 201
+    expect send_copy(ann, "%PDF-a", ["Moths fly."]).text_at("error") == "other_text"
+  })
+}
+
+test "an empty file is refused, and so are pages that are malformed or blank" {
+  with_server(() => {
+    ann = sign_up("ann")
+    expect send_copy(ann, "").status() == 400
+    for pages in ["Moths fly.", "[1]", "[]", `["", " \n"]`] {
+      expect send_form(ann, "%PDF-a", pages).status() == 400
+    }
+  })
+}
+
+test "a text may have 4 MiB and 200,000 lines" {
+  expect read_text("[\"{"a".repeat(4_194_300)}\"]").size() == 4_194_300
+  expect read_text("[\"{"a".repeat(4_194_301)}\"]") fails error.Error { status: 413, .. }
+  expect read_text("[\"a{`\n`.repeat(199_999)}\"]").size() == 200_000
+  expect read_text("[\"a{`\n`.repeat(200_000)}\"]") fails error.Error { status: 413, .. }
+}
+
+test "a paper has at most 1,000 copies" {
+  var state = State {}
+  for i in 0..1_000 {
+    check_quotas(state, samples.row("{i}"))
+    state.copies.insert("{i}", samples.row("{i}"))
+  }
+
+  expect check_quotas(state, samples.row("more")) fails error.Error { status: 409, .. }
+  check_quotas(state, PaperCopy { ..samples.row("more"), paper: "bats" })
+}
+
+test "a contributor stores at most 10 GiB of text" {
+  var state = State {}
+  state.copies.insert("a", PaperCopy { ..samples.row("a"), text_bytes: (10 << 30) - 5 })
+  check_quotas(state, PaperCopy { ..samples.row("b"), text_bytes: 5 })
+  over = PaperCopy { ..samples.row("b"), text_bytes: 6 }
+  expect check_quotas(state, over) fails error.Error { status: 403, .. }
+  check_quotas(state, PaperCopy { ..over, contributor: "bo" })
 }

@@ -1,0 +1,20 @@
+// Rows for the tests that build a State by hand.
+import server/attachments
+import ./state { PaperCopy, State }
+import ./transcript { Transcript }
+
+pub fn row(file: Str) -> PaperCopy {
+  PaperCopy {
+    paper: "moths",
+    file: attachments.fake_file(file),
+    kind: :pdf,
+    text_bytes: 0,
+    contributor: "ann",
+    uploaded_at: Moment.epoch(),
+  }
+}
+
+pub fn add_copy(edit state: State, id: Str, pages: [Text] = ["Moths fly."]) {
+  state.copies.insert(id, row(id))
+  state.texts.insert(id, Transcript { pages })
+}
