@@ -1,0 +1,60 @@
+fn is_match(source: Str, line: Str) -> Bool {
+  (Pattern.read(source) else panic("it isn't a pattern")).matches(Line(line))
+}
+
+const downloaded = `Downloaded by {text} on {numeric}.`
+
+expect is_match(downloaded, "Downloaded by Zoë Monk on 3 March 2026.")
+expect is_match(downloaded, "  Down loaded by\tAnn on2026-03-03 .")
+expect is_match(downloaded, "Downloaded by on 2026-03-03.")
+expect not is_match(downloaded, "Downloaded by millions of people.")
+expect not is_match(downloaded, "It was Downloaded by Ann on 3 March.")
+expect not is_match(downloaded, "Downloaded by Ann on 3 March. Moths fly")
+expect is_match("For personal use only", "For personal  use only")
+expect not is_match("For personal use only", "For personal use only.")
+expect is_match(`Copy {{{numeric}}`, `Copy {17}`)
+expect not is_match(`Copy {{text}`, "Copy 17")
+
+test "a pattern needs wording of its own, known variables and a single line" {
+  source = each("", " ", `{text}`, `{numeric} - {text}`, `By {name}`, `By {text`, `By {`, "By\nAnn")
+  expect Pattern.read(source) is none
+}
+
+expect Pattern.read("a".repeat(1_000)) is not none
+expect Pattern.read("a".repeat(1_001)) is none
+expect Pattern.read(`By  {text} .`)?.key() == Pattern.read(`By {text}.`)?.key()
+
+// Tries every length for each variable. Here * is {text} and # is {numeric}.
+fn slow_match(symbols: Str, line: Str) -> Bool {
+  if symbols.is_empty() { return line.is_empty() }
+  for cut in 0..=line.size {
+    fits = match symbols[0] {
+      '*' => true
+      '#' => line[..cut].has('1')
+      else => line[..cut] == symbols[..1]
+    }
+
+    if fits and slow_match(symbols[1..], line[cut..]) { return true }
+  }
+
+  false
+}
+
+fn all_texts(letters: Str, max_size: Int) -> List<Text> {
+  var texts: List<Text> = [""]
+  if max_size == 0 { return texts }
+  for rest in all_texts(letters, max_size - 1) {
+    for letter in letters.chars { texts.push("{letter}{rest}") }
+  }
+
+  texts
+}
+
+test "every short pattern matches the lines that a search of all splits finds" {
+  lines = all_texts("ab1", 5)
+  for symbols in all_texts("ab1*#", 4) {
+    if not symbols.has('a') { continue }
+    source = symbols.replace("*", `{text}`).replace("#", `{numeric}`)
+    for line in lines { expect is_match(source, line) == slow_match(symbols, line) }
+  }
+}
