@@ -3,11 +3,8 @@ import error
 import server/http { Anyone, NoLimit, Request, Response, SignedIn, Staff }
 import server/members
 import server/verbs { Verbs }
+import ./roles
 import ./state { database }
-
-// Curators are the server's `Staff`. An admin is a curator who can appoint and dismiss others.
-pub const curator_role = 1
-pub const admin_role = 2
 
 pub fn add_routes(edit router: http.Router<Text>) {
   router.write("POST /logout", log_out)
@@ -35,16 +32,16 @@ fn log_out(caller: SignedIn<Text>, request: Request) -> Response {
 }
 
 fn appoint_curator(caller: Staff<Text>, request: Request, id: Str) -> Response {
-  set_role(caller, request, id, curator_role)
+  set_role(caller, request, id, roles.curator)
 }
 
 fn dismiss_curator(caller: Staff<Text>, request: Request, id: Str) -> Response {
-  set_role(caller, request, id, 0)
+  set_role(caller, request, id, roles.contributor)
 }
 
 fn set_role(caller: Staff<Text>, request: Request, member_id: Str, role: Int) -> Response {
   database.write(request, caller, (_, tx) => {
-    if tx.role < admin_role {
+    if tx.role < roles.admin {
       fail error.forbidden("only an admin can choose the curators")
     }
 

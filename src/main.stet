@@ -12,13 +12,16 @@ import server/saved_state
 import server/saved_state_disk
 import ./accounts
 import ./copies
+import ./roles
 import ./state { database }
+import ./templates
 import ./uploads
 
 fn add_routes(edit router: http.Router<Text>) {
   accounts.add_routes(edit router)
   uploads.add_routes(edit router)
   copies.add_routes(edit router)
+  templates.add_routes(edit router)
   router.health("/healthz", () => true)
 }
 
@@ -30,11 +33,7 @@ pub fn main() {
   system.private_file_modes()  // so that this machine's other users can't read what it saves
   host = settings.host("HOST") else "127.0.0.1"
   port = settings.port("PORT") else 8080
-  http_config = http.Config {
-    max_body: 65_536,
-    logged_params: ["id"],
-    staff_role: accounts.curator_role,
-  }
+  http_config = http.Config { max_body: 65_536, logged_params: ["id"], staff_role: roles.curator }
 
   store_options = saved_state.Options {
     files: attachments.Options { max_bytes_per_owner: 50 << 30 },
@@ -43,7 +42,7 @@ pub fn main() {
   // Check the settings first, since opening the data may upgrade it, and that can't be undone.
   http_config.validate(host)
   with saved_state.Store = saved_state_disk.open(database, store_options) {
-    members.add_admin_from_env("ADMIN_NAME", "ADMIN_PASSWORD", database, role: accounts.admin_role)
+    members.add_admin_from_env("ADMIN_NAME", "ADMIN_PASSWORD", database, role: roles.admin)
     cores.each(config.core_count(port), _ => {
       http.serve(
         host,

@@ -1,6 +1,7 @@
 // Rows for the tests that build a State by hand.
 import server/attachments
-import ./state { PaperCopy, State }
+import ./pattern { Pattern }
+import ./state { PaperCopy, State, Status, Template }
 import ./transcript { Transcript }
 
 pub fn row(file: Str) -> PaperCopy {
@@ -17,4 +18,8 @@ pub fn row(file: Str) -> PaperCopy {
 pub fn add_copy(edit state: State, id: Str, pages: [Text] = ["Moths fly."]) {
   state.copies.insert(id, row(id))
   state.texts.insert(id, Transcript { pages })
+}
+
+pub fn template(source: Str, status: Status) -> Template {
+  Template { pattern: Pattern.read(source) else panic("it isn't a pattern"), status }
 }

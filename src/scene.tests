@@ -34,3 +34,14 @@ pub fn send_form(client: TestClient, file: Str, pages_json: Str, paper: Str = mo
   client.with_header("content-type", "multipart/form-data; boundary=edge")
     .call_with_bytes("POST", "{paper}/copies", body)
 }
+
+pub fn propose(curator: TestClient, pattern: Str) -> Reply {
+  curator.post("/templates", json.object().put("pattern", pattern).finish())
+}
+
+// Returns the template's path.
+pub fn confirm(curator: TestClient, pattern: Str) -> Text {
+  path = "/templates/{propose(curator, pattern).text_at("id")}"
+  expect curator.post("{path}/confirm", "").text_at("status") == "confirmed"
+  path
+}

@@ -3,6 +3,8 @@ import server/attachments
 import server/saved_state { Tx }
 import server/store
 import ./paper_id { PaperId }
+import ./pattern { Pattern }
+import ./roles
 import ./transcript { Transcript }
 
 // A download is never named as its contributor named it, since that name may be a reader's.
@@ -35,11 +37,27 @@ pub CopyIndexes is store.Indexes<Text, PaperCopy> {
   }
 }
 
+// A rejected template is kept, so that it isn't proposed again.
+pub type Status = proposed | confirmed | rejected
+
+pub data Decision { curator: Text, at: Moment }
+pub data Template { pattern: Pattern, status: Status = :proposed, decision: Decision? = none }
+
+pub data TemplateIndexes { pattern: store.Index<Text>, status: store.Index<Text> }
+
+pub TemplateIndexes is store.Indexes<Text, Template> {
+  fn add_keys(edit self, _id: Text, template: Template) {
+    @pattern.add_unique(template.pattern.key())
+    @status.add(template.status.name)
+  }
+}
+
 pub type State {
   // Ids sort in the order of their uploads.
   pub copies: store.Table<Text, PaperCopy, store.InMemory, CopyIndexes> = store.Table(),
   // Each copy's text, under the same id.
   pub texts: store.Table<Text, Transcript, store.OnDisk> = store.Table(),
+  pub templates: store.Table<Text, Template, store.InMemory, TemplateIndexes> = store.Table(),
 }
 
 pub State is store.Tables
@@ -55,20 +73,44 @@ pub State is saved_state.Stored {
   keeps_files = true
 
   fn rules(before: State, after: State, edit tx: Tx) {
-    State { copies, texts } = after
-
-    copies_are_fixed = copies.all_changes(before.copies, (_, old_row, new_row) => {
-      old_row is none or new_row is none
-    })
-
-    texts_are_fixed = texts.all_changes(before.texts, (_, old_text, new_text) => {
-      old_text is none or new_text is none
-    })
-
-    tx.guard_rule("a stored copy is never edited", copies_are_fixed and texts_are_fixed)
-
-    in_pairs = copies.all_changes(before.copies, (id, _, _) => copies.has(id) == texts.has(id))
-      and texts.all_changes(before.texts, (id, _, _) => copies.has(id) == texts.has(id))
-    tx.guard_rule("a copy and its text are kept together", in_pairs)
+    // A new table won't compile until it's listed here.
+    State { copies: _, texts: _, templates: _ } = after
+    guard_copies(before, after, edit tx)
+    guard_templates(before, after, edit tx)
   }
+}
+
+fn guard_copies(before: State, after: State, edit tx: Tx) {
+  State { copies, texts, .. } = after
+  copies_are_fixed = copies.all_changes(before.copies, (_, was, now) => was is none or now is none)
+  texts_are_fixed = texts.all_changes(before.texts, (_, was, now) => was is none or now is none)
+  tx.guard_rule("a stored copy is never edited", copies_are_fixed and texts_are_fixed)
+
+  in_pairs = copies.all_changes(before.copies, (id, _, _) => copies.has(id) == texts.has(id))
+    and texts.all_changes(before.texts, (id, _, _) => copies.has(id) == texts.has(id))
+  tx.guard_rule("a copy and its text are kept together", in_pairs)
+}
+
+fn guard_templates(before: State, after: State, edit tx: Tx) {
+  wording_is_fixed = after.templates.all_changes(before.templates, (_, was, now) => {
+    was is none or was?.pattern == now?.pattern
+  })
+
+  tx.guard_rule("a template is never reworded or removed", wording_is_fixed)
+
+  nothing_decided = after.templates.all_changes(before.templates, (_, was, now) => {
+    now?.status == (was?.status else Status.proposed)
+  })
+
+  tx.guard_rule(
+    "only a curator decides what is a stamp",
+    nothing_decided or tx.role >= roles.curator,
+  )
+
+  // Every line of every copy is tried against each of these.
+  tx.guard_rule(
+    "at most 1,000 templates are confirmed",
+    after.templates.count_by(it => it.status, Status.confirmed.name) <= 1_000,
+    message: "1,000 templates are confirmed already.",
+  )
 }

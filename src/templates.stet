@@ -1,0 +1,84 @@
+// The routes by which curators write, confirm and reject stamp templates.
+import error
+import json { Json }
+import server/http { Request, Response, Staff }
+import server/verbs { Verbs }
+import ./paging { PageSize }
+import ./pattern { Pattern }
+import ./state { database, Decision, State, Status, Template }
+
+pub fn add_routes(edit router: http.Router<Text>) {
+  router.read("GET /templates", list)
+  router.write("POST /templates", propose)
+  router.write("POST /templates/:id/confirm", confirm)
+  router.write("POST /templates/:id/reject", reject)
+}
+
+data TemplateView {
+  id: Text,
+  pattern: Pattern,
+  status: Text,
+  decided_by: Text?,
+  decided_at: Moment?,
+}
+
+TemplateView is Json { writes_null = true }
+
+data TemplatePage { templates: List<TemplateView>, next: Text? }
+TemplatePage is Json { writes_null = true }
+
+fn view(id: Str, template: Template) -> TemplateView {
+  TemplateView {
+    id,
+    pattern: template.pattern,
+    status: template.status.name,
+    decided_by: template.decision?.curator,
+    decided_at: template.decision?.at,
+  }
+}
+
+data Wanted is http.Query { status: Status = :proposed, from: Text = "", limit: PageSize = 50 }
+
+fn list(_: Staff<Text>, request: Request, wanted: Wanted) -> TemplatePage {
+  database.read(request, state => {
+    rows = state.templates.all_with_key(it => it.status, wanted.status.name)
+    page = rows.page(wanted.from, wanted.limit, (id, template) => view(id, template))
+    TemplatePage { templates: page.items, next: page.next }
+  })
+}
+
+data NewTemplate is Json { pattern: Pattern }
+
+fn propose(caller: Staff<Text>, request: Request, new: NewTemplate) -> Response {
+  database.write(request, caller, (state, tx) => {
+    if state.templates.find(it => it.pattern, new.pattern.key()) is some((id, known)) {
+      return http.json_of(200, view(id, known))
+    }
+
+    (id, template) = (tx.new_id(), Template { pattern: new.pattern })
+    state.templates.insert(id, template)
+    http.json_of(201, view(id, template))
+  })
+}
+
+fn confirm(caller: Staff<Text>, request: Request, id: Str) -> Response {
+  decide(caller, request, id, :confirmed)
+}
+
+fn reject(caller: Staff<Text>, request: Request, id: Str) -> Response {
+  decide(caller, request, id, :rejected)
+}
+
+fn decide(caller: Staff<Text>, request: Request, id: Str, status: Status) -> Response {
+  database.write(request, caller, (state, tx) => {
+    tx.allow_when_full()  // A full store mustn't keep a stamped copy in circulation.
+    var template = error.found(state.templates.get(id))
+    if template.status != status {
+      template.status = status
+      template.decision = Decision { curator: tx.user_id, at: tx.now }
+      state.templates.put(id, template)
+    }
+
+    http.json_of(200, view(id, template))
+  })
+}
