@@ -12,6 +12,7 @@ import server/saved_state
 import server/saved_state_disk
 import ./accounts
 import ./copies
+import ./papers
 import ./roles
 import ./state { database }
 import ./templates
@@ -20,6 +21,7 @@ import ./uploads
 fn add_routes(edit router: http.Router<Text>) {
   accounts.add_routes(edit router)
   uploads.add_routes(edit router)
+  papers.add_routes(edit router)
   copies.add_routes(edit router)
   templates.add_routes(edit router)
   router.health("/healthz", () => true)

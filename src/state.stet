@@ -5,6 +5,7 @@ import server/store
 import ./paper_id { PaperId }
 import ./pattern { Pattern }
 import ./roles
+import ./stamps { Stamps }
 import ./transcript { Transcript }
 
 // A download is never named as its contributor named it, since that name may be a reader's.
@@ -63,6 +64,15 @@ pub type State {
 pub State is store.Tables
 
 pub const database = saved_state.Database<State>.new()
+
+pub fn State.stamps(self) -> Stamps {
+  rows = @templates.all_with_key(it => it.status, Status.confirmed.name).to_list()
+  Stamps { confirmed: rows.map(((id, template)) => (id, template.pattern)) }
+}
+
+pub fn State.copy_at(self, copy_id: Str) -> PaperCopy {
+  @copies.get(copy_id) else panic("the id is a stored copy's")
+}
 
 pub fn State.text_of(self, copy_id: Str) -> Transcript {
   @texts.get(copy_id) else panic("a stored copy has its text")

@@ -1,0 +1,46 @@
+// The routes that any reader may use. They show nothing of a copy's text or of who sent it.
+import error
+import json { Json }
+import server/http { Anyone, Request }
+import server/verbs { Verbs }
+import ./paper_id
+import ./state { database, State }
+import ./versions { Version }
+
+pub fn add_routes(edit router: http.Router<Text>) { router.read("GET /papers/:paper*", show) }
+
+data PaperView is Json { paper: Text, versions: List<VersionView> }
+data OriginalView is Json { sha256: Text, bytes: Int }
+
+data VersionView {
+  id: Text,
+  first_seen: Moment,
+  copies: Int,
+  stamped_copies: Int,
+  original: OriginalView?,
+}
+
+VersionView is Json { writes_null = true }
+
+fn show(_: Anyone, request: Request, paper: http.WithSlashes) -> PaperView {
+  id = paper_id.from_path(paper)
+  database.read(request, state => {
+    found = versions.of_paper(state, id)
+    if found.is_empty() { fail error.not_found() }
+    PaperView { paper: id, versions: found.map(version => view(state, version)) }
+  })
+}
+
+fn view(state: State, version: Version) -> VersionView {
+  first = state.copy_at(version.members[0].copy_id)
+  VersionView {
+    id: version.id,
+    first_seen: first.uploaded_at,
+    copies: version.members.size,
+    stamped_copies: version.members.count(member => member.finding.is_stamped),
+    original: version.original().map(copy_id => {
+      file = state.copy_at(copy_id).file
+      OriginalView { sha256: file.sha256, bytes: file.blob.size }
+    }),
+  }
+}

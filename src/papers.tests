@@ -1,0 +1,39 @@
+import server/scenarios { anonymous }
+import ./scene { admin, confirm, moths, send_copy, sign_up, with_server }
+
+with scenarios
+
+const downloaded = `Downloaded by {text} on {numeric}`
+const clean = "We caught 12 moths."
+const for_ann = "We caught 12 moths.\nDownloaded by Ann Lee on 3 May 2026"
+const for_bo = "Downloaded by Bo on 2026-06-01\nWe caught\n12 moths."
+
+test "confirming a template groups the copies that differ only in it, and rejecting it parts them" {
+  with_server(() => {
+    (ann, curator) = (sign_up("ann"), admin())
+    sent = [for_ann, for_bo, clean, "We caught 13 moths."].map(text => send_copy(ann, text, [text]))
+    _ = scene.propose(curator, downloaded)
+    apart = anonymous().get(moths)
+    expect apart.int_at("versions.size") == 4
+
+    template = confirm(curator, downloaded)
+    paper = anonymous().get(moths)
+    expect paper.int_at("versions.size") == 2 and not paper.contains("Ann")
+    expect paper.int_at("versions.0.copies") == 3 and paper.int_at("versions.0.stamped_copies") == 2
+    expect paper.text_at("versions.0.original.sha256") == sent[2].text_at("sha256")
+    expect paper.text_at("versions.1.original.sha256") == sent[3].text_at("sha256")
+
+    _ = curator.post("{template}/reject", "")
+    expect anonymous().get(moths).body == apart.body
+  })
+}
+
+test "papers are kept apart, even if their text is the same" {
+  with_server(() => {
+    ann = sign_up("ann")
+    _ = send_copy(ann, "a", [clean], paper: "/papers/bats")
+    expect anonymous().get(moths).status() == 404
+    _ = send_copy(ann, "b", [clean])
+    expect anonymous().get(moths).int_at("versions.0.copies") == 1
+  })
+}

@@ -1,0 +1,32 @@
+// What the confirmed templates make of a copy's text.
+import codec
+import sha256
+import ./pattern { Pattern }
+import ./transcript { Line }
+
+// The confirmed templates' ids and patterns.
+pub data Stamps { confirmed: List<(Text, Pattern)> }
+
+// `version` is the SHA-256 of the text that remains once stamps and spacing are set aside.
+pub type Finding { pub readonly is_stamped: Bool, pub readonly version: Text }
+
+pub fn Stamps.is_stamp(self, line: Line) -> Bool { @template_of(line) is not none }
+
+// Returns the id of the first template that the line matches.
+pub fn Stamps.template_of(self, line: Line) -> Text? {
+  (id, _) = try @confirmed.first_where(((_, pattern)) => pattern.matches(line))
+  id
+}
+
+pub fn Stamps.remaining_lines(self, lines: [Line]) -> List<Line> {
+  lines.filter(line => not @is_stamp(line))
+}
+
+pub fn Stamps.examine(self, lines: [Line]) -> Finding {
+  remaining = @remaining_lines(lines)
+  Finding { is_stamped: remaining.size < lines.size, version: fingerprint(remaining) }
+}
+
+fn fingerprint(lines: [Line]) -> Text {
+  codec.hex(sha256.sha256(lines.map(line => line.ink).join("")))
+}

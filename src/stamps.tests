@@ -1,0 +1,36 @@
+import ./samples
+import ./transcript { Transcript }
+
+fn examined(pages: [Text]) -> Finding {
+  pattern = samples.template(`Downloaded by {text} on {numeric}`, :confirmed).pattern
+  Stamps { confirmed: [("t", pattern)] }.examine(Transcript { pages }.lines())
+}
+
+// This is the SHA-256 of "abc".
+expect examined(["a b", "c"]).version
+  == "ba7816bf8f01cfea414140de5dae2223b00361a396177a9cb410ff61f20015ad"
+
+test "a stamp is found wherever it is, and doesn't change the version" {
+  clean = examined(["We caught\n12 moths.", "The end."])
+  stamp = "Downloaded by Ann on 3 May"
+  pages: List<Text> = match each(0..3) {
+    0 => ["{stamp}\nWe caught\n12 moths.", "{stamp}\nThe end."]
+    1 => ["We  caught 12\n{stamp}\nmoths. The", "end."]
+    else => ["We caught\n12 moths.", "The end.", stamp]
+  }
+
+  expect not clean.is_stamped and examined(pages).is_stamped
+  expect examined(pages).version == clean.version
+}
+
+test "any other difference is another version" {
+  revised = each(
+    "We caught\n13 moths.",
+    "We caught\n12 Moths.",
+    "We caught\n12 moths",
+    "12 moths.\nWe caught",
+    "We caught\n12 moths.\n12 moths.",
+    "We caught\n12 moths.\nLicensed to Ann",
+  )
+  expect examined([revised]).version != examined(["We caught\n12 moths."]).version
+}

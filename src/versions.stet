@@ -1,0 +1,31 @@
+// Sorting a paper's copies into versions.
+import ./paper_id { PaperId }
+import ./stamps { Finding }
+import ./state { State }
+
+pub data Member { copy_id: Text, finding: Finding }
+
+// Copies whose remaining text agrees, oldest first.
+pub data Version { id: Text, members: List<Member> }
+
+// Returns the versions in the order that each first arrived.
+pub fn of_paper(state: State, paper: PaperId) -> List<Version> {
+  stamps = state.stamps()
+  members = state.copies.all_with_key(it => it.paper, paper).keys().map(copy_id => {
+    Member { copy_id, finding: stamps.examine(state.text_of(copy_id).lines()) }
+  })
+
+  group(members)
+}
+
+fn group(members: [Member]) -> List<Version> {
+  members
+    .group_by(member => member.finding.version)
+    .map((id, same) => Version { id, members: same })
+}
+
+// The copy that readers get. It's the oldest clean one, so that nobody can displace it by sending
+// another file with the same text.
+pub fn Version.original(self) -> Text? {
+  @members.first_where(member => not member.finding.is_stamped)?.copy_id
+}
