@@ -1,7 +1,5 @@
 // The routes by which curators look at single copies, stamped or not.
-import error
 import json { Json }
-import server/attachments
 import server/http { Request, Staff }
 import server/verbs { Verbs }
 import ./paging { Paging }
@@ -10,7 +8,6 @@ import ./state { database, PaperCopy }
 
 pub fn add_routes(edit router: http.Router<Text>) {
   router.read("GET /papers/:paper*/copies", list)
-  router.stream("GET /copies/:id/file", download)
 }
 
 data CopyView is Json {
@@ -43,16 +40,4 @@ fn list(_: Staff<Text>, request: Request, paper: http.WithSlashes, wanted: Pagin
     page = rows.page(wanted.from, wanted.limit, (id, row) => view(id, row))
     CopyPage { copies: page.items, next: page.next }
   })
-}
-
-fn download(_: Staff<Text>, edit out: http.Stream, request: Request, id: Str) {
-  row = database.read(request, state => error.found(state.copies.get(id)))
-  attachments.send(
-    request,
-    database.upload_folder(),
-    row.file,
-    row.kind.media_type,
-    row.kind.file_name,
-    edit out,
-  )
 }

@@ -12,6 +12,7 @@ import server/saved_state
 import server/saved_state_disk
 import ./accounts
 import ./copies
+import ./downloads
 import ./papers
 import ./roles
 import ./state { database }
@@ -22,6 +23,7 @@ fn add_routes(edit router: http.Router<Text>) {
   accounts.add_routes(edit router)
   uploads.add_routes(edit router)
   papers.add_routes(edit router)
+  downloads.add_routes(edit router)
   copies.add_routes(edit router)
   templates.add_routes(edit router)
   router.health("/healthz", () => true)

@@ -1,12 +1,9 @@
 import server/scenarios { anonymous }
-import ./scene { admin, confirm, moths, send_copy, sign_up, with_server }
+import ./scene {
+  admin, clean, confirm, downloaded, for_ann, for_bo, moths, send_copy, sign_up, with_server,
+}
 
 with scenarios
-
-const downloaded = `Downloaded by {text} on {numeric}`
-const clean = "We caught 12 moths."
-const for_ann = "We caught 12 moths.\nDownloaded by Ann Lee on 3 May 2026"
-const for_bo = "Downloaded by Bo on 2026-06-01\nWe caught\n12 moths."
 
 test "confirming a template groups the copies that differ only in it, and rejecting it parts them" {
   with_server(() => {

@@ -6,6 +6,12 @@ import ./main
 // The path of the paper that most scenes are about.
 pub const moths = "/papers/10.1000%2Fmoths"
 
+// A template, and three texts of that paper.
+pub const downloaded = `Downloaded by {text} on {numeric}`
+pub const clean = "We caught 12 moths."
+pub const for_ann = "We caught 12 moths.\nDownloaded by Ann Lee on 3 May 2026"
+pub const for_bo = "Downloaded by Bo on 2026-06-01\nWe caught\n12 moths."
+
 pub fn with_server(scene: fn()) {
   scenarios.run(main.main, settings: ["ADMIN_NAME=root", "ADMIN_PASSWORD=a long secret"], scene)
 }
@@ -44,4 +50,9 @@ pub fn confirm(curator: TestClient, pattern: Str) -> Text {
   path = "/templates/{propose(curator, pattern).text_at("id")}"
   expect curator.post("{path}/confirm", "").text_at("status") == "confirmed"
   path
+}
+
+// The path at which readers download the paper's first version.
+pub fn first_download() -> Text {
+  "{moths}/versions/{anonymous().get(moths).text_at("versions.0.id")}/file"
 }

@@ -1,0 +1,43 @@
+// The only routes that send a stored file.
+import error
+import server/attachments
+import server/http { Anyone, Request, Staff }
+import server/verbs { Verbs }
+import ./paper_id { PaperId }
+import ./state { database, PaperCopy, State }
+import ./versions
+
+pub fn add_routes(edit router: http.Router<Text>) {
+  router.stream("GET /papers/:paper*/versions/:version/file", send_original)
+  router.stream("GET /copies/:id/file", send_to_curator)
+}
+
+pub fn send_original(
+  _: Anyone,
+  edit out: http.Stream,
+  request: Request,
+  paper: http.WithSlashes,
+  version: Str,
+) {
+  id = paper_id.from_path(paper)
+  row = database.read(request, state => clean_original(state, id, version))
+  send(request, row, edit out)
+}
+
+fn clean_original(state: State, paper: PaperId, version_id: Str) -> PaperCopy {
+  all = versions.of_paper(state, paper)
+  version = all.first_where(version => version.id == version_id) else fail error.not_found()
+  copy_id = version.original()
+    else fail error.new(404, "every copy of this version is stamped", code: "no_clean_copy")
+  state.copy_at(copy_id)
+}
+
+pub fn send_to_curator(_: Staff<Text>, edit out: http.Stream, request: Request, id: Str) {
+  row = database.read(request, state => error.found(state.copies.get(id)))
+  send(request, row, edit out)
+}
+
+fn send(request: Request, row: PaperCopy, edit out: http.Stream) {
+  folder = database.upload_folder()
+  attachments.send(request, folder, row.file, row.kind.media_type, row.kind.file_name, edit out)
+}

@@ -1,0 +1,47 @@
+import server/scenarios { anonymous, kill, start }
+import ./scene {
+  admin, clean, confirm, downloaded, first_download, for_ann, moths, send_copy, sign_up,
+  with_server,
+}
+
+with scenarios
+
+test "a stamped copy stops being served once its template is confirmed, until a clean one comes" {
+  with_server(() => {
+    (ann, curator) = (sign_up("ann"), admin())
+    stamped = send_copy(ann, "%PDF-for Ann", [for_ann]).text_at("id")
+    old_link = first_download()
+    expect anonymous().get(old_link).body == "%PDF-for Ann"
+
+    _ = confirm(curator, downloaded)
+    link = first_download()
+    for reader in [anonymous(), ann] {
+      expect reader.get(old_link).status() == 404
+      expect reader.get(link).text_at("error") == "no_clean_copy"
+      expect reader.get(moths).json_at("versions.0.original") == "null"
+    }
+
+    _ = send_copy(ann, "%PDF-clean", [clean])
+    kill()
+    start([])
+    expect anonymous().get(link).body == "%PDF-clean"
+    expect curator.get("/copies/{stamped}/file").body == "%PDF-for Ann"
+  })
+}
+
+test "a later file with the same text doesn't displace the original" {
+  with_server(() => {
+    _ = send_copy(sign_up("ann"), "%PDF-first", [clean])
+    _ = send_copy(sign_up("bo"), "%PDF-forged", [clean])
+    expect anonymous().get(first_download()).body == "%PDF-first"
+  })
+}
+
+test "no cache may keep a download, which a later confirmation could rule out" {
+  with_server(() => {
+    _ = send_copy(sign_up("ann"), "<html>", [clean])
+    sent = anonymous().get(first_download())
+    expect sent.header("cache-control").contains("no-store")
+    expect sent.header("content-type") == "application/octet-stream"
+  })
+}
