@@ -29,6 +29,13 @@ fn clean_original(state: State, paper: PaperId, version_id: Str) -> PaperCopy {
   version = all.first_where(version => version.id == version_id) else fail error.not_found()
   copy_id = version.original()
     else fail error.new(404, "every copy of this version is stamped", code: "no_clean_copy")
+
+  // The choice may rest on a saved finding. A reader's privacy doesn't, so look at the text again.
+  stamps = state.stamps()
+  if state.text_of(copy_id).lines().any(line => stamps.is_stamp(line)) {
+    panic("a saved finding calls a stamped copy clean")
+  }
+
   state.copy_at(copy_id)
 }
 

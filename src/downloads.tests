@@ -1,4 +1,7 @@
-import server/scenarios { anonymous, kill, start }
+import sim
+import tasks
+import server/scenarios { anonymous, becomes_true, kill, start }
+import ./samples
 import ./scene {
   admin, clean, confirm, downloaded, first_download, for_ann, moths, send_copy, sign_up,
   with_server,
@@ -44,4 +47,36 @@ test "no cache may keep a download, which a later confirmation could rule out" {
     expect sent.header("cache-control").contains("no-store")
     expect sent.header("content-type") == "application/octet-stream"
   })
+}
+
+test "a copy that arrives while its template is being confirmed is held back" {
+  with_server(() => {
+    (ann, curator) = (sign_up("ann"), admin())
+    template = scene.propose(curator, downloaded).text_at("id")
+    refusal = simulate(only: [], () => {
+      statuses = tasks.map_index(2, i => {
+        if i == 0 { return send_copy(ann, "%PDF-for Ann", [for_ann]).status() }
+        curator.post("/templates/{template}/confirm", "").status()
+      })
+
+      expect statuses == [201, 200]
+      anonymous().get(first_download())
+    })
+
+    expect refusal.text_at("error") == "no_clean_copy"
+    expect becomes_true(1m, () => curator.get("/rechecks").int_at("copies_left") == 0)
+    expect anonymous().get(first_download()).body == refusal.body
+  })
+}
+
+test "a wrong saved finding stops the download, and doesn't let a stamped copy out" {
+  sim.allow_panics(1)
+  var state = State()
+  samples.add_copy(edit state, "c", [for_ann])
+  wrong = state.finding_of("c", state.stamps())
+  state.findings.insert("c", wrong)
+  state.templates.insert("t", samples.template(downloaded, :confirmed))
+  expect tasks.isolated(
+    () => clean_original(state, "moths", wrong.version)
+  ) fails tasks.StopReport { .. }
 }

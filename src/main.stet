@@ -14,6 +14,7 @@ import ./accounts
 import ./copies
 import ./downloads
 import ./papers
+import ./rechecks
 import ./roles
 import ./state { database }
 import ./templates
@@ -26,6 +27,7 @@ fn add_routes(edit router: http.Router<Text>) {
   downloads.add_routes(edit router)
   copies.add_routes(edit router)
   templates.add_routes(edit router)
+  rechecks.add_routes(edit router)
   router.health("/healthz", () => true)
 }
 

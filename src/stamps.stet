@@ -1,14 +1,21 @@
 // What the confirmed templates make of a copy's text.
 import codec
 import sha256
+import server/store
 import ./pattern { Pattern }
 import ./transcript { Line }
 
-// The confirmed templates' ids and patterns.
-pub data Stamps { confirmed: List<(Text, Pattern)> }
+// The confirmed templates' ids and patterns. Each change to that set has a new `edition`.
+pub data Stamps { edition: Int, confirmed: List<(Text, Pattern)> }
 
 // `version` is the SHA-256 of the text that remains once stamps and spacing are set aside.
-pub type Finding { pub readonly is_stamped: Bool, pub readonly version: Text }
+pub type Finding {
+  pub readonly edition: Int,
+  pub readonly is_stamped: Bool,
+  pub readonly version: Text,
+}
+
+pub Finding is store.Row
 
 pub fn Stamps.is_stamp(self, line: Line) -> Bool { @template_of(line) is not none }
 
@@ -24,7 +31,11 @@ pub fn Stamps.remaining_lines(self, lines: [Line]) -> List<Line> {
 
 pub fn Stamps.examine(self, lines: [Line]) -> Finding {
   remaining = @remaining_lines(lines)
-  Finding { is_stamped: remaining.size < lines.size, version: fingerprint(remaining) }
+  Finding {
+    edition: @edition,
+    is_stamped: remaining.size < lines.size,
+    version: fingerprint(remaining),
+  }
 }
 
 fn fingerprint(lines: [Line]) -> Text {

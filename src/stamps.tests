@@ -3,7 +3,7 @@ import ./transcript { Transcript }
 
 fn examined(pages: [Text]) -> Finding {
   pattern = samples.template(`Downloaded by {text} on {numeric}`, :confirmed).pattern
-  Stamps { confirmed: [("t", pattern)] }.examine(Transcript { pages }.lines())
+  Stamps { edition: 1, confirmed: [("t", pattern)] }.examine(Transcript { pages }.lines())
 }
 
 // This is the SHA-256 of "abc".

@@ -5,7 +5,7 @@ import server/store
 import ./paper_id { PaperId }
 import ./pattern { Pattern }
 import ./roles
-import ./stamps { Stamps }
+import ./stamps { Finding, Stamps }
 import ./transcript { Transcript }
 
 // A download is never named as its contributor named it, since that name may be a reader's.
@@ -38,6 +38,12 @@ pub CopyIndexes is store.Indexes<Text, PaperCopy> {
   }
 }
 
+pub data FindingIndexes { edition: store.Index<Int> }
+
+pub FindingIndexes is store.Indexes<Text, Finding> {
+  fn add_keys(edit self, _id: Text, finding: Finding) { @edition.add(finding.edition) }
+}
+
 // A rejected template is kept, so that it isn't proposed again.
 pub type Status = proposed | confirmed | rejected
 
@@ -56,18 +62,23 @@ pub TemplateIndexes is store.Indexes<Text, Template> {
 pub type State {
   // Ids sort in the order of their uploads.
   pub copies: store.Table<Text, PaperCopy, store.InMemory, CopyIndexes> = store.Table(),
-  // Each copy's text, under the same id.
+  // Each copy's text, and what was last found in it, under the same id.
   pub texts: store.Table<Text, Transcript, store.OnDisk> = store.Table(),
+  pub findings: store.Table<Text, Finding, store.InMemory, FindingIndexes> = store.Table(),
   pub templates: store.Table<Text, Template, store.InMemory, TemplateIndexes> = store.Table(),
+  // Goes up whenever the set of confirmed templates changes, which outdates every finding.
+  pub readonly edition: Int = 0,
 }
 
 pub State is store.Tables
 
 pub const database = saved_state.Database<State>.new()
 
+pub fn State.new() -> State { State {} }
+
 pub fn State.stamps(self) -> Stamps {
   rows = @templates.all_with_key(it => it.status, Status.confirmed.name).to_list()
-  Stamps { confirmed: rows.map(((id, template)) => (id, template.pattern)) }
+  Stamps { edition: @edition, confirmed: rows.map(((id, template)) => (id, template.pattern)) }
 }
 
 pub fn State.copy_at(self, copy_id: Str) -> PaperCopy {
@@ -78,13 +89,28 @@ pub fn State.text_of(self, copy_id: Str) -> Transcript {
   @texts.get(copy_id) else panic("a stored copy has its text")
 }
 
+// What the confirmed templates, `stamps`, make of a copy now.
+pub fn State.finding_of(self, copy_id: Str, stamps: Stamps) -> Finding {
+  if @findings.get(copy_id) is some(saved) and saved.edition == stamps.edition { return saved }
+  stamps.examine(@text_of(copy_id).lines())
+}
+
 pub State is saved_state.Stored {
   keeps_members = true
   keeps_files = true
+  keeps_jobs = true
+
+  fn add_to_change(before: State, edit after: State, edit _tx: Tx) {
+    has_same_stamps = after.templates.all_changes(before.templates, (_, was, now) => {
+      (was?.status is some(:confirmed)) == (now?.status is some(:confirmed))
+    })
+
+    if not has_same_stamps { after.edition += 1 }
+  }
 
   fn rules(before: State, after: State, edit tx: Tx) {
     // A new table won't compile until it's listed here.
-    State { copies: _, texts: _, templates: _ } = after
+    State { copies: _, texts: _, findings: _, templates: _, edition: _ } = after
     guard_copies(before, after, edit tx)
     guard_templates(before, after, edit tx)
   }

@@ -5,6 +5,7 @@ import server/http { Request, Response, Staff }
 import server/verbs { Verbs }
 import ./paging { PageSize }
 import ./pattern { Pattern }
+import ./rechecks
 import ./state { database, Decision, State, Status, Template }
 
 pub fn add_routes(edit router: http.Router<Text>) {
@@ -77,6 +78,7 @@ fn decide(caller: Staff<Text>, request: Request, id: Str, status: Status) -> Res
       template.status = status
       template.decision = Decision { curator: tx.user_id, at: tx.now }
       state.templates.put(id, template)
+      rechecks.schedule(edit tx)
     }
 
     http.json_of(200, view(id, template))

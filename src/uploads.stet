@@ -3,9 +3,12 @@ import error
 import json { Json }
 import multipart
 import server/attachments
-import server/http { Response, SignedIn }
+import server/http { Request, Response, SignedIn }
+import server/saved_state { Tx }
 import server/verbs { Verbs }
-import ./paper_id
+import ./paper_id { PaperId }
+import ./rechecks
+import ./stamps { Finding }
 import ./state { database, FileKind, PaperCopy, State }
 import ./transcript { Transcript }
 
@@ -25,41 +28,56 @@ pub fn add_routes(edit router: http.Router<Text>) {
 
 data Receipt is Json { id: Text, paper: Text, sha256: Text }
 
-fn upload(caller: SignedIn<Text>, paper: http.WithSlashes, form: multipart.Form) -> Response {
+// All that's worked out about a copy before the change that saves it, since other writers wait for
+// that change.
+data Arrival { paper: PaperId, kind: FileKind, text: Transcript, finding: Finding }
+
+fn upload(
+  caller: SignedIn<Text>,
+  request: Request,
+  paper: http.WithSlashes,
+  form: multipart.Form,
+) -> Response {
   of_paper = paper_id.from_path(paper)
   sent = form.file("file") else fail error.bad_request("the form has no file called \"file\"")
+  pages = form.fields.get("pages") else fail error.bad_request("the form has no field \"pages\"")
   error.check(not sent.content.is_empty(), "the file is empty")
   kind: FileKind = if sent.content.starts_with("%PDF-") { :pdf } else { :other }
-  text = read_text(
-    form.fields.get("pages") else fail error.bad_request("the form has no field called \"pages\"")
-  )
+  text = read_text(pages)
+  arrival = database.read(request, state => study(state, of_paper, kind, text))
 
-  folder = database.upload_folder()
-  attachments.create_many(
-    caller,
-    caller.id,
-    folder,
-    [sent.content[..]],
-    database,
-    (state, tx, files) => {
-      row = PaperCopy {
-        paper: of_paper,
-        file: files[0],
-        kind,
-        text_bytes: text.size(),
-        contributor: tx.user_id,
-        uploaded_at: tx.now,
-      }
+  (folder, contents) = (database.upload_folder(), [sent.content[..]])
+  attachments.create_many(caller, caller.id, folder, contents, database, (state, tx, files) => {
+    save(edit state, edit tx, arrival, files[0])
+  })
+}
 
-      if earlier_upload(state, row, text) is some(id) { return receipt(200, id, row) }
+fn study(state: State, paper: PaperId, kind: FileKind, text: Transcript) -> Arrival {
+  Arrival { paper, kind, text, finding: state.stamps().examine(text.lines()) }
+}
 
-      check_quotas(state, row)
-      id = tx.new_id()
-      state.copies.insert(id, row)
-      state.texts.insert(id, text)
-      receipt(201, id, row)
-    },
-  )
+fn save(edit state: State, edit tx: Tx, arrival: Arrival, file: attachments.File) -> Response {
+  Arrival { paper, kind, text, finding } = arrival
+  row = PaperCopy {
+    paper,
+    file,
+    kind,
+    text_bytes: text.size(),
+    contributor: tx.user_id,
+    uploaded_at: tx.now,
+  }
+
+  if earlier_upload(state, row, text) is some(id) { return receipt(200, id, row) }
+
+  check_quotas(state, row)
+  id = tx.new_id()
+  state.copies.insert(id, row)
+  state.texts.insert(id, text)
+  state.findings.insert(id, finding)
+
+  // A curator may have decided something since the text was examined.
+  if finding.edition != state.edition { rechecks.schedule(edit tx) }
+  receipt(201, id, row)
 }
 
 fn read_text(pages_json: Str) -> Transcript {

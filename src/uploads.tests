@@ -67,7 +67,7 @@ test "a text may have 4 MiB and 200,000 lines" {
 }
 
 test "a paper has at most 1,000 copies" {
-  var state = State {}
+  var state = State()
   for i in 0..1_000 {
     check_quotas(state, samples.row("{i}"))
     state.copies.insert("{i}", samples.row("{i}"))
@@ -78,7 +78,7 @@ test "a paper has at most 1,000 copies" {
 }
 
 test "a contributor stores at most 10 GiB of text" {
-  var state = State {}
+  var state = State()
   state.copies.insert("a", PaperCopy { ..samples.row("a"), text_bytes: (10 << 30) - 5 })
   check_quotas(state, PaperCopy { ..samples.row("b"), text_bytes: 5 })
   over = PaperCopy { ..samples.row("b"), text_bytes: 6 }

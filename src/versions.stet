@@ -12,7 +12,7 @@ pub data Version { id: Text, members: List<Member> }
 pub fn of_paper(state: State, paper: PaperId) -> List<Version> {
   stamps = state.stamps()
   members = state.copies.all_with_key(it => it.paper, paper).keys().map(copy_id => {
-    Member { copy_id, finding: stamps.examine(state.text_of(copy_id).lines()) }
+    Member { copy_id, finding: state.finding_of(copy_id, stamps) }
   })
 
   group(members)
