@@ -1,13 +1,17 @@
-// The routes by which curators look at single copies, stamped or not.
+// The routes by which curators look into single copies, stamped or not, and remove bad ones.
+import error
 import json { Json }
-import server/http { Request, Staff }
+import server/http { Request, Response, Staff }
 import server/verbs { Verbs }
 import ./paging { Paging }
 import ./paper_id
+import ./stamps { Finding }
 import ./state { database, PaperCopy }
 
 pub fn add_routes(edit router: http.Router<Text>) {
   router.read("GET /papers/:paper*/copies", list)
+  router.read("GET /copies/:id/text", show_text)
+  router.write("DELETE /copies/:id", remove)
 }
 
 data CopyView is Json {
@@ -17,12 +21,14 @@ data CopyView is Json {
   bytes: Int,
   contributor: Text,
   uploaded_at: Moment,
+  version: Text,
+  is_stamped: Bool,
 }
 
 data CopyPage { copies: List<CopyView>, next: Text? }
 CopyPage is Json { writes_null = true }
 
-fn view(id: Str, row: PaperCopy) -> CopyView {
+fn view(id: Str, row: PaperCopy, finding: Finding) -> CopyView {
   CopyView {
     id,
     paper: row.paper,
@@ -30,14 +36,44 @@ fn view(id: Str, row: PaperCopy) -> CopyView {
     bytes: row.file.blob.size,
     contributor: row.contributor,
     uploaded_at: row.uploaded_at,
+    version: finding.version,
+    is_stamped: finding.is_stamped,
   }
 }
 
 fn list(_: Staff<Text>, request: Request, paper: http.WithSlashes, wanted: Paging) -> CopyPage {
   of_paper = paper_id.from_path(paper)
   database.read(request, state => {
+    stamps = state.stamps()
     rows = state.copies.all_with_key(it => it.paper, of_paper)
-    page = rows.page(wanted.from, wanted.limit, (id, row) => view(id, row))
+    page =
+      rows.page(wanted.from, wanted.limit, (id, row) => view(id, row, state.finding_of(id, stamps)))
     CopyPage { copies: page.items, next: page.next }
+  })
+}
+
+data StampView { page: Int, line: Text, template: Text }
+data TextView is Json { pages: List<Text>, stamps: List<StampView> }
+
+fn show_text(_: Staff<Text>, request: Request, id: Str) -> TextView {
+  database.read(request, state => {
+    (text, stamps) = (error.found(state.texts.get(id)), state.stamps())
+    found = text.lines().filter_map(line => {
+      StampView { page: line.page + 1, line: line.text, template: try stamps.template_of(line) }
+    })
+
+    TextView { pages: text.pages, stamps: found }
+  })
+}
+
+// This is for a file that isn't the paper, or whose text leaves out a stamp. It would otherwise
+// stay its version's original for good.
+fn remove(caller: Staff<Text>, request: Request, id: Str) -> Response {
+  database.write(request, caller, (state, _) => {
+    if not state.copies.has(id) { fail error.not_found() }
+    state.copies.remove(id)
+    state.texts.remove(id)
+    state.findings.remove(id)
+    http.empty(204)
   })
 }

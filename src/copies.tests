@@ -1,6 +1,8 @@
 import tasks
 import server/scenarios { anonymous }
-import ./scene { admin, moths, send_copy, sign_up, with_server }
+import ./scene {
+  admin, clean, confirm, downloaded, first_download, for_bo, moths, send_copy, sign_up, with_server,
+}
 
 with scenarios
 
@@ -45,5 +47,33 @@ test "whatever fails, an acknowledged upload is kept and a retry doesn't store i
     }
 
     expect curator.get("{moths}/copies").int_at("copies.size") == 2
+  })
+}
+
+test "a curator sees which lines hold a copy back" {
+  with_server(() => {
+    (ann, curator) = (sign_up("ann"), admin())
+    path = "/copies/{send_copy(ann, "a", ["Moths", for_bo]).text_at("id")}/text"
+    expect curator.get(path).int_at("stamps.size") == 0
+
+    template = confirm(curator, downloaded)
+    text = curator.get(path)
+    expect text.text_at("pages.1") == for_bo and text.int_at("stamps.0.page") == 2
+    expect text.text_at("stamps.0.line") == "Downloaded by Bo on 2026-06-01"
+    expect "/templates/{text.text_at("stamps.0.template")}" == template
+    expect curator.get("{moths}/copies").json_at("copies.0.is_stamped") == "true"
+    expect ann.get(path).status() == 403
+  })
+}
+
+test "once a curator removes the original, the next clean copy takes its place" {
+  with_server(() => {
+    (ann, curator) = (sign_up("ann"), admin())
+    forged = "/copies/{send_copy(ann, "forged", [clean]).text_at("id")}"
+    _ = send_copy(ann, "real", [clean])
+    expect ann.delete(forged).status() == 403
+    expect curator.delete(forged).status() == 204 and curator.delete(forged).status() == 404
+    expect curator.get("{forged}/file").status() == 404
+    expect anonymous().get(first_download()).body == "real"
   })
 }

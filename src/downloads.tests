@@ -74,7 +74,6 @@ test "a wrong saved finding stops the download, and doesn't let a stamped copy o
   var state = State()
   samples.add_copy(edit state, "c", [for_ann])
   wrong = state.finding_of("c", state.stamps())
-  state.findings.insert("c", wrong)
   state.templates.insert("t", samples.template(downloaded, :confirmed))
   expect tasks.isolated(
     () => clean_original(state, "moths", wrong.version)

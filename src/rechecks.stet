@@ -64,6 +64,10 @@ fn examine_batch(state: State) -> List<(Text, Finding)> {
 }
 
 fn save(edit state: State, edit tx: Tx, _job: Text, batch: List<(Text, Finding)>) {
-  for (id, finding) in batch { state.findings.put(id, finding) }
+  for (id, finding) in batch {
+    // A curator may have removed the copy meanwhile.
+    if state.copies.has(id) { state.findings.put(id, finding) }
+  }
+
   if not outdated(state, 1).is_empty() { Rechecks {}.add(edit tx, job_owner, "") }
 }

@@ -18,6 +18,7 @@ pub fn row(file: Str) -> PaperCopy {
 pub fn add_copy(edit state: State, id: Str, pages: [Text] = ["Moths fly."]) {
   state.copies.insert(id, row(id))
   state.texts.insert(id, Transcript { pages })
+  state.findings.insert(id, state.finding_of(id, state.stamps()))
 }
 
 pub fn template(source: Str, status: Status) -> Template {

@@ -117,14 +117,23 @@ pub State is saved_state.Stored {
 }
 
 fn guard_copies(before: State, after: State, edit tx: Tx) {
-  State { copies, texts, .. } = after
+  State { copies, texts, findings, .. } = after
   copies_are_fixed = copies.all_changes(before.copies, (_, was, now) => was is none or now is none)
   texts_are_fixed = texts.all_changes(before.texts, (_, was, now) => was is none or now is none)
   tx.guard_rule("a stored copy is never edited", copies_are_fixed and texts_are_fixed)
 
-  in_pairs = copies.all_changes(before.copies, (id, _, _) => copies.has(id) == texts.has(id))
-    and texts.all_changes(before.texts, (id, _, _) => copies.has(id) == texts.has(id))
-  tx.guard_rule("a copy and its text are kept together", in_pairs)
+  are_together = copies.all_changes(before.copies, (id, _, _) => after.has_all_or_none(id))
+    and texts.all_changes(before.texts, (id, _, _) => after.has_all_or_none(id))
+    and findings.all_changes(before.findings, (id, _, _) => after.has_all_or_none(id))
+  tx.guard_rule("a copy, its text and its finding are kept together", are_together)
+
+  none_removed = copies.all_changes(before.copies, (_, _, now) => now is not none)
+  tx.guard_rule("only a curator removes a copy", none_removed or tx.role >= roles.curator)
+}
+
+fn State.has_all_or_none(self, copy_id: Str) -> Bool {
+  is_stored = @copies.has(copy_id)
+  @texts.has(copy_id) == is_stored and @findings.has(copy_id) == is_stored
 }
 
 fn guard_templates(before: State, after: State, edit tx: Tx) {

@@ -21,9 +21,21 @@ test "a stored copy is never edited" {
   expect not is_allowed(role, state => state.texts.put("c", Transcript { pages: ["Moths"] }))
 }
 
-test "a copy and its text are kept together" {
+test "a copy, its text and its finding are kept together" {
+  expect not is_allowed(1, state => state.findings.remove("c"))
   expect not is_allowed(1, state => state.texts.remove("c"))
   expect not is_allowed(1, state => state.copies.insert("d", samples.row("d")))
+}
+
+test "only a curator removes a copy" {
+  role = each(0..=2)
+  is_saved = is_allowed(role, state => {
+    state.copies.remove("c")
+    state.texts.remove("c")
+    state.findings.remove("c")
+  })
+
+  expect is_saved == (role > 0)
 }
 
 test "a template is never reworded or removed" {
