@@ -1,0 +1,59 @@
+import ./transcript { Line }
+
+fn guess(line: Str) -> Text? { Draft(line).pattern().map(pattern => "{pattern}") }
+
+test "publishers' usual stamps are personal, and their readers' details become variables" {
+  for (line, source) in [
+    ("Downloaded by Prof. J. van der Berg on 3 May 2026", `Downloaded by {text} on {numeric}`),
+    ("Downloaded by [Tartu University] at 04:12 03 May 2026", `Downloaded by {text} at {numeric}`),
+    ("Prepared for Zoë Monk (zoe7@example.org)", `Prepared for {text}`),
+    (
+      "This content downloaded from 192.0.2.7 on Sun, 03 May 2026 10:15:02 UTC",
+      `This content downloaded from {numeric} on {numeric} UTC`,
+    ),
+    (
+      "Use limited to: University of Tartu. Downloaded on May 03,2026 at 10:15:02 PM. Terms apply.",
+      `Use limited to: {text} Downloaded on {numeric} at {numeric} Terms apply.`,
+    ),
+    (`{text} 2026-05-03`, `{{text} {numeric}`),
+  ] {
+    expect Draft(line).is_personal and guess(line) == source
+  }
+}
+
+test "running heads aren't personal" {
+  line = each(
+    "Journal of Moths 12 (May 2026) 45-67",
+    "Moths 12(3):45-67",
+    "A Guide to Moths",
+    "doi: 10.1016/j.moth.2026.01.003",
+    "Page 3 of 12",
+  )
+  expect not Draft(line).is_personal
+}
+
+expect guess("2026-05-03 10:15:02") is none
+
+const vocabulary: List<Text> = [
+  "by",
+  "on",
+  "Licensed",
+  "to",
+  "May",
+  "PM",
+  "3",
+  "Ann.",
+  "a@b",
+  `{`,
+  `{text}`,
+  "é",
+]
+
+type Word = Int where 0 <= it < 12
+
+fn sentence(words: [Word]) -> Text { words.map(word => vocabulary[word]).join(" ") }
+
+test "a line matches the pattern that's guessed from it" (words: List<Word>, rest: Text) {
+  line = "Copy {sentence(words.first_items(50))} {rest.first_bytes(100)}"
+  expect Draft(line).pattern() is some(guessed) and guessed.matches(Line(line))
+}
