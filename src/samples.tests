@@ -22,5 +22,9 @@ pub fn add_copy(edit state: State, id: Str, pages: [Text] = ["Moths fly."]) {
 }
 
 pub fn template(source: Str, status: Status) -> Template {
-  Template { pattern: Pattern.read(source) else panic("it isn't a pattern"), status }
+  Template {
+    pattern: Pattern.read(source) else panic("it isn't a pattern"),
+    proposer: "ann",
+    status,
+  }
 }

@@ -2,6 +2,7 @@
 import server/attachments
 import server/saved_state { Tx }
 import server/store
+import ./learning { Clue }
 import ./paper_id { PaperId }
 import ./pattern { Pattern }
 import ./roles
@@ -48,14 +49,30 @@ pub FindingIndexes is store.Indexes<Text, Finding> {
 pub type Status = proposed | confirmed | rejected
 
 pub data Decision { curator: Text, at: Moment }
-pub data Template { pattern: Pattern, status: Status = :proposed, decision: Decision? = none }
 
-pub data TemplateIndexes { pattern: store.Index<Text>, status: store.Index<Text> }
+// A line that suggested a template when the copy `copy_id` was uploaded.
+pub data Example { copy_id: Text, clue: Clue, line: Text }
+
+pub data Template {
+  pattern: Pattern,
+  proposer: Text,  // the curator who wrote it, or the contributor whose upload first suggested it
+  status: Status = :proposed,
+  decision: Decision? = none,
+  sightings: Int = 0,  // how many uploads have suggested it
+  examples: List<Example> = [],
+}
+
+pub data TemplateIndexes {
+  pattern: store.Index<Text>,
+  status: store.Index<Text>,
+  waiting_from: store.Index<Text>,
+}
 
 pub TemplateIndexes is store.Indexes<Text, Template> {
   fn add_keys(edit self, _id: Text, template: Template) {
     @pattern.add_unique(template.pattern.key())
     @status.add(template.status.name)
+    if template.status is :proposed { @waiting_from.add(template.proposer) }
   }
 }
 

@@ -15,10 +15,14 @@ pub fn add_routes(edit router: http.Router<Text>) {
   router.write("POST /templates/:id/reject", reject)
 }
 
+data ExampleView { upload: Text, clue: Text, line: Text }
+
 data TemplateView {
   id: Text,
   pattern: Pattern,
   status: Text,
+  sightings: Int,
+  examples: List<ExampleView>,
   decided_by: Text?,
   decided_at: Moment?,
 }
@@ -33,6 +37,10 @@ fn view(id: Str, template: Template) -> TemplateView {
     id,
     pattern: template.pattern,
     status: template.status.name,
+    sightings: template.sightings,
+    examples: template.examples.map(example => {
+      ExampleView { upload: example.copy_id, clue: example.clue.name, line: example.line }
+    }),
     decided_by: template.decision?.curator,
     decided_at: template.decision?.at,
   }
@@ -56,7 +64,7 @@ fn propose(caller: Staff<Text>, request: Request, new: NewTemplate) -> Response 
       return http.json_of(200, view(id, known))
     }
 
-    (id, template) = (tx.new_id(), Template { pattern: new.pattern })
+    (id, template) = (tx.new_id(), Template { pattern: new.pattern, proposer: tx.user_id })
     state.templates.insert(id, template)
     http.json_of(201, view(id, template))
   })

@@ -6,7 +6,9 @@ import server/attachments
 import server/http { Request, Response, SignedIn }
 import server/saved_state { Tx }
 import server/verbs { Verbs }
+import ./learning { Suggestion }
 import ./paper_id { PaperId }
+import ./proposals
 import ./rechecks
 import ./stamps { Finding }
 import ./state { database, FileKind, PaperCopy, State }
@@ -30,7 +32,13 @@ data Receipt is Json { id: Text, paper: Text, sha256: Text }
 
 // All that's worked out about a copy before the change that saves it, since other writers wait for
 // that change.
-data Arrival { paper: PaperId, kind: FileKind, text: Transcript, finding: Finding }
+data Arrival {
+  paper: PaperId,
+  kind: FileKind,
+  text: Transcript,
+  finding: Finding,
+  suggestions: List<Suggestion>,
+}
 
 fn upload(
   caller: SignedIn<Text>,
@@ -53,11 +61,13 @@ fn upload(
 }
 
 fn study(state: State, paper: PaperId, kind: FileKind, text: Transcript) -> Arrival {
-  Arrival { paper, kind, text, finding: state.stamps().examine(text.lines()) }
+  (stamps, lines) = (state.stamps(), text.lines())
+  suggestions = learning.suggest(stamps.remaining_lines(lines))
+  Arrival { paper, kind, text, finding: stamps.examine(lines), suggestions }
 }
 
 fn save(edit state: State, edit tx: Tx, arrival: Arrival, file: attachments.File) -> Response {
-  Arrival { paper, kind, text, finding } = arrival
+  Arrival { paper, kind, text, finding, suggestions } = arrival
   row = PaperCopy {
     paper,
     file,
@@ -74,6 +84,7 @@ fn save(edit state: State, edit tx: Tx, arrival: Arrival, file: attachments.File
   state.copies.insert(id, row)
   state.texts.insert(id, text)
   state.findings.insert(id, finding)
+  for suggestion in suggestions { proposals.record(edit state, edit tx, id, suggestion) }
 
   // A curator may have decided something since the text was examined.
   if finding.edition != state.edition { rechecks.schedule(edit tx) }

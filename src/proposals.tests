@@ -1,0 +1,44 @@
+import server/scenarios { anonymous }
+import ./samples
+import ./scene { admin, downloaded, for_ann, for_bo, moths, send_copy, sign_up, with_server }
+
+test "a stamp is proposed once, gathers examples, and does nothing until it's confirmed"
+    with scenarios {
+  with_server(() => {
+    (ann, curator) = (sign_up("ann"), admin())
+    for i, page in [for_ann, for_bo, for_ann, for_bo] { _ = send_copy(ann, "{i}", [page, page]) }
+
+    waiting = curator.get("/templates")
+    expect waiting.int_at("templates.size") == 1
+      and waiting.text_at("templates.0.pattern") == downloaded
+    expect waiting.int_at("templates.0.sightings") == 4
+    expect waiting.int_at("templates.0.examples.size") == 3
+    expect waiting.text_at("templates.0.examples.0.line") == "Downloaded by Ann Lee on 3 May 2026"
+    expect anonymous().get(moths).int_at("versions.0.stamped_copies") == 0
+
+    _ = curator.post("/templates/{waiting.text_at("templates.0.id")}/confirm", "")
+    expect anonymous().get(moths).int_at("versions.0.stamped_copies") == 4
+  })
+}
+
+test "a rejected template isn't proposed again" with scenarios {
+  with_server(() => {
+    curator = admin()
+    _ = send_copy(curator, "a", [for_ann, for_ann])
+    _ = curator.post("/templates/{curator.get("/templates").text_at("templates.0.id")}/reject", "")
+    expect send_copy(curator, "b", [for_bo, for_bo]).status() == 201
+    expect curator.get("/templates").int_at("templates.size") == 0
+  })
+}
+
+test "a contributor has at most 10,000 proposals waiting" {
+  var state = State(), tx = saved_state.fake_tx("ann", Moment.epoch())
+  for i in 0..10_000 { record(edit state, edit tx, "c", suggestion(i)) }
+  expect record(edit state, edit tx, "c", suggestion(10_000)) fails error.Error { status: 403, .. }
+  record(edit state, edit tx, "c", suggestion(0))
+}
+
+fn suggestion(number: Int) -> Suggestion {
+  line = "Copy {number}"
+  Suggestion { pattern: samples.template(line, :proposed).pattern, clue: :repeated_margin, line }
+}
