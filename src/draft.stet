@@ -1,5 +1,6 @@
 // Guessing which parts of a line vary from reader to reader. The guesses know English wording, and
 // a wrong one only costs a curator a rejection.
+import diff
 import unicode
 import ./pattern { Pattern, Variable }
 import ./transcript
@@ -38,6 +39,26 @@ pub fn Draft.new(line: Str) -> Draft {
 fn Draft.push(edit self, take token: Token) {
   if token is :word(_) or @tokens.last() != token { @tokens.push(token) }
 }
+
+// Keeps what the two have in common, and puts a variable wherever they differ. Returns none if they
+// share less than a third of the longer one, and so are hardly the same stamp.
+pub fn Draft.merge(self, other: Draft) -> Draft? {
+  var merged = Draft { is_personal: @is_personal or other.is_personal }, shared = 0
+  for change in diff.items(@tokens, other.tokens) {
+    match change {
+      :same(at, _) => {
+        merged.push(@tokens[at])
+        shared += 1
+      }
+      :removed(_) | :added(_) => merged.push(:variable(:text))
+    }
+  }
+
+  is_alike = merged.word_count() > 0 and 3 * shared >= max(@tokens.size, other.tokens.size)
+  if is_alike { merged } else { none }
+}
+
+pub fn Draft.word_count(self) -> Int { @tokens.count(token => token is :word(_)) }
 
 // Returns none if the line has no fixed wording.
 pub fn Draft.pattern(self) -> Pattern? {

@@ -57,3 +57,21 @@ test "a line matches the pattern that's guessed from it" (words: List<Word>, res
   line = "Copy {sentence(words.first_items(50))} {rest.first_bytes(100)}"
   expect Draft(line).pattern() is some(guessed) and guessed.matches(Line(line))
 }
+
+fn merged(a: Str, b: Str) -> Text? {
+  Draft(a).merge(Draft(b))?.pattern().map(pattern => "{pattern}")
+}
+
+expect merged("Reader: Ann Lee", "Reader: Bo") == `Reader: {text}`
+
+expect merged("Ann Lee, personal copy 17", "Bo Chan, personal copy 204")
+  == `{text} personal copy {numeric}`
+
+expect merged("Reader: Ann Lee", "Moths fly at night.") is none
+expect merged("The moths flew off early.", "The copy is not yours.") is none
+
+test "two lines both match the pattern that's merged from them" (a: List<Word>, b: List<Word>) {
+  lines = ["Copy {sentence(a.first_items(30))}", "Copy {sentence(b.first_items(30))}"]
+  both = Draft(lines[0]).merge(Draft(lines[1])) else return
+  expect both.pattern() is some(guessed) and lines.all(line => guessed.matches(Line(line)))
+}

@@ -8,26 +8,103 @@ const margin_lines = 3
 const max_stamp_bytes = 400
 const max_suggestions = 20
 
-pub type Clue = repeated_margin
+// Copies that each have more lines of their own than this were extracted or laid out differently,
+// or are far apart as revisions. A line's being in only one then says little.
+const max_differences = 20
+
+pub type Clue = repeated_margin | differs_between_copies
 
 // A pattern, and a line that it was made from.
 pub data Suggestion { pattern: Pattern, clue: Clue, line: Text }
 
-// `lines` leaves out the stamps that are already confirmed.
-pub fn suggest(lines: [Line]) -> List<Suggestion> {
+// Looks at a new copy's margins, and compares it with `others` of the same paper. The lines leave
+// out the stamps that are already confirmed.
+pub fn suggest(lines: [Line], others: [List<Line>]) -> List<Suggestion> {
   var found = List<Suggestion>()
-  for line in repeated_in_margins(lines) {
-    guess = Draft(line.text)
+  sheet = Sheet(lines)
+  for other_lines in others {
+    other = Sheet(other_lines)
+    compare(edit found, sheet.suspects(other), other.suspects(sheet))
+  }
+
+  for guess, line in sheet.repeated {
     if guess.is_personal { add(edit found, guess, :repeated_margin, line) }
   }
 
   found
 }
 
+// A line that only one of two copies has. `stands_alone` says that it's worth suggesting even if
+// the other copy has nothing like it.
+data Suspect { line: Line, guess: Draft, stands_alone: Bool }
+
+fn compare(edit found: List<Suggestion>, ours: [Suspect], theirs: [Suspect]) {
+  for suspect in ours {
+    merges = theirs.filter_map(other => suspect.guess.merge(other.guess))
+    if merges.max_by(merged => merged.word_count()) is some(best) {
+      add(edit found, best, :differs_between_copies, suspect.line)
+    }
+  }
+
+  for suspect in ours + theirs {
+    if suspect.stands_alone {
+      add(edit found, suspect.guess, :differs_between_copies, suspect.line)
+    }
+  }
+}
+
 // An earlier suggestion that covers the line is the better one, so the line then adds nothing.
 fn add(edit found: List<Suggestion>, guess: Draft, clue: Clue, line: Line) {
   if found.size == max_suggestions or found.any(earlier => earlier.pattern.matches(line)) { return }
   if guess.pattern() is some(pattern) { found.push(Suggestion { pattern, clue, line: line.text }) }
+}
+
+// One copy's lines, arranged for comparing.
+type Sheet {
+  ink: Text,
+  distinct: Map<Text, Line>,  // by ink
+  margin_inks: Set<Text>,
+  repeated: Map<Draft, Line>,
+}
+
+fn Sheet.new(lines: [Line]) -> Sheet {
+  margins = in_margins(lines)
+  Sheet {
+    ink: lines.map(line => line.ink).join(""),
+    distinct: Map.of(lines, line => (line.ink, line)),
+    margin_inks: Set.of(margins.map(line => line.ink)),
+    repeated: repeated_lines(margins, count_pages(lines)),
+  }
+}
+
+fn Sheet.is_close_to(self, other: Sheet) -> Bool {
+  shared = @distinct.count((ink, _) => other.distinct.has(ink))
+  shared > 0 and max(@distinct.size, other.distinct.size) - shared <= max_differences
+}
+
+// Picks the lines that `other` lacks and that look like stamps, and not like corrections. A line in
+// the middle of a page only does if it has a reader's details.
+//
+// There are few: at most `max_differences`, or else the dozen that can repeat in the margins.
+fn Sheet.suspects(self, other: Sheet) -> List<Suspect> {
+  is_close = @is_close_to(other)
+  var found = List<Suspect>()
+  for ink, line in @distinct {
+    if other.distinct.has(ink) or line.text.size > max_stamp_bytes { continue }
+    is_in_margin = @margin_inks.has(ink)
+    if not (is_close or is_in_margin) { continue }
+
+    guess = Draft(line.text)
+    is_repeated = is_in_margin and @repeated.has(guess)
+    is_suspect = is_repeated or (is_close and (is_in_margin or guess.is_personal))
+    if not is_suspect or found.any(earlier => earlier.guess == guess) { continue }
+
+    stands_alone = guess.is_personal or (is_close and is_repeated)
+    found.push(Suspect { line, guess, stands_alone })
+  }
+
+  // The other copy may have the same words, broken into lines at other places.
+  found.filter(suspect => not other.ink.contains(suspect.line.ink))
 }
 
 fn in_margins(lines: [Line]) -> List<Line> {
@@ -44,11 +121,14 @@ fn in_margins(lines: [Line]) -> List<Line> {
 
 // Returns one of each line that's in the margins of several pages, and of at least half of them. It
 // may have other numbers on each, such as the page's.
-fn repeated_in_margins(lines: [Line]) -> List<Line> {
-  min_pages = max(2, count_pages(lines).ceil_div(2))
-  in_margins(lines).group_by(line => Draft(line.text)).filter_map((_, alike) => {
-    if count_pages(alike) >= min_pages { alike[0] } else { none }
-  })
+fn repeated_lines(margins: [Line], page_count: Int) -> Map<Draft, Line> {
+  min_pages = max(2, page_count.ceil_div(2))
+  var repeated = Map<Draft, Line>()
+  for guess, alike in margins.group_by(line => Draft(line.text)) {
+    if count_pages(alike) >= min_pages { repeated[guess] = alike[0] }
+  }
+
+  repeated
 }
 
 fn count_pages(lines: [Line]) -> Int { lines.chunks_by(line => line.page).size }

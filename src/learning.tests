@@ -1,16 +1,21 @@
 import ./transcript { Transcript }
 
+fn letter(index: Int) -> Text { "abcdefgh"[index..index + 1] }
+
 // A paper whose pages have eight lines of their own between a head and a foot, in which PAGE stands
 // for the page's number.
 fn paper(foot: Str, pages: Int = 3) -> List<Text> {
   List.filled_by(pages, page => {
-    body = List.filled_by(8, line => "Finding {page}.{line} is about moths.").join("\n")
+    body =
+      List.filled_by(8, line => "Finding {letter(page)}-{letter(line)} is about moths.").join("\n")
     "Journal of Moths 12 (2026) PAGE\n{body}\n{foot}".replace("PAGE", "{page + 1}")
   })
 }
 
-fn suggested(pages: [Text]) -> List<Text> {
-  suggest(Transcript { pages }.lines()).map(found => "{found.pattern}")
+fn suggested(pages: [Text], other: [Text] = []) -> List<Text> {
+  var others = List<List<Line>>()
+  if not other.is_empty() { others.push(Transcript { pages: other }.lines()) }
+  suggest(Transcript { pages }.lines(), others).map(found => "{found.pattern}")
 }
 
 const stamp = "Downloaded by Ann Lee on 3 May 2026"
@@ -23,4 +28,58 @@ test "a line isn't a repeated margin if it's on one page, on few, or in their mi
   expect suggested(paper(stamp, pages: 1)) == []
   expect suggested(paper(stamp, pages: 2) + paper("", pages: 3)) == []
   expect suggested(paper("{stamp}\nOne\nTwo\nThree")) == []
+}
+
+// The paper without a foot, with one of its lines replaced.
+fn edited(line: Str, replacement: Str) -> List<Text> {
+  paper("").map(page => page.replace(line, replacement))
+}
+
+const middle_line = "Finding b-e is about moths."
+const bottom_line = "Finding a-h is about moths."
+
+test "two readers' copies show which words vary, in any language" {
+  (ann, bo) = (paper("Persönliche Kopie für Ann Lee"), paper("Persönliche Kopie für Bo"))
+  expect suggested(ann) == []
+  expect suggested(ann, bo) == [`Persönliche Kopie für {text}`]
+}
+
+test "a comparison takes the place of a guess that would keep the reader's name" {
+  (ann, bo) = (paper("Ann Lee, saved 2026-05-03"), paper("Bo Chan, saved 2026-06-01"))
+  expect suggested(ann, bo) == [`{text} saved {numeric}`]
+}
+
+test "a stamp on one page is found by comparing" {
+  ann = edited(bottom_line, "{bottom_line}\nReader: Ann Lee")
+  expect suggested(ann, edited(bottom_line, "{bottom_line}\nReader: Bo")) == [`Reader: {text}`]
+}
+
+test "a clean copy shows the other's stamps, whichever comes first" {
+  for (stamped, source) in [
+    (edited(middle_line, "{middle_line}\n{stamp}"), `Downloaded by {text} on {numeric}`),
+    (paper("For personal use only."), "For personal use only."),
+  ] {
+    expect suggested(stamped) == []
+    expect suggested(stamped, paper("")) == [source] and suggested(paper(""), stamped) == [source]
+  }
+}
+
+test "a correction or a reflow suggests nothing" {
+  expect suggested(paper(""), paper("")) == []
+  expect suggested(edited(middle_line, "Finding b-e is about bats."), paper("")) == []
+  expect suggested(edited("moths.\nFinding", "moths. Finding"), paper("")) == []
+}
+
+test "margins are compared even when the rest is laid out differently" {
+  bo = paper("Kopie für Bo").map(page => page.replace("moths.\nFinding", "moths. Finding"))
+  expect suggested(paper("Kopie für Ann"), bo) == [`Kopie für {text}`]
+}
+
+test "one upload makes at most 20 suggestions" {
+  // None of these is part of another.
+  notes = List.filled_by(30, i => "y{"x".repeat(i + 1)}y 2026-05-03")
+  expect suggested(
+    edited(middle_line, notes[..15].join("\n")),
+    edited(middle_line, notes[15..].join("\n")),
+  ).size == 20
 }

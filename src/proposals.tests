@@ -42,3 +42,22 @@ fn suggestion(number: Int) -> Suggestion {
   line = "Copy {number}"
   Suggestion { pattern: samples.template(line, :proposed).pattern, clue: :repeated_margin, line }
 }
+
+test "a stamp is learned from two copies of one paper, and then applies to every paper"
+    with scenarios {
+  with_server(() => {
+    (ann, curator) = (sign_up("ann"), admin())
+    _ = send_copy(ann, "a", ["Moths fly.\nKopie für Ann Lee"])
+    _ = send_copy(ann, "b", ["Moths fly.\nKopie für Cy"], paper: "/papers/bats")
+    expect curator.get("/templates").int_at("templates.size") == 0
+
+    _ = send_copy(ann, "c", ["Moths fly.\nKopie für Bo"])
+    waiting = curator.get("/templates")
+    expect waiting.text_at("templates.0.pattern") == `Kopie für {text}`
+    expect waiting.text_at("templates.0.examples.0.clue") == "differs_between_copies"
+
+    _ = curator.post("/templates/{waiting.text_at("templates.0.id")}/confirm", "")
+    expect anonymous().get(moths).int_at("versions.0.stamped_copies") == 2
+    expect anonymous().get("/papers/bats").int_at("versions.0.stamped_copies") == 1
+  })
+}

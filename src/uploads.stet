@@ -62,8 +62,16 @@ fn upload(
 
 fn study(state: State, paper: PaperId, kind: FileKind, text: Transcript) -> Arrival {
   (stamps, lines) = (state.stamps(), text.lines())
-  suggestions = learning.suggest(stamps.remaining_lines(lines))
+  others =
+    copies_to_compare(state, paper).map(id => stamps.remaining_lines(state.text_of(id).lines()))
+  suggestions = learning.suggest(stamps.remaining_lines(lines), others)
   Arrival { paper, kind, text, finding: stamps.examine(lines), suggestions }
+}
+
+// The oldest copy and the two newest, so that an upload's cost doesn't grow with their number.
+fn copies_to_compare(state: State, paper: PaperId) -> List<Text> {
+  ids = state.copies.all_with_key(it => it.paper, paper).keys()
+  if ids.size <= 3 { ids } else { ids[..1] + ids.last_items(2) }
 }
 
 fn save(edit state: State, edit tx: Tx, arrival: Arrival, file: attachments.File) -> Response {
