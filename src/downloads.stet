@@ -8,8 +8,13 @@ import ./state { database, PaperCopy, State }
 import ./versions
 
 pub fn add_routes(edit router: http.Router<Text>) {
-  router.stream("GET /papers/:paper*/versions/:version/file", send_original)
   router.stream("GET /copies/:id/file", send_to_curator)
+
+  // Unlike a plain read, a stream can't go past its CPU limit, and a long text takes seconds to try
+  // against many templates. That's done in `database.read`, which gives other requests their turns.
+  router.with(http.Options { cpu: 30s }, group => {
+    group.stream("GET /papers/:paper*/versions/:version/file", send_original)
+  })
 }
 
 pub fn send_original(
