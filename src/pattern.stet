@@ -59,29 +59,99 @@ pub fn Variable.written(self) -> Text { "\{{@name}}" }
 // Two patterns have the same key if they differ only in spacing.
 pub fn Pattern.key(self) -> Text { ink_of(@source) }
 
+// What it means to match: the line's ink can be cut, in some way, into the opening and then each
+// variable and its fixed text, with nothing left over.
+pub spec fn Pattern.describes(self, line: Line) -> Bool {
+  appears_at(line.ink.bytes, @opening.bytes, 0) and fits(@parts, 0, line.ink.bytes, @opening.size)
+}
+
+// Whether the parts from `index` on fit the ink from `start` on.
+spec fn fits(parts: [Part], index: Int, ink: [u8], start: Int) -> Bool {
+  decreases parts.size - index
+
+  part = parts.get(index) else return start == ink.size
+  any end in start..=ink.size {
+    part.variable.stands_for(ink, start, end)
+      and appears_at(ink, part.fixed.bytes, end)
+      and fits(parts, index + 1, ink, end + part.fixed.size)
+  }
+}
+
+spec fn Variable.stands_for(self, ink: [u8], start: Int, end: Int) -> Bool {
+  self is :text or any at in 0..ink.size { start <= at < end and ink[at] is '0'..='9' }
+}
+
 // Whether the whole line matches, spacing aside.
 //
 // A variable can always stand for more, so taking each fixed text at its first occurrence misses no
 // match. There's no backtracking for a contributor's text to exploit.
 pub fn Pattern.matches(self, line: Line) -> Bool {
+  claim result == @describes(line)
+  claim never panics
+  claim terminates
+
   ink = line.ink.bytes
   if not ink.starts_with(@opening) { return false }
 
   var at = @opening.size
-  for index, part in @parts {
-    from = part.variable.earliest_end(ink, at) else return false
-    if index == @parts.size - 1 { return ink[from..].ends_with(part.fixed) }
-    skipped = ink[from..].find_bytes(part.fixed) else return false
-    at = from + skipped + part.fixed.size
+  for index in 0..@parts.size {
+    invariant 0 <= at <= ink.size
+    invariant fits(@parts, index, ink, at) == fits(@parts, 0, ink, @opening.size)
+
+    at = pass_part(@parts, index, ink, at) else return false
   }
 
   at == ink.size
 }
 
+// Returns where the part that begins at `start` should end, or none if it can't be there.
+fn pass_part(parts: [Part], index: Size, ink: [u8], start: Size) -> Size? {
+  proved require index < parts.size and start <= ink.size
+  claim if result is some(next) { next <= ink.size }
+  claim fits(parts, index, ink, start)
+    == (result is some(next) and fits(parts, index + 1, ink, next))
+
+  Part { variable, fixed } = parts[index]
+  from = try variable.earliest_end(ink, start)
+  if index == parts.size - 1 {
+    return if ink[from..].ends_with(fixed) { ink.size } else { none }
+  }
+
+  next = (try find_from(ink, fixed, from)) + fixed.size
+  prove every later in next..=ink.size {
+    if fits(parts, index + 1, ink, later) { fits(parts, index + 1, ink, next) }
+  } by {
+    can_start_earlier(parts, index + 1, ink, next, later)
+  }
+
+  next
+}
+
+proof fn can_start_earlier(parts: [Part], index: Int, ink: [u8], earlier: Int, later: Int) {
+  require 0 <= index < parts.size, earlier <= later
+  claim if fits(parts, index, ink, later) { fits(parts, index, ink, earlier) }
+}
+
 // Where the shortest text ends that begins at `start` and that this variable can stand for.
-fn Variable.earliest_end(self, ink: [u8], start: Int) -> Int? {
+fn Variable.earliest_end(self, ink: [u8], start: Size) -> Size? {
+  proved require start <= ink.size
+  claim if result is some(first) { start <= first <= ink.size }
+  claim every end in start..=ink.size {
+    @stands_for(ink, start, end) == (result is some(first) and first <= end)
+  }
+
   match self {
     :text => start
     :numeric => start + (try ink[start..].find_where(byte => byte.is_digit())) + 1
   }
+}
+
+fn find_from(ink: [u8], fixed: [u8], from: Size) -> Size? {
+  proved require from <= ink.size
+  claim if result is some(first) { from <= first and appears_at(ink, fixed, first) }
+  claim every at in from..=ink.size {
+    if appears_at(ink, fixed, at) { result is some(first) and first <= at }
+  }
+
+  from + (try ink[from..].find_bytes(fixed))
 }
