@@ -24,12 +24,25 @@ pub fn send_original(
   paper: http.WithSlashes,
   version: Str,
 ) {
+  claim before attachments.send(_, _, file, _, _, _) {
+    any clean_original(_, _, _) returned original { original.file == file }
+  }
+
   id = paper_id.from_path(paper)
   row = database.read(request, state => clean_original(state, id, version))
   send(request, row, edit out)
 }
 
 fn clean_original(state: State, paper: PaperId, version_id: Str) -> PaperCopy {
+  // No line of the copy's text matches any confirmed template.
+  claim if succeeds {
+    any id: Text {
+      state.copies.row(id) == some(result)
+        and state.texts.row(id) is some(text)
+        and every line in text.lines() { not state.has_confirmed(line) }
+    }
+  }
+
   all = versions.of_paper(state, paper)
   version = all.first_where(version => version.id == version_id) else fail error.not_found()
   copy_id = version.original()

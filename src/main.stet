@@ -20,6 +20,10 @@ import ./state { database }
 import ./templates
 import ./uploads
 
+// A stored file only leaves by the route that checks it for stamps, or by the one for curators.
+claim never uses attachments.send except [downloads.send_original, downloads.send_to_curator]
+claim never uses attachments.show
+
 fn add_routes(edit router: http.Router<Text>) {
   accounts.add_routes(edit router)
   uploads.add_routes(edit router)

@@ -17,7 +17,15 @@ pub type Finding {
 
 pub Finding is store.Row
 
-pub fn Stamps.is_stamp(self, line: Line) -> Bool { @template_of(line) is not none }
+pub spec fn Stamps.describe(self, line: Line) -> Bool {
+  any entry in @confirmed { entry.1.describes(line) }
+}
+
+pub fn Stamps.is_stamp(self, line: Line) -> Bool {
+  claim result == @describe(line)
+
+  @template_of(line) is not none
+}
 
 // Returns the id of the first template that the line matches.
 pub fn Stamps.template_of(self, line: Line) -> Text? {
@@ -26,10 +34,16 @@ pub fn Stamps.template_of(self, line: Line) -> Text? {
 }
 
 pub fn Stamps.remaining_lines(self, lines: [Line]) -> List<Line> {
+  claim result == lines.filter(line => not @describe(line))
+
   lines.filter(line => not @is_stamp(line))
 }
 
 pub fn Stamps.examine(self, lines: [Line]) -> Finding {
+  claim result.edition == @edition
+  claim result.is_stamped == any line in lines { @describe(line) }
+  claim result.version == fingerprint(lines.filter(line => not @describe(line)))
+
   remaining = @remaining_lines(lines)
   Finding {
     edition: @edition,

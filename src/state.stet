@@ -7,7 +7,7 @@ import ./paper_id { PaperId }
 import ./pattern { Pattern }
 import ./roles
 import ./stamps { Finding, Stamps }
-import ./transcript { Transcript }
+import ./transcript { Line, Transcript }
 
 // A download is never named as its contributor named it, since that name may be a reader's.
 pub table FileKind | media_type: Str            | file_name: Str {
@@ -93,7 +93,19 @@ pub const database = saved_state.Database<State>.new()
 
 pub fn State.new() -> State { State {} }
 
+// Whether the line matches a template that's confirmed in the table itself, whatever its index
+// says.
+pub spec fn State.has_confirmed(self, line: Line) -> Bool {
+  any id: Text {
+    @templates.row(id) is some(template)
+      and template.status is :confirmed
+      and template.pattern.describes(line)
+  }
+}
+
 pub fn State.stamps(self) -> Stamps {
+  claim every line: Line { result.describe(line) == @has_confirmed(line) }
+
   rows = @templates.all_with_key(it => it.status, Status.confirmed.name).to_list()
   Stamps { edition: @edition, confirmed: rows.map(((id, template)) => (id, template.pattern)) }
 }

@@ -19,6 +19,15 @@ pub fn of_paper(state: State, paper: PaperId) -> List<Version> {
 }
 
 fn group(members: [Member]) -> List<Version> {
+  // Copies are together only if their findings agree, and no copy is left out.
+  claim every version in result {
+    every member in version.members { members.has(member) and member.finding.version == version.id }
+  }
+
+  claim every member in members {
+    any version in result { version.members.has(member) }
+  }
+
   members
     .group_by(member => member.finding.version)
     .map((id, same) => Version { id, members: same })
@@ -27,5 +36,10 @@ fn group(members: [Member]) -> List<Version> {
 // The copy that readers get. It's the oldest clean one, so that nobody can displace it by sending
 // another file with the same text.
 pub fn Version.original(self) -> Text? {
+  claim (result is none) == every member in @members { member.finding.is_stamped }
+  claim if result is some(id) {
+    any member in @members { member.copy_id == id and not member.finding.is_stamped }
+  }
+
   @members.first_where(member => not member.finding.is_stamped)?.copy_id
 }
