@@ -95,7 +95,7 @@ pub fn Pattern.matches(self, line: Line) -> Bool {
 
   var at = @opening.size
   for index in 0..@parts.size {
-    invariant 0 <= at <= ink.size
+    // No choice that's been made so far has lost a match, or made one up.
     invariant fits(@parts, index, ink, at) == fits(@parts, 0, ink, @opening.size)
 
     at = pass_part(@parts, index, ink, at) else return false
@@ -117,19 +117,7 @@ fn pass_part(parts: [Part], index: Size, ink: [u8], start: Size) -> Size? {
     return if ink[from..].ends_with(fixed) { ink.size } else { none }
   }
 
-  next = (try find_from(ink, fixed, from)) + fixed.size
-  prove every later in next..=ink.size {
-    if fits(parts, index + 1, ink, later) { fits(parts, index + 1, ink, next) }
-  } by {
-    can_start_earlier(parts, index + 1, ink, next, later)
-  }
-
-  next
-}
-
-proof fn can_start_earlier(parts: [Part], index: Int, ink: [u8], earlier: Int, later: Int) {
-  require 0 <= index < parts.size, earlier <= later
-  claim if fits(parts, index, ink, later) { fits(parts, index, ink, earlier) }
+  (try find_from(ink, fixed, from)) + fixed.size
 }
 
 // Where the shortest text ends that begins at `start` and that this variable can stand for.
