@@ -21,3 +21,24 @@
 5. Only a curator decides what is a stamp. A proposal changes nothing for readers.
 6. Only curators see the stamp lines that were found, since those name people.
 7. An upload that was acknowledged isn't lost, and sending it again doesn't store it twice.
+
+## Other rules
+- A paper's id has 1 to 300 ASCII characters and no spaces, and its case is ignored. Copies of
+  different papers are never grouped.
+- An upload may have 64 MiB, of which `pages` may be 4 MiB and 200,000 lines. Past that it gets 413.
+- An empty file is refused. So is a copy with no text, since it would pass for clean.
+- A file belongs to one paper and has one text. Sending it with another of either gets 409.
+- A paper may have 1,000 copies, and 1,000 templates may be confirmed. Past that it's 409.
+- A contributor may store 50 GiB in 100,000 files and 10 GiB of text, and have caused 10,000 proposals
+  that are still waiting. An upload past one of those is refused.
+- An upload makes at most 20 proposals, from lines of up to 400 bytes. A rejected template isn't
+  proposed again, and patterns that differ only in spacing are one template.
+- A pattern has up to 1,000 bytes, and needs a letter outside its variables.
+- Spacing is Unicode's white space, U+200B and U+FEFF. Hyphens, ligatures and case all count as text.
+- Copies whose only text is stamps form one version, which has no original.
+- A version's id changes only when a decision changes which of its lines are stamps.
+- A download that has begun isn't cut off by a confirmation. It's named paper.pdf, or paper if it
+  isn't a PDF, and never by its contributor's name for it.
+- Removing a copy leaves the example lines that it gave to templates, and it can be uploaded again.
+- An example's `upload` is the copy whose arrival led to it. The line may be from a copy that it was
+  compared with.
