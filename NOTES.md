@@ -10,6 +10,7 @@
   disagree about each. So "1 23" and "12 3" count as the same text.
 - **Is a stamp always a whole line?** It's taken to be. One that wraps needs a template for each of
   its lines, and one that an extractor joins to the end of a line of the paper isn't recognized.
+  If the paper's words are joined to a stamp where its template has a variable, they're set aside too.
 
 ## Rules that must always hold
 1. A reader is never given a copy that has a line matching a confirmed template, from the moment

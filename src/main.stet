@@ -20,7 +20,7 @@ import ./state { database }
 import ./templates
 import ./uploads
 
-// A stored file only leaves by the route that checks it for stamps, or by the one for curators.
+// Uploads are only sent by the route that checks them for stamps, and by the one for curators.
 claim never uses attachments.send except [downloads.send_original, downloads.send_to_curator]
 claim never uses attachments.show
 
