@@ -1,98 +1,260 @@
 // Runs the server beside a plain model of SPEC.md, which calls none of the server's code.
-import server/scenarios { anonymous, kill, start, wait }
-import ./scene { admin, moths, send_copy, with_server }
+import codec
+import sha256
+import server/scenarios { TestClient, anonymous, kill, power_loss, start, wait }
+import ./scene { admin, send_copy, with_server }
 
-// Texts of one revision differ only in spacing.
-table Body  | revision: Int | text: Str {
-  first     | 1             | "We caught 12 moths.\nThe end."
-  reflowed  | 1             | "We  caught\r\n12 moths. The end. "
-  corrected | 2             | "We caught 13 moths.\nThe end."
+table Paper | path: Str {
+  moths     | "/papers/10.1000%2Fmoths"
+  sequel    | "/papers/10.1000%2Fmoths2"
 }
 
-table Publisher | pattern: Str                        | wording: Str {
-  wiley         | `Downloaded by {text} on {numeric}` | "Downloaded by READER on 3 May 2026"
-  ieee          | `Licensed to {text}.`               | "Licensed to READER."
+// A copy may have a gap at each bar. The last piece only looks like a stamp.
+table Revision | pieces: Str {
+  first        | "We caught|12|moths.|Downloaded by millions on Sunday"
+  corrected    | "We caught|13|moths.|Downloaded by millions on Sunday"
+  capitalized  | "We caught|12|Moths.|Downloaded by millions on Sunday"
+  reordered    | "12|moths.|We caught|Downloaded by millions on Sunday"
+  shortened    | "We caught|12|moths.|"
 }
 
-type Reader = ann | bo
+table Publisher | wording: Str {
+  wiley         | "Downloaded by READER on 3 May 2026"
+  ieee          | "Licensed to READER."
+  springer      | `READER: persönliche Kopie {17}`
+}
+
+table Reader | full_name: Str {
+  ann        | "Ann"
+  zoe        | "Zoë Monk"
+}
+
 data Stamp { publisher: Publisher, reader: Reader }
-data Sent { body: Body, stamp: Stamp? }
+
+// `ieee_for_ann` overlaps `ieee`, and `lower_case` matches no line.
+table Template | pattern: Str {
+  wiley        | `Downloaded by {text} on {numeric}`
+  ieee         | `Licensed to {text}.`
+  ieee_for_ann | `Licensed to Ann.`
+  springer     | `{text}: persönliche Kopie {{{numeric}}`
+  lower_case   | `licensed to {text}.`
+}
+
+table covers(template: Template, publisher: Publisher, reader: Reader) -> Bool {
+  :wiley        | :wiley    | _    => true
+  :ieee         | :ieee     | _    => true
+  :ieee_for_ann | :ieee     | :ann => true
+  :springer     | :springer | _    => true
+  _             | _         | _    => false
+}
+
+table Spacing | text: Str {
+  nothing     | ""
+  space       | " "
+  unusual     | "\t\u{a0}\u{200b}\u{3000}"
+}
+
+// The model's texts have a bar between pages.
+table Break | text: Str {
+  unix      | "\n"
+  windows   | "\r\n"
+  form_feed | "\u{c}"
+  unicode   | "\u{2028}"
+  page      | "|"
+}
+
+// A stamp is a line of its own, with that spacing between its words.
+type Gap = spacing(Spacing) | line_break(Break) | stamp(Stamp, Break, Spacing)
+
+// `gaps` go before, between and after the revision's pieces.
+type Gaps = List<Gap> where it.size <= 5
+data Sent { paper: Paper, revision: Revision, gaps: Gaps }
 data Stored { id: Text, file: Text, sent: Sent }
 
-type Step = upload(Sent) | confirm(Publisher) | reject(Publisher) | remove_oldest | pause | restart
+fn Stamp.text(self) -> Text { @publisher.wording.replace("READER", @reader.full_name) }
 
-type Model { copies: List<Stored> = [], confirmed: List<Publisher> = [] }
+// Puts the copy's text together, with `write` saying what stands in each gap.
+fn Sent.written(self, write: fn(Gap) -> Text) -> Text {
+  var text = ""
+  for at, piece in "{@revision.pieces}|".split('|').list() {
+    if @gaps.get(at) is some(gap) { text += write(gap) }
+    text += piece
+  }
+
+  text
+}
 
 fn Sent.pages(self) -> List<Text> {
-  stamp = @stamp else return [@body.text]
-  [@body.text, stamp.publisher.wording.replace("READER", stamp.reader.name)]
+  text = @written(gap => match gap {
+    :spacing(spacing) => spacing.text
+    :line_break(edge) => edge.text
+    :stamp(stamp, edge, spacing) => edge.text + stamp.text().replace(" ", spacing.text) + edge.text
+  })
+
+  text.split('|').map(page => "{page}")
+}
+
+type Model { copies: List<Stored> = [], confirmed: List<Template> = [], seen_ids: List<Text> = [] }
+
+fn Model.is_confirmed(self, stamp: Stamp) -> Bool {
+  @confirmed.any(template => covers(template, stamp.publisher, stamp.reader))
 }
 
 fn Model.is_stamped(self, sent: Sent) -> Bool {
-  sent.stamp is some(stamp) and @confirmed.has(stamp.publisher)
+  sent.gaps.any(gap => gap is :stamp(stamp, _, _) and @is_confirmed(stamp))
 }
 
-fn Model.what_remains(self, sent: Sent) -> (Int, Stamp?) {
-  (sent.body.revision, if @is_stamped(sent) { none } else { sent.stamp })
+fn Model.version_id(self, sent: Sent) -> Text {
+  remaining = sent.written(gap => {
+    if gap is :stamp(stamp, _, _) and not @is_confirmed(stamp) { stamp.text() } else { "" }
+  })
+
+  hash(remaining.replace(" ", ""))
 }
 
-fn Model.expect_same_as_server(self) {
-  paper = anonymous().get(moths)
-  if @copies.is_empty() {
-    expect paper.status() == 404
+fn hash(text: Str) -> Text { codec.hex(sha256.sha256(text)) }
+
+fn Model.copies_of(self, paper: Paper) -> List<Stored> {
+  @copies.filter(stored => stored.sent.paper == paper)
+}
+
+fn Model.expect_listing(self, paper: Paper) {
+  listing = anonymous().get(paper.path)
+  groups = @copies_of(paper).group_by(stored => @version_id(stored.sent))
+  if groups.is_empty() {
+    expect listing.status() == 404
     return
   }
 
-  var texts = List<(Int, Stamp?)>()
-  for stored in @copies { _ = texts.push_unique(@what_remains(stored.sent)) }
-  expect paper.int_at("versions.size") == texts.size
-
-  for i, text in texts {
-    group = @copies.filter(stored => @what_remains(stored.sent) == text)
+  expect listing.int_at("versions.size") == groups.size
+  for i, MapEntry { key: id, value: group } in groups.entry_list() {
     clean = group.filter(stored => not @is_stamped(stored.sent))
-    expect paper.int_at("versions.{i}.copies") == group.size
-    expect paper.int_at("versions.{i}.stamped_copies") == group.size - clean.size
-
-    download = anonymous().get("{moths}/versions/{paper.text_at("versions.{i}.id")}/file")
+    expect listing.text_at("versions.{i}.id") == id
+    expect listing.int_at("versions.{i}.copies") == group.size
+    expect listing.int_at("versions.{i}.stamped_copies") == group.size - clean.size
     match clean.first() {
-      some(original) => expect download.body == original.file
-      none => expect download.text_at("error") == "no_clean_copy"
+      some(oldest) => expect listing.text_at("versions.{i}.original.sha256") == hash(oldest.file)
+      none => expect listing.json_at("versions.{i}.original") == "null"
     }
   }
 }
 
-test "after every step, readers get what the model says" (steps: List<Step>) with scenarios {
-  set_time_limit(5m)
+// Tries every link that there has ever been, including the other paper's.
+fn Model.expect_downloads(self, paper: Paper) {
+  for id in @seen_ids {
+    download = anonymous().get("{paper.path}/versions/{id}/file")
+    group = @copies_of(paper).filter(stored => @version_id(stored.sent) == id)
+    if group.first_where(stored => not @is_stamped(stored.sent)) is some(oldest) {
+      expect download.body == oldest.file
+    } else {
+      expect download.text_at("error")
+        == if group.is_empty() { "not_found" } else { "no_clean_copy" }
+    }
+  }
+}
+
+fn Model.expect_same_as_server(edit self) {
+  for id in @copies.map(stored => @version_id(stored.sent)) { _ = @seen_ids.push_unique(id) }
+  for paper in Paper.all {
+    @expect_listing(paper)
+    @expect_downloads(paper)
+  }
+}
+
+type Step =
+  | upload(Sent)
+  | upload_like(nth: u8, gaps: Gaps)  // another copy of a stored one's paper and revision
+  | send_again(nth: u8)
+  | remove(nth: u8)
+  | propose(Template)
+  | confirm(Template)
+  | reject(Template)
+  | pause
+  | restart
+  | lose_power
+
+fn Model.upload(edit self, curator: TestClient, file: Text, sent: Sent) {
+  reply = send_copy(curator, file, sent.pages(), sent.paper.path)
+  expect reply.status() == 201
+  @copies.push(Stored { id: reply.text_at("id"), file, sent })
+}
+
+fn Model.position(self, nth: u8) -> Int? {
+  if @copies.is_empty() { none } else { Int(nth) % @copies.size }
+}
+
+fn Model.take_step(edit self, curator: TestClient, file: Text, step: Step) {
+  match step {
+    :upload(sent) => @upload(curator, file, sent)
+    :upload_like(nth, gaps) => {
+      like = @copies[@position(nth) else return].sent
+      @upload(curator, file, Sent { ..like, gaps })
+    }
+    :send_again(nth) => {
+      stored = @copies[@position(nth) else return]
+      reply = send_copy(curator, stored.file, stored.sent.pages(), stored.sent.paper.path)
+      expect reply.status() == 200 and reply.text_at("id") == stored.id
+    }
+    :remove(nth) => {
+      removed = @copies.remove(@position(nth) else return)
+      expect curator.delete("/copies/{removed.id}").status() == 204
+    }
+    :propose(template) => _ = scene.propose(curator, template.pattern)
+    :confirm(template) => {
+      _ = scene.confirm(curator, template.pattern)
+      @confirmed.push(template)
+    }
+    :reject(template) => {
+      id = scene.propose(curator, template.pattern).text_at("id")
+      expect curator.post("/templates/{id}/reject", "").status() == 200
+      @confirmed.retain(other => other != template)
+    }
+    :pause => wait(2s)
+    :restart => {
+      kill()
+      start([])
+    }
+    :lose_power => {
+      power_loss()
+      start([])
+    }
+  }
+}
+
+fn play(steps: [Step]) {
   with_server(() => {
     curator = admin()
     var model = Model {}
     for number, step in steps {
-      match step {
-        :upload(sent) => {
-          file = "file {number}"
-          id = send_copy(curator, file, sent.pages()).text_at("id")
-          model.copies.push(Stored { id, file, sent })
-        }
-        :confirm(publisher) => {
-          _ = scene.confirm(curator, publisher.pattern)
-          model.confirmed.push(publisher)
-        }
-        :reject(publisher) => {
-          id = scene.propose(curator, publisher.pattern).text_at("id")
-          expect curator.post("/templates/{id}/reject", "").status() == 200
-          model.confirmed.retain(other => other != publisher)
-        }
-        :remove_oldest => if not model.copies.is_empty() {
-          expect curator.delete("/copies/{model.copies.remove(0).id}").status() == 204
-        }
-        :pause => wait(2s)
-        :restart => {
-          kill()
-          start([])
-        }
-      }
-
+      model.take_step(curator, "file {number}", step)
       model.expect_same_as_server()
     }
   })
+}
+
+// Each run begins with some copies and templates, so that even a few steps have something to
+// change.
+test "after every step, readers get what the model says" (
+  sent: [Sent; 3],
+  confirmed: [Template; 2],
+  steps: List<Step>,
+) with scenarios {
+  set_time_limit(5m)
+  play(sent.map(each => Step.upload(each)) + confirmed.map(each => Step.confirm(each)) + steps)
+}
+
+test "a stamp that two templates match is held back until both are rejected" with scenarios {
+  stamp = Gap.stamp(Stamp { publisher: :ieee, reader: :ann }, :windows, :unusual)
+  play([
+    :upload(Sent { paper: :moths, revision: :first, gaps: [:spacing(:space), stamp, stamp] }),
+    :upload(Sent { paper: :sequel, revision: :first, gaps: [] }),
+    :confirm(:ieee),
+    :confirm(:ieee_for_ann),
+    :pause,
+    :reject(:ieee),
+    :upload_like(nth: 0, gaps: [:line_break(:page)]),
+    :upload_like(nth: 0, gaps: []),
+    :remove(nth: 2),
+    :reject(:ieee_for_ann),
+  ])
 }
