@@ -39,7 +39,7 @@ fn clean_original(state: State, paper: PaperId, version_id: Str) -> PaperCopy {
     any id: Text {
       state.copies.row(id) == some(result)
         and state.texts.row(id) is some(text)
-        and every line in text.lines() { not state.has_confirmed(line) }
+        and every ink in text.inks() { not state.has_confirmed(ink) }
     }
   }
 

@@ -61,8 +61,8 @@ pub fn Pattern.key(self) -> Text { ink_of(@source) }
 
 // What it means to match: the line's ink can be cut, in some way, into the opening and then each
 // variable and its fixed text, with nothing left over.
-pub spec fn Pattern.describes(self, line: Line) -> Bool {
-  appears_at(line.ink.bytes, @opening.bytes, 0) and fits(@parts, 0, line.ink.bytes, @opening.size)
+pub spec fn Pattern.describes(self, ink: [u8]) -> Bool {
+  appears_at(ink, @opening.bytes, 0) and fits(@parts, 0, ink, @opening.size)
 }
 
 // Whether the parts from `index` on fit the ink from `start` on.
@@ -86,7 +86,7 @@ spec fn Variable.stands_for(self, ink: [u8], start: Int, end: Int) -> Bool {
 // A variable can always stand for more, so taking each fixed text at its first occurrence misses no
 // match. There's no backtracking for a contributor's text to exploit.
 pub fn Pattern.matches(self, line: Line) -> Bool {
-  claim result == @describes(line)
+  claim result == @describes(line.ink)
   claim never panics
   claim terminates
 

@@ -3,7 +3,7 @@ import codec
 import sha256
 import server/store
 import ./pattern { Pattern }
-import ./transcript { Line }
+import ./transcript { inks_of, Line }
 
 // The confirmed templates' ids and patterns. Each change to that set has a new `edition`.
 pub data Stamps { edition: Int, confirmed: List<(Text, Pattern)> }
@@ -17,12 +17,17 @@ pub type Finding {
 
 pub Finding is store.Row
 
-pub spec fn Stamps.describe(self, line: Line) -> Bool {
-  any entry in @confirmed { entry.1.describes(line) }
+pub spec fn Stamps.describe(self, ink: [u8]) -> Bool {
+  any entry in @confirmed { entry.1.describes(ink) }
+}
+
+// The id of the version that's made of these lines, wherever they were broken.
+pub spec fn version_id(inks: [[u8]]) -> Text {
+  codec.hex_of(sha256.sha256_of(inks.flat_map(ink => ink)))
 }
 
 pub fn Stamps.is_stamp(self, line: Line) -> Bool {
-  claim result == @describe(line)
+  claim result == @describe(line.ink)
 
   @template_of(line) is not none
 }
@@ -34,15 +39,15 @@ pub fn Stamps.template_of(self, line: Line) -> Text? {
 }
 
 pub fn Stamps.remaining_lines(self, lines: [Line]) -> List<Line> {
-  claim result == lines.filter(line => not @describe(line))
+  claim inks_of(result) == inks_of(lines).filter(ink => not @describe(ink))
 
   lines.filter(line => not @is_stamp(line))
 }
 
 pub fn Stamps.examine(self, lines: [Line]) -> Finding {
   claim result.edition == @edition
-  claim result.is_stamped == any line in lines { @describe(line) }
-  claim result.version == fingerprint(lines.filter(line => not @describe(line)))
+  claim result.is_stamped == any ink in inks_of(lines) { @describe(ink) }
+  claim result.version == version_id(inks_of(lines).filter(ink => not @describe(ink)))
 
   remaining = @remaining_lines(lines)
   Finding {
@@ -53,5 +58,12 @@ pub fn Stamps.examine(self, lines: [Line]) -> Finding {
 }
 
 fn fingerprint(lines: [Line]) -> Text {
-  codec.hex(sha256.sha256(lines.map(line => line.ink).join("")))
+  claim result == version_id(inks_of(lines))
+
+  inks = lines.map(line => line.ink)
+  proof joins_end_to_end(inks_of(lines))
+  prove inks.map(ink => ink.bytes) == inks_of(lines)
+  codec.hex(sha256.sha256(inks.join("")))
 }
+
+proof fn joins_end_to_end(inks: [[u8]]) { claim inks.join("") == inks.flat_map(ink => ink) }

@@ -95,16 +95,16 @@ pub fn State.new() -> State { State {} }
 
 // Whether the line matches a template that's confirmed in the table itself, whatever its index
 // says.
-pub spec fn State.has_confirmed(self, line: Line) -> Bool {
+pub spec fn State.has_confirmed(self, ink: [u8]) -> Bool {
   any id: Text {
     @templates.row(id) is some(template)
       and template.status is :confirmed
-      and template.pattern.describes(line)
+      and template.pattern.describes(ink)
   }
 }
 
 pub fn State.stamps(self) -> Stamps {
-  claim every line: Line { result.describe(line) == @has_confirmed(line) }
+  claim every ink: [u8] { result.describe(ink) == @has_confirmed(ink) }
 
   rows = @templates.all_with_key(it => it.status, Status.confirmed.name).to_list()
   Stamps { edition: @edition, confirmed: rows.map(((id, template)) => (id, template.pattern)) }

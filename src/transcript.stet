@@ -1,5 +1,6 @@
 // A copy's extracted text, and what counts as a line and as spacing in it.
 import unicode
+import ./wording { ends_line, ink_in, inks_on, is_blank, visible }
 
 // The text exactly as its contributor sent it.
 pub data Transcript { pages: List<Text> }
@@ -16,16 +17,59 @@ pub fn Line.new(text: Str, page: Size = 0) -> Line { Line { page, text, ink: ink
 
 pub fn Transcript.size(self) -> Size { @pages.sum(page => page.size) }
 
+// The ink of each line that isn't blank. Claims about a copy's text start from this.
+pub spec fn Transcript.inks(self) -> [[u8]] { @pages.flat_map(page => inks_on(page)) }
+
+pub spec fn inks_of(lines: [Line]) -> [[u8]] { lines.map(line => line.ink.bytes) }
+
 pub fn Transcript.lines(self) -> List<Line> {
+  claim inks_of(result) == @inks()
+
   var lines = List<Line>()
   for number, page in @pages {
-    for text in unicode.split_where(page, is_line_break) {
-      line = Line(text, number)
-      if not line.ink.is_empty() { lines.push(line) }
-    }
+    invariant inks_of(lines) == @pages[..number].flat_map(done => inks_on(done))
+
+    add_lines(edit lines, page, number)
   }
 
   lines
+}
+
+fn add_lines(edit lines: List<Line>, page: Str, number: Size) {
+  claim inks_of(lines) == inks_of(old lines) + inks_on(page)
+
+  var rest = page
+  loop {
+    invariant inks_of(lines) + inks_on(rest) == inks_of(old lines) + inks_on(page)
+
+    (text, after) = cut_line(rest)
+    line = Line(text, number)
+    if not line.ink.is_empty() { lines.push(line) }
+    rest = after else return
+  }
+}
+
+// Returns the first line, and what follows its line break if it has one.
+fn cut_line(text: Str) -> (Str, Str?) {
+  claim utf8_chars(text).split_where(ends_line)
+    == [utf8_chars(result.0)]
+      + if result.1 is some(rest) { utf8_chars(rest).split_where(ends_line) } else { [] }
+
+  var at = 0
+  for char in text.chars {
+    invariant 0 <= at <= text.size and text.is_boundary(at) and text.bytes[at..] == _rest
+    invariant every code in utf8_chars(text.bytes[..at]) { not ends_line(code) }
+
+    next = at + char.utf8_size()
+    proof utf8_chars_cut(text, at)
+    proof utf8_chars_cut(text, next)
+    prove utf8_chars(text.bytes[at..]) == [Int(char)] + utf8_chars(text.bytes[next..])
+    prove utf8_chars(text.bytes[..next]) == utf8_chars(text.bytes[..at]) + [Int(char)]
+    if is_line_break(char) { return (text[..at], text[next..]) }
+    at = next
+  }
+
+  (text, none)
 }
 
 // Counts blank lines too.
@@ -43,8 +87,13 @@ pub fn Transcript.line_count(self) -> Int {
 }
 
 pub fn ink_of(text: Str) -> Text {
+  claim utf8_chars(result) == visible(utf8_chars(text))
+  claim result == ink_in(utf8_chars(text)) by { unicode.utf8_round_trips_text(result) }
+
   var ink = ""
   for char in text.chars {
+    invariant utf8_chars(ink) + visible(utf8_chars(_rest)) == visible(utf8_chars(text))
+
     if not is_spacing(char) { ink.push_char(char) }
   }
 
@@ -52,8 +101,14 @@ pub fn ink_of(text: Str) -> Text {
 }
 
 // Unicode's white space, and its two spaces of no width.
-pub fn is_spacing(char: Char) -> Bool { char.is_space() or char is '\u{200b}' | '\u{feff}' }
+pub fn is_spacing(char: Char) -> Bool {
+  claim result == is_blank(Int(char))
+
+  char.is_space() or char is '\u{200b}' | '\u{feff}'
+}
 
 pub fn is_line_break(char: Char) -> Bool {
+  claim result == ends_line(Int(char))
+
   char is '\n' | '\u{b}' | '\u{c}' | '\r' | '\u{85}' | '\u{2028}' | '\u{2029}'
 }
