@@ -1,5 +1,8 @@
 // The wording of a stamp, such as "Downloaded by {text} on {numeric}", and the lines that match it.
+part proofs/pattern
+
 import unicode
+import ./wording { visible }
 import ./transcript { ink_of, Line }
 
 pub const max_bytes = 1_000
@@ -13,6 +16,27 @@ data Part { variable: Variable, fixed: Text }
 
 pub type Pattern { source: Text, opening: Text, parts: List<Part> }
 
+// Whether its pieces, written out again, are this text, spacing aside. No two lists of pieces are
+// written alike, so this settles what the text means.
+spec fn Pattern.is_spelled(self, source: [u8]) -> Bool {
+  shown(source) == escaped(utf8_chars(@opening)) + @parts.flat_map(part => part.spelled())
+}
+
+spec fn shown(text: [u8]) -> [Int] { visible(utf8_chars(text)) }
+
+spec fn escaped(codes: [Int]) -> [Int] {
+  codes.flat_map(code => if code == '{' { [code, code] } else { [code] })
+}
+
+spec fn Variable.spelled(self) -> [Int] {
+  match self {
+    :text => ['{', 't', 'e', 'x', 't', '}']
+    :numeric => ['{', 'n', 'u', 'm', 'e', 'r', 'i', 'c', '}']
+  }
+}
+
+spec fn Part.spelled(self) -> [Int] { @variable.spelled() + escaped(utf8_chars(@fixed)) }
+
 pub Pattern is Shown {
   fn text(self) -> Text { @source }
 }
@@ -21,13 +45,20 @@ pub Pattern is FromText {
   misfit = `must be one line of up to 1,000 bytes, with a letter outside {text} and {numeric}, and {{ for any other {`
 
   fn read(source: Str) -> Pattern? {
+    claim if result is some(pattern) { pattern.source == source and pattern.is_spelled(source) }
+
     if source.size > max_bytes or source.chars.any(transcript.is_line_break) { return none }
 
     var rest = source, parts = List<Part>()
     opening = take_fixed(edit rest)
     while not rest.is_empty() {
+      invariant rest.size == 0 or rest[0] == '{'
+      invariant shown(source)
+        == escaped(utf8_chars(opening)) + parts.flat_map(part => part.spelled()) + shown(rest)
+
       (name, after) = rest[1..].cut('}')
       variable = try Variable.from_name(name)
+      proof if after is some(tail) { variable_is_spelled(rest, variable, name, tail) }
       rest = try after
       parts.push(Part { variable, fixed: take_fixed(edit rest) })
     }
@@ -40,11 +71,18 @@ pub Pattern is FromText {
 
 // Moves `rest` to the brace that opens its next variable, and returns the ink that it passed.
 fn take_fixed(edit rest: Str) -> Text {
+  claim shown(old rest) == escaped(utf8_chars(result)) + shown(rest)
+  claim rest.size == 0 or rest[0] == '{'
+
   var fixed = ""
   loop {
+    invariant shown(old rest) == escaped(shown(fixed)) + shown(rest)
+
     brace = rest.find_or_end('{')
+    proof plain_text_moves(fixed, rest, brace)
     fixed += rest[..brace]
     rest = rest[brace..]
+    proof brace_moves(fixed, rest)
     rest = rest.strip_prefix(`{{`) else return ink_of(fixed)
     fixed += `{`
   }

@@ -58,3 +58,25 @@ test "every short pattern matches the lines that a search of all splits finds" {
     for line in lines { expect is_match(source, line) == slow_match(symbols, line) }
   }
 }
+
+// Fixed text that a pattern has to escape, or that looks like a variable.
+table Fixed | text: Str {
+  nothing   | ""
+  word      | "Zoë"
+  spaced    | " on\u{a0}"
+  opening   | `{`
+  closing   | `}`
+  lookalike | `{text}`
+}
+
+test "every pattern with a letter is read, and matches a line that fills it in" (
+  pieces: List<(Fixed, Variable?)>,
+) {
+  var source = "By", line = "By"
+  for (fixed, variable) in pieces.first_items(40) {
+    source += escape(fixed.text) + (variable?.written() else "")
+    line += fixed.text + if variable is none { "" } else { `{no. 7}` }
+  }
+
+  expect is_match(source, line)
+}
