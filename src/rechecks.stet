@@ -64,9 +64,17 @@ fn examine_batch(state: State) -> List<(Text, Finding)> {
 }
 
 fn save(edit state: State, edit tx: Tx, _job: Text, batch: List<(Text, Finding)>) {
+  spec before = state.findings
   for (id, finding) in batch {
+    invariant every key: Text {
+      state.findings.row(key) == before.row(key)
+        or (state.findings.row(key) is not none
+          and state.copies.row(key) is not none
+          and state.texts.row(key) is not none)
+    }
+
     // A curator may have removed the copy meanwhile.
-    if state.copies.has(id) { state.findings.put(id, finding) }
+    if state.copies.has(id) and state.texts.has(id) { state.findings.put(id, finding) }
   }
 
   if not outdated(state, 1).is_empty() { Rechecks {}.add(edit tx, job_owner, "") }

@@ -76,13 +76,15 @@ pub TemplateIndexes is store.Indexes<Text, Template> {
   }
 }
 
+pub type Templates = store.Table<Text, Template, store.InMemory, TemplateIndexes>
+
 pub type State {
   // Ids sort in the order of their uploads.
   pub copies: store.Table<Text, PaperCopy, store.InMemory, CopyIndexes> = store.Table(),
   // Each copy's text, and what was last found in it, under the same id.
   pub texts: store.Table<Text, Transcript, store.OnDisk> = store.Table(),
   pub findings: store.Table<Text, Finding, store.InMemory, FindingIndexes> = store.Table(),
-  pub templates: store.Table<Text, Template, store.InMemory, TemplateIndexes> = store.Table(),
+  pub templates: Templates = store.Table(),
   // Goes up whenever the set of confirmed templates changes, which outdates every finding.
   pub readonly edition: Int = 0,
 }
@@ -140,24 +142,33 @@ pub State is saved_state.Stored {
   fn rules(before: State, after: State, edit tx: Tx) {
     // A new table won't compile until it's listed here.
     State { copies: _, texts: _, findings: _, templates: _, edition: _ } = after
-    guard_copies(before, after, edit tx)
-    guard_templates(before, after, edit tx)
+
+    kept_fixed = tx.keeps_rule("a stored copy is never edited", copies_are_fixed(before, after))
+    proved require kept_fixed
+
+    kept_together = tx.keeps_rule(
+      "a copy, its text and its finding are kept together",
+      copies_are_whole(before, after),
+    )
+    proved require kept_together
+
+    kept_wording =
+      tx.keeps_rule("a template is never reworded or removed", wording_is_fixed(before, after))
+    proved require kept_wording
+
+    guard_decisions(before, after, edit tx)
   }
 }
 
-fn guard_copies(before: State, after: State, edit tx: Tx) {
-  State { copies, texts, findings, .. } = after
-  copies_are_fixed = copies.all_changes(before.copies, (_, was, now) => was is none or now is none)
-  texts_are_fixed = texts.all_changes(before.texts, (_, was, now) => was is none or now is none)
-  tx.guard_rule("a stored copy is never edited", copies_are_fixed and texts_are_fixed)
+fn copies_are_fixed(before: State, after: State) -> Bool {
+  after.copies.all_changes(before.copies, (_, was, now) => was is none or now is none)
+    and after.texts.all_changes(before.texts, (_, was, now) => was is none or now is none)
+}
 
-  are_together = copies.all_changes(before.copies, (id, _, _) => after.has_all_or_none(id))
-    and texts.all_changes(before.texts, (id, _, _) => after.has_all_or_none(id))
-    and findings.all_changes(before.findings, (id, _, _) => after.has_all_or_none(id))
-  tx.guard_rule("a copy, its text and its finding are kept together", are_together)
-
-  none_removed = copies.all_changes(before.copies, (_, _, now) => now is not none)
-  tx.guard_rule("only a curator removes a copy", none_removed or tx.role >= roles.curator)
+fn copies_are_whole(before: State, after: State) -> Bool {
+  after.copies.all_changes(before.copies, (id, _, _) => after.has_all_or_none(id))
+    and after.texts.all_changes(before.texts, (id, _, _) => after.has_all_or_none(id))
+    and after.findings.all_changes(before.findings, (id, _, _) => after.has_all_or_none(id))
 }
 
 fn State.has_all_or_none(self, copy_id: Str) -> Bool {
@@ -165,12 +176,17 @@ fn State.has_all_or_none(self, copy_id: Str) -> Bool {
   @texts.has(copy_id) == is_stored and @findings.has(copy_id) == is_stored
 }
 
-fn guard_templates(before: State, after: State, edit tx: Tx) {
-  wording_is_fixed = after.templates.all_changes(before.templates, (_, was, now) => {
+fn wording_is_fixed(before: State, after: State) -> Bool {
+  after.templates.all_changes(before.templates, (_, was, now) => {
     was is none or was?.pattern == now?.pattern
   })
+}
 
-  tx.guard_rule("a template is never reworded or removed", wording_is_fixed)
+// These are only checked as each change runs. Roles come from the library, and the last rule is how
+// one confirmation too many is refused.
+fn guard_decisions(before: State, after: State, edit tx: Tx) {
+  none_removed = after.copies.all_changes(before.copies, (_, _, now) => now is not none)
+  tx.guard_rule("only a curator removes a copy", none_removed or tx.role >= roles.curator)
 
   nothing_decided = after.templates.all_changes(before.templates, (_, was, now) => {
     now?.status == (was?.status else Status.proposed)

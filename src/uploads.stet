@@ -92,7 +92,12 @@ fn save(edit state: State, edit tx: Tx, arrival: Arrival, file: attachments.File
   state.copies.insert(id, row)
   state.texts.insert(id, text)
   state.findings.insert(id, finding)
-  for suggestion in suggestions { proposals.record(edit state, edit tx, id, suggestion) }
+  spec before = state.templates
+  for suggestion in suggestions {
+    invariant proposals.only_proposes(before, state.templates)
+
+    proposals.record(edit state, edit tx, id, suggestion)
+  }
 
   // A curator may have decided something since the text was examined.
   if finding.edition != state.edition { rechecks.schedule(edit tx) }
