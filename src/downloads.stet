@@ -4,7 +4,7 @@ import server/attachments
 import server/http { Anyone, Request, Staff }
 import server/verbs { Verbs }
 import ./paper_id { PaperId }
-import ./state { database, PaperCopy, State }
+import ./state { database, examining_is_right, is_stamped, PaperCopy, State }
 import ./versions
 
 pub fn add_routes(edit router: http.Router<Text>) {
@@ -39,7 +39,7 @@ fn clean_original(state: State, paper: PaperId, version_id: Str) -> PaperCopy {
     any id: Text {
       state.copies.row(id) == some(result)
         and state.texts.row(id) is some(text)
-        and every ink in text.inks() { not state.has_confirmed(ink) }
+        and not is_stamped(state.templates, text)
     }
   }
 
@@ -50,7 +50,9 @@ fn clean_original(state: State, paper: PaperId, version_id: Str) -> PaperCopy {
 
   // The choice may rest on a saved finding. A reader's privacy doesn't, so look at the text again.
   stamps = state.stamps()
-  if state.text_of(copy_id).lines().any(line => stamps.is_stamp(line)) {
+  text = state.text_of(copy_id)
+  proof examining_is_right(state.templates, stamps, text)
+  if text.lines().any(line => stamps.is_stamp(line)) {
     panic("a saved finding calls a stamped copy clean")
   }
 

@@ -7,7 +7,8 @@ import server/jobs
 import server/saved_state { Tx }
 import server/store
 import server/verbs { Verbs }
-import ./stamps { Finding }
+import ./transcript { Transcript }
+import ./stamps { Finding, Stamps }
 import ./state { database, State }
 
 const batch_copies = 200
@@ -51,30 +52,41 @@ fn outdated(state: State, limit: Int) -> List<Text> {
   state.findings.all_by(it => it.edition).before(state.edition).limit(limit).keys()
 }
 
-fn examine_batch(state: State) -> List<(Text, Finding)> {
+data Recheck { copy_id: Text, text: Transcript, finding: Finding }
+
+type Batch { stamps: Stamps, done: List<Recheck> }
+  claim every recheck in @done { @stamps.find(recheck.text.inks(), recheck.finding) }
+
+fn examine_batch(state: State) -> Batch {
   stamps = state.stamps()
-  var batch = List<(Text, Finding)>(), text_bytes = 0
-  for id in outdated(state, batch_copies) {
-    batch.push((id, state.finding_of(id, stamps)))
-    text_bytes += state.copy_at(id).text_bytes
+  var done = List<Recheck>(), text_bytes = 0
+  for copy_id in outdated(state, batch_copies) {
+    text = state.text_of(copy_id)
+    finding = stamps.examine(text.lines())
+    text_bytes += text.size()
+    done.push(Recheck { copy_id, text, finding })
     if text_bytes >= batch_text_bytes { break }
   }
 
-  batch
+  Batch { stamps, done }
 }
 
-fn save(edit state: State, edit tx: Tx, _job: Text, batch: List<(Text, Finding)>) {
-  spec before = state.findings
-  for (id, finding) in batch {
-    invariant every key: Text {
-      state.findings.row(key) == before.row(key)
-        or (state.findings.row(key) is not none
-          and state.copies.row(key) is not none
-          and state.texts.row(key) is not none)
+fn save(edit state: State, edit tx: Tx, _job: Text, batch: Batch) {
+  state.check_stamps(batch.stamps)
+  spec before = state
+  for Recheck { copy_id, text, finding } in batch.done {
+    invariant every id: Text {
+      state.findings.row(id) == before.findings.row(id)
+        or (state.findings.row(id) is some(saved)
+          and before.copies.row(id) is not none
+          and before.texts.row(id) is some(stored)
+          and before.is_sound(stored, saved))
     }
 
     // A curator may have removed the copy meanwhile.
-    if state.copies.has(id) and state.texts.has(id) { state.findings.put(id, finding) }
+    if state.copies.has(copy_id) and state.text_of(copy_id) == text {
+      state.findings.put(copy_id, finding)
+    }
   }
 
   if not outdated(state, 1).is_empty() { Rechecks {}.add(edit tx, job_owner, "") }

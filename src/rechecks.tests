@@ -1,3 +1,4 @@
+import tasks
 import server/scenarios { anonymous, becomes_true, power_loss, start }
 import ./scene { admin, confirm, downloaded, for_ann, moths, send_copy, with_server }
 
@@ -14,5 +15,32 @@ test "several batches are rechecked across a power loss, and readers needn't wai
 
     expect becomes_true(1m, () => curator.get("/rechecks").int_at("copies_left") == 0)
     expect anonymous().get(moths).body == at_once.body
+  })
+}
+
+test "decisions, an upload and a removal that overlap a recheck leave every finding right"
+    with scenarios {
+  set_time_limit(5m)
+  with_server(() => {
+    curator = admin()
+    ids = ["a", "b"].map(file => send_copy(curator, file, [for_ann]).text_at("id"))
+    template = confirm(curator, downloaded)
+    simulate(only: [], () => {
+      statuses = tasks.map_index(3, i => match i {
+        0 => {
+          expect curator.post("{template}/reject", "").status() == 200
+          curator.post("{template}/confirm", "").status()
+        }
+        1 => send_copy(curator, "c", [for_ann]).status()
+        else => curator.delete("/copies/{ids[0]}").status()
+      })
+
+      expect statuses == [200, 201, 204]
+      at_once = anonymous().get(moths)
+      expect at_once.int_at("versions.size") == 1
+        and at_once.int_at("versions.0.stamped_copies") == 2
+      expect becomes_true(1m, () => curator.get("/rechecks").int_at("copies_left") == 0)
+      expect anonymous().get(moths).body == at_once.body
+    })
   })
 }

@@ -26,6 +26,13 @@ pub spec fn version_id(inks: [[u8]]) -> Text {
   codec.hex_of(sha256.sha256_of(inks.flat_map(ink => ink)))
 }
 
+// Whether this is what they make of a text whose lines have these inks.
+pub spec fn Stamps.find(self, inks: [[u8]], finding: Finding) -> Bool {
+  finding.edition == @edition
+    and finding.is_stamped == (any ink in inks { @describe(ink) })
+    and finding.version == version_id(inks.filter(ink => not @describe(ink)))
+}
+
 pub fn Stamps.is_stamp(self, line: Line) -> Bool {
   claim result == @describe(line.ink)
 
@@ -45,9 +52,7 @@ pub fn Stamps.remaining_lines(self, lines: [Line]) -> List<Line> {
 }
 
 pub fn Stamps.examine(self, lines: [Line]) -> Finding {
-  claim result.edition == @edition
-  claim result.is_stamped == any ink in inks_of(lines) { @describe(ink) }
-  claim result.version == version_id(inks_of(lines).filter(ink => not @describe(ink)))
+  claim @find(inks_of(lines), result)
 
   remaining = @remaining_lines(lines)
   Finding {

@@ -1,4 +1,6 @@
 // The stored data, and the rules that every change to it has to pass.
+part findings
+
 import server/attachments
 import server/saved_state { Tx }
 import server/store
@@ -6,8 +8,8 @@ import ./learning { Clue }
 import ./paper_id { PaperId }
 import ./pattern { Pattern }
 import ./roles
-import ./stamps { Finding, Stamps }
-import ./transcript { Line, Transcript }
+import ./stamps { Finding, Stamps, version_id }
+import ./transcript { Transcript }
 
 // A download is never named as its contributor named it, since that name may be a reader's.
 pub table FileKind | media_type: Str            | file_name: Str {
@@ -95,23 +97,6 @@ pub const database = saved_state.Database<State>.new()
 
 pub fn State.new() -> State { State {} }
 
-// Whether the line matches a template that's confirmed in the table itself, whatever its index
-// says.
-pub spec fn State.has_confirmed(self, ink: [u8]) -> Bool {
-  any id: Text {
-    @templates.row(id) is some(template)
-      and template.status is :confirmed
-      and template.pattern.describes(ink)
-  }
-}
-
-pub fn State.stamps(self) -> Stamps {
-  claim every ink: [u8] { result.describe(ink) == @has_confirmed(ink) }
-
-  rows = @templates.all_with_key(it => it.status, Status.confirmed.name).to_list()
-  Stamps { edition: @edition, confirmed: rows.map(((id, template)) => (id, template.pattern)) }
-}
-
 pub fn State.copy_at(self, copy_id: Str) -> PaperCopy {
   @copies.get(copy_id) else panic("the id is a stored copy's")
 }
@@ -120,24 +105,12 @@ pub fn State.text_of(self, copy_id: Str) -> Transcript {
   @texts.get(copy_id) else panic("a stored copy has its text")
 }
 
-// What the confirmed templates, `stamps`, make of a copy now.
-pub fn State.finding_of(self, copy_id: Str, stamps: Stamps) -> Finding {
-  if @findings.get(copy_id) is some(saved) and saved.edition == stamps.edition { return saved }
-  stamps.examine(@text_of(copy_id).lines())
-}
-
 pub State is saved_state.Stored {
   keeps_members = true
   keeps_files = true
   keeps_jobs = true
 
-  fn add_to_change(before: State, edit after: State, edit _tx: Tx) {
-    has_same_stamps = after.templates.all_changes(before.templates, (_, was, now) => {
-      (was?.status is some(:confirmed)) == (now?.status is some(:confirmed))
-    })
-
-    if not has_same_stamps { after.edition += 1 }
-  }
+  fn add_to_change(before: State, edit after: State, edit _tx: Tx) { after.update_edition(before) }
 
   fn rules(before: State, after: State, edit tx: Tx) {
     // A new table won't compile until it's listed here.
@@ -157,6 +130,14 @@ pub State is saved_state.Stored {
     proved require kept_wording
 
     guard_decisions(before, after, edit tx)
+
+    // No saved finding is ever wrong (findings.stet). These are proved, and never run.
+    if not tx.skips_proof {
+      proved require outdates_findings(before, after)
+      proved require saves_sound_findings(before, after)
+      proof change_keeps_valid(before, after)
+      proved require if before.is_valid() { after.is_valid() }
+    }
   }
 }
 

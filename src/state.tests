@@ -1,5 +1,7 @@
 // These tests break each rule in `State.rules` on purpose. The routes never do, so nothing else
 // would notice if a rule were weakened or removed.
+import sim
+import tasks
 import ./samples { add_copy, template }
 
 // Returns whether someone in this role may make this edit of a State that has the copy "c" and the
@@ -62,4 +64,42 @@ test "at most 1,000 templates are confirmed" {
   )
 
   expect is_saved == (total == 1_000)
+}
+
+// Saves a template as a change would, with a new edition if it needs one.
+fn save_template(edit state: State, id: Str, row: Template) {
+  before = copy state
+  state.templates.put(id, row)
+  state.update_edition(before)
+}
+
+test "only a change to the confirmed templates begins a new edition" {
+  (was, now) = (each(Status.all), each(Status.all))
+  var state = State {}
+  save_template(edit state, "t", template("Licensed", was))
+  edition = state.edition
+  save_template(edit state, "t", template("Licensed", now))
+  expect (state.edition > edition) == ((was is :confirmed) != (now is :confirmed))
+}
+
+test "findings can't be saved under an edition whose templates they didn't use" {
+  sim.allow_panics(1)
+  var state = State {}
+  save_template(edit state, "t", template("Licensed", :confirmed))
+  state.check_stamps(state.stamps())
+  forged = Stamps { edition: state.edition + each(0, 1), confirmed: [] }
+  expect tasks.isolated(() => state.check_stamps(forged)) fails tasks.StopReport { .. }
+}
+
+test "a finding that a decision overtook may be saved, and is ignored" {
+  var state = State {}
+  add_copy(edit state, "c", ["Moths fly.\nLicensed"])
+  save_template(edit state, "t", template("Licensed", :confirmed))
+  stamps = state.stamps()
+  finding = state.finding_of("c", stamps)
+
+  save_template(edit state, "t", template("Licensed", :rejected))
+  state.check_stamps(stamps)
+  state.findings.put("c", finding)
+  expect finding.is_stamped and not state.finding_of("c", state.stamps()).is_stamped
 }

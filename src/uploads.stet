@@ -10,7 +10,7 @@ import ./learning { Suggestion }
 import ./paper_id { PaperId }
 import ./proposals
 import ./rechecks
-import ./stamps { Finding }
+import ./stamps { Finding, Stamps }
 import ./state { database, FileKind, PaperCopy, State }
 import ./transcript { Transcript }
 
@@ -32,13 +32,15 @@ data Receipt is Json { id: Text, paper: Text, sha256: Text }
 
 // All that's worked out about a copy before the change that saves it, since other writers wait for
 // that change.
-data Arrival {
+type Arrival {
   paper: PaperId,
   kind: FileKind,
   text: Transcript,
+  stamps: Stamps,
   finding: Finding,
   suggestions: List<Suggestion>,
 }
+  claim @stamps.find(@text.inks(), @finding)
 
 fn upload(
   caller: SignedIn<Text>,
@@ -65,7 +67,8 @@ fn study(state: State, paper: PaperId, kind: FileKind, text: Transcript) -> Arri
   others =
     copies_to_compare(state, paper).map(id => stamps.remaining_lines(state.text_of(id).lines()))
   suggestions = learning.suggest(stamps.remaining_lines(lines), others)
-  Arrival { paper, kind, text, finding: stamps.examine(lines), suggestions }
+  finding = stamps.examine(lines)
+  Arrival { paper, kind, text, stamps, finding, suggestions }
 }
 
 // The oldest copy and the two newest, so that an upload's cost doesn't grow with their number.
@@ -75,7 +78,7 @@ fn copies_to_compare(state: State, paper: PaperId) -> List<Text> {
 }
 
 fn save(edit state: State, edit tx: Tx, arrival: Arrival, file: attachments.File) -> Response {
-  Arrival { paper, kind, text, finding, suggestions } = arrival
+  Arrival { paper, kind, text, stamps, finding, suggestions } = arrival
   row = PaperCopy {
     paper,
     file,
@@ -88,6 +91,7 @@ fn save(edit state: State, edit tx: Tx, arrival: Arrival, file: attachments.File
   if earlier_upload(state, row, text) is some(id) { return receipt(200, id, row) }
 
   check_quotas(state, row)
+  state.check_stamps(stamps)
   id = tx.new_id()
   state.copies.insert(id, row)
   state.texts.insert(id, text)

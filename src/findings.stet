@@ -1,0 +1,180 @@
+// What the confirmed templates make of each stored copy, and why a saved answer is never stale.
+part of state
+
+// ## What's true of a text
+// These look at the table of templates itself, and not at its index or at any saved finding.
+
+pub spec fn is_stamp(templates: Templates, ink: [u8]) -> Bool {
+  any id: Text {
+    templates.row(id) is some(template)
+      and template.status is :confirmed
+      and template.pattern.describes(ink)
+  }
+}
+
+pub spec fn is_stamped(templates: Templates, text: Transcript) -> Bool {
+  opaque
+  any ink in text.inks() { is_stamp(templates, ink) }
+}
+
+pub spec fn version_of(templates: Templates, text: Transcript) -> Text {
+  opaque
+  version_id(text.inks().filter(ink => not is_stamp(templates, ink)))
+}
+
+pub spec fn is_right(templates: Templates, text: Transcript, finding: Finding) -> Bool {
+  finding.is_stamped == is_stamped(templates, text)
+    and finding.version == version_of(templates, text)
+}
+
+// ## What's true of the saved findings
+
+// A finding is either right, or from an earlier edition and so ignored.
+pub spec fn State.is_sound(self, text: Transcript, finding: Finding) -> Bool {
+  finding.edition < @edition
+    or (finding.edition == @edition and is_right(@templates, text, finding))
+}
+
+// Every copy has its text, and every saved finding is sound. `State.rules` proves that each change
+// keeps this true.
+pub spec fn State.is_valid(self) -> Bool {
+  every id: Text {
+    (@copies.row(id) is none or @texts.row(id) is not none)
+      and if @findings.row(id) is some(saved) {
+        @texts.row(id) is some(text) and @is_sound(text, saved)
+      }
+  }
+}
+
+pub proof fn new_state_is_valid() { claim State {}.is_valid() }
+
+pub spec fn confirm_the_same(a: Templates, b: Templates) -> Bool {
+  every id: Text { confirmed_at(a, id) == confirmed_at(b, id) }
+}
+
+spec fn confirmed_at(templates: Templates, id: Text) -> Pattern? {
+  if templates.row(id) is some(template) and template.status is :confirmed {
+    template.pattern
+  } else {
+    none
+  }
+}
+
+// Any change to the confirmed templates begins a new edition.
+spec fn outdates_findings(before: State, after: State) -> Bool {
+  after.edition > before.edition
+    or (after.edition == before.edition and confirm_the_same(before.templates, after.templates))
+}
+
+spec fn saves_sound_findings(before: State, after: State) -> Bool {
+  every id: Text {
+    (identical(after.copies.row(id), before.copies.row(id))
+        and after.texts.row(id) == before.texts.row(id)
+        and after.findings.row(id) == before.findings.row(id))
+      or (after.copies.row(id) is none and after.findings.row(id) is none)
+      or (after.texts.row(id) is some(text)
+        and after.findings.row(id) is some(saved)
+        and before.is_sound(text, saved))
+  }
+}
+
+proof fn change_keeps_valid(before: State, after: State) {
+  claim if outdates_findings(before, after)
+      and saves_sound_findings(before, after)
+      and before.is_valid() {
+    after.is_valid()
+  }
+
+  if confirm_the_same(before.templates, after.templates) {
+    prove every text: Transcript {
+      is_stamped(before.templates, text) == is_stamped(after.templates, text)
+        and version_of(before.templates, text) == version_of(after.templates, text)
+    } by {
+      only_confirmed_count(before.templates, after.templates, text)
+    }
+  }
+}
+
+// Proposals, rejected templates and example lines make no difference to any copy.
+pub proof fn only_confirmed_count(a: Templates, b: Templates, text: Transcript) {
+  require confirm_the_same(a, b)
+  claim is_stamped(a, text) == is_stamped(b, text) and version_of(a, text) == version_of(b, text)
+
+  prove every ink in text.inks() { is_stamp(a, ink) == is_stamp(b, ink) }
+  prove text.inks().filter(ink => not is_stamp(a, ink))
+    == text.inks().filter(ink => not is_stamp(b, ink))
+}
+
+// ## Reading and saving findings
+
+fn State.update_edition(edit self, before: State) {
+  has_same_stamps = @templates.all_changes(before.templates, (_, was, now) => {
+    (was?.status is some(:confirmed)) == (now?.status is some(:confirmed))
+  })
+
+  if not has_same_stamps { @edition += 1 }
+}
+
+// Whether these are just the confirmed templates, and the current edition.
+pub spec fn State.has_stamps(self, stamps: Stamps) -> Bool {
+  stamps.edition == @edition and lists_confirmed(@templates, stamps)
+}
+
+spec fn lists_confirmed(templates: Templates, stamps: Stamps) -> Bool {
+  (every entry in stamps.confirmed { confirmed_at(templates, entry.0) == some(entry.1) })
+    and every id: Text {
+      if confirmed_at(templates, id) is not none {
+        any entry in stamps.confirmed { entry.0 == id }
+      }
+    }
+}
+
+pub proof fn examining_is_right(templates: Templates, stamps: Stamps, text: Transcript) {
+  require lists_confirmed(templates, stamps)
+  claim every finding: Finding {
+    if stamps.find(text.inks(), finding) { is_right(templates, text, finding) }
+  }
+
+  claim is_stamped(templates, text) == any ink in text.inks() { stamps.describe(ink) }
+
+  prove every ink in text.inks() { stamps.describe(ink) == is_stamp(templates, ink) }
+}
+
+pub fn State.stamps(self) -> Stamps {
+  claim @has_stamps(result)
+
+  rows = @templates.all_with_key(it => it.status, Status.confirmed.name).to_list()
+  Stamps { edition: @edition, confirmed: rows.map(((id, template)) => (id, template.pattern)) }
+}
+
+// What the confirmed templates, `stamps`, make of a copy now.
+pub fn State.finding_of(self, copy_id: Str, stamps: Stamps) -> Finding {
+  claim if @is_valid() and @has_stamps(stamps) {
+    @texts.row(copy_id) is some(text) and is_right(@templates, text, result)
+  }
+
+  if @findings.get(copy_id) is some(saved) and saved.edition == stamps.edition { return saved }
+  text = @text_of(copy_id)
+  proof if @has_stamps(stamps) { examining_is_right(@templates, stamps, text) }
+  stamps.examine(text.lines())
+}
+
+// Call this in a change that saves what `stamps`, which were read before it, have found. It's cheap
+// next to examining a text again.
+pub fn State.check_stamps(self, stamps: Stamps) {
+  claim every text: Transcript {
+    every finding: Finding {
+      if stamps.find(text.inks(), finding) { @is_sound(text, finding) }
+    }
+  }
+
+  if stamps.edition < @edition { return }
+  if stamps != @stamps() { panic("an edition has only one set of stamps") }
+  prove every text: Transcript {
+    every finding: Finding {
+      if stamps.find(text.inks(), finding) { is_right(@templates, text, finding) }
+    }
+  } by {
+    examining_is_right(@templates, stamps, text)
+  }
+}
