@@ -27,6 +27,18 @@ pub spec fn is_right(templates: Templates, text: Transcript, finding: Finding) -
     and finding.version == version_of(templates, text)
 }
 
+// Whether `id` is a stored copy of that paper, whose remaining text is that version's.
+pub spec fn State.is_copy_of(self, id: Text, paper: Str, version: Str) -> Bool {
+  @copies.row(id) is some(row)
+    and row.paper == paper
+    and @texts.row(id) is some(text)
+    and version_of(@templates, text) == version
+}
+
+pub spec fn State.is_clean(self, id: Text) -> Bool {
+  @texts.row(id) is some(text) and not is_stamped(@templates, text)
+}
+
 // ## What's true of the saved findings
 
 // A finding is either right, or from an earlier edition and so ignored.
@@ -149,6 +161,7 @@ pub fn State.stamps(self) -> Stamps {
 
 // What the confirmed templates, `stamps`, make of a copy now.
 pub fn State.finding_of(self, copy_id: Str, stamps: Stamps) -> Finding {
+  claim result.edition == stamps.edition
   claim if @is_valid() and @has_stamps(stamps) {
     @texts.row(copy_id) is some(text) and is_right(@templates, text, result)
   }

@@ -1,27 +1,89 @@
 // Sorting a paper's copies into versions.
 import ./paper_id { PaperId }
 import ./stamps { Finding }
-import ./state { State }
+import ./state { is_right, State }
 
 pub data Member { copy_id: Text, finding: Finding }
 
 // Copies whose remaining text agrees, oldest first.
 pub data Version { id: Text, members: List<Member> }
 
+pub spec fn Version.has(self, copy_id: Text) -> Bool {
+  any member in @members { member.copy_id == copy_id }
+}
+
+// Ids sort in the order of their uploads.
+pub spec fn is_oldest_first(members: [Member]) -> Bool {
+  every j in 0..members.size {
+    every i in 0..j { members[i].copy_id < members[j].copy_id }
+  }
+}
+
 // Returns the versions in the order that each first arrived.
 pub fn of_paper(state: State, paper: PaperId) -> List<Version> {
+  // A version has just the paper's copies whose remaining text is its own.
+  claim if state.is_valid() {
+    every version in result {
+      every id: Text { version.has(id) == state.is_copy_of(id, paper, version.id) }
+    }
+  }
+
+  // No copy is left out, and no version is empty or listed twice.
+  claim every id: Text {
+    if state.copies.row(id) is some(row) and row.paper == paper {
+      any version in result { version.has(id) }
+    }
+  }
+
+  claim every version in result {
+    version.members.size > 0 and is_oldest_first(version.members)
+  }
+
+  claim every j in 0..result.size {
+    every i in 0..j { result[i].id != result[j].id }
+  }
+
+  claim if state.is_valid() {
+    every version in result {
+      every member in version.members {
+        member.finding.is_stamped == not state.is_clean(member.copy_id)
+      }
+    }
+  }
+
+  group(members_of(state, paper))
+}
+
+fn members_of(state: State, paper: PaperId) -> List<Member> {
+  claim is_oldest_first(result)
+  claim every id: Text {
+    (any member in result { member.copy_id == id })
+      == (state.copies.row(id) is some(row) and row.paper == paper)
+  }
+
+  claim every member in result { member.finding.edition == state.edition }
+  claim if state.is_valid() {
+    every member in result {
+      state.texts.row(member.copy_id) is some(text)
+        and is_right(state.templates, text, member.finding)
+    }
+  }
+
   stamps = state.stamps()
-  members = state.copies.all_with_key(it => it.paper, paper).keys().map(copy_id => {
+  state.copies.all_with_key(it => it.paper, paper).keys().map(copy_id => {
     Member { copy_id, finding: state.finding_of(copy_id, stamps) }
   })
-
-  group(members)
 }
 
 fn group(members: [Member]) -> List<Version> {
-  // Copies are together only if their findings agree, and no copy is left out.
+  // Copies are together exactly when their findings agree, and keep their order.
   claim every version in result {
-    every member in version.members { members.has(member) and member.finding.version == version.id }
+    version.members.size > 0
+      and version.members == members.filter(member => member.finding.version == version.id)
+  }
+
+  claim every j in 0..result.size {
+    every i in 0..j { result[i].id != result[j].id }
   }
 
   claim every member in members {
@@ -39,6 +101,10 @@ pub fn Version.original(self) -> Text? {
   claim (result is none) == every member in @members { member.finding.is_stamped }
   claim if result is some(id) {
     any member in @members { member.copy_id == id and not member.finding.is_stamped }
+  }
+
+  claim if is_oldest_first(@members) and result is some(id) {
+    every member in @members { member.finding.is_stamped or id <= member.copy_id }
   }
 
   @members.first_where(member => not member.finding.is_stamped)?.copy_id
