@@ -4,7 +4,7 @@ import server/attachments
 import server/http { Anyone, Request, Staff }
 import server/verbs { Verbs }
 import ./paper_id { PaperId }
-import ./state { database, examining_is_right, is_stamped, PaperCopy, State }
+import ./state { database, examining_is_right, PaperCopy, State }
 import ./versions
 
 pub fn add_routes(edit router: http.Router<Text>) {
@@ -24,24 +24,47 @@ pub fn send_original(
   paper: http.WithSlashes,
   version: Str,
 ) {
+  // It sends the original of the paper and version that were asked for, and no other file.
   claim before attachments.send(_, _, file, _, _, _) {
-    any clean_original(_, _, _) returned original { original.file == file }
+    any clean_original(_, of_paper, of_version) returned original {
+      original.file == file and of_paper == paper.text.lower_ascii() and of_version == version
+    }
   }
+
+  claim if succeeds { attachments.send returned _ }
 
   id = paper_id.from_path(paper)
   row = database.read(request, state => clean_original(state, id, version))
   send(request, row, edit out)
 }
 
+spec fn is_original(state: State, id: Text, paper: Str, version: Str) -> Bool {
+  state.is_copy_of(id, paper, version) and state.is_clean(id) and every other: Text {
+    if state.is_copy_of(other, paper, version) and state.is_clean(other) { id <= other }
+  }
+}
+
 fn clean_original(state: State, paper: PaperId, version_id: Str) -> PaperCopy {
-  // No line of the copy's text matches any confirmed template.
+  // No line of the copy's text matches any confirmed template, even if its saved finding is wrong.
   claim if succeeds {
+    any id: Text { state.copies.row(id) == some(result) and state.is_clean(id) }
+  }
+
+  // It's the oldest clean copy of that paper and version.
+  claim if state.is_valid() and succeeds {
     any id: Text {
-      state.copies.row(id) == some(result)
-        and state.texts.row(id) is some(text)
-        and not is_stamped(state.templates, text)
+      state.copies.row(id) == some(result) and is_original(state, id, paper, version_id)
     }
   }
+
+  // A reader is only refused if there's no such copy, and the second look never stops a download.
+  claim if state.is_valid() and fails {
+    every id: Text {
+      not (state.is_copy_of(id, paper, version_id) and state.is_clean(id))
+    }
+  }
+
+  claim before stop_stamped_copy() { not state.is_valid() }
 
   all = versions.of_paper(state, paper)
   version = all.first_where(version => version.id == version_id) else fail error.not_found()
@@ -52,12 +75,12 @@ fn clean_original(state: State, paper: PaperId, version_id: Str) -> PaperCopy {
   stamps = state.stamps()
   text = state.text_of(copy_id)
   proof examining_is_right(state.templates, stamps, text)
-  if text.lines().any(line => stamps.is_stamp(line)) {
-    panic("a saved finding calls a stamped copy clean")
-  }
+  if text.lines().any(line => stamps.is_stamp(line)) { stop_stamped_copy() }
 
   state.copy_at(copy_id)
 }
+
+fn stop_stamped_copy() -> never { panic("a saved finding calls a stamped copy clean") }
 
 pub fn send_to_curator(_: Staff<Text>, edit out: http.Stream, request: Request, id: Str) {
   row = database.read(request, state => error.found(state.copies.get(id)))
