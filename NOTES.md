@@ -11,6 +11,9 @@
 - **Is a stamp always a whole line?** It's taken to be. One that wraps needs a template for each of
   its lines, and one that an extractor joins to the end of a line of the paper isn't recognized.
   If the paper's words are joined to a stamp where its template has a variable, they're set aside too.
+- **Should an upload be refused when its contributor has 10,000 proposals waiting?** It isn't, and
+  its new proposals are dropped. A refusal would tell them whether a proposal with a reader's name in
+  it exists already, which breaks rule 6. The price is that such a copy's stamp may go unproposed.
 
 ## Rules that must always hold
 1. A reader is never given a copy that has a line matching a confirmed template, from the moment
@@ -30,8 +33,9 @@
 - An empty file is refused. So is a copy with no text, since it would pass for clean.
 - A file belongs to one paper and has one text. Sending it with another of either gets 409.
 - A paper may have 1,000 copies, and 1,000 templates may be confirmed. Past that it's 409.
-- A contributor may store 50 GiB in 100,000 files and 10 GiB of text, and have caused 10,000 proposals
-  that are still waiting. An upload past one of those is refused.
+- A contributor may store 50 GiB in 100,000 files and 10 GiB of text. An upload past that is refused.
+- A contributor may have caused 10,000 proposals that are still waiting. Past that, an upload is
+  stored but makes no new proposal, and the log names the copy.
 - An upload makes at most 20 proposals, from lines of up to 400 bytes. A rejected template isn't
   proposed again, and patterns that differ only in spacing are one template.
 - A pattern has up to 1,000 bytes, and needs a letter outside its variables.

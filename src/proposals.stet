@@ -1,8 +1,7 @@
 // Turning what was learned from an upload into proposals for the curators.
-import error
 import server/saved_state { Tx }
 import ./learning { Suggestion }
-import ./state { Example, State, Template, Templates }
+import ./state { Example, Template, Templates }
 
 const max_examples = 3
 const max_waiting_per_contributor = 10_000
@@ -18,28 +17,28 @@ pub spec fn only_proposes(before: Templates, after: Templates) -> Bool {
   }
 }
 
-pub fn record(edit state: State, edit tx: Tx, copy_id: Str, suggestion: Suggestion) {
-  claim if succeeds { only_proposes(old state.templates, state.templates) }
+// A template's wording may have a reader's name in it, so the contributor mustn't be able to tell
+// whether it was known already. That's why this never refuses an upload, and takes no id from `tx`,
+// which would leave a gap before the next copy's.
+pub fn record(edit templates: Templates, edit tx: Tx, copy_id: Str, suggestions: [Suggestion])
+    fails nothing {
+  claim only_proposes(old templates, templates)
+  claim never uses Tx.new_id
 
-  Suggestion { pattern, clue, line } = suggestion
-  example = Example { copy_id, clue, line }
-  if state.templates.find(it => it.pattern, pattern.key()) is some((id, _)) {
-    _ = state.templates.update(id, known => {
-      known.sightings += 1
-      if known.examples.size < max_examples { known.examples.push(example) }
-    })
-  } else {
-    check_quota(state, tx.user_id)
-    template = Template { pattern, proposer: tx.user_id, sightings: 1, examples: [example] }
-    state.templates.insert(tx.new_id(), template)
-  }
-}
+  for number, Suggestion { pattern, clue, line } in suggestions {
+    invariant only_proposes(old templates, templates)
 
-fn check_quota(state: State, contributor: Str) {
-  if state.templates.count_by(it => it.waiting_from, contributor) >= max_waiting_per_contributor {
-    fail error.forbidden(
-      "10,000 proposals from your uploads are waiting for a curator",
-      code: "over_quota",
-    )
+    example = Example { copy_id, clue, line }
+    if templates.find(it => it.pattern, pattern.key()) is some((id, _)) {
+      _ = templates.update(id, known => {
+        known.sightings += 1
+        if known.examples.size < max_examples { known.examples.push(example) }
+      })
+    } else if templates.count_by(it => it.waiting_from, tx.user_id) < max_waiting_per_contributor {
+      template = Template { pattern, proposer: tx.user_id, sightings: 1, examples: [example] }
+      templates.insert("{copy_id}{number.hex(2)}", template)
+    } else {
+      tx.log_after_commit("copy {copy_id} lost a proposal: its contributor has too many waiting")
+    }
   }
 }

@@ -32,10 +32,16 @@ test "a rejected template isn't proposed again" with scenarios {
 }
 
 test "a contributor has at most 10,000 proposals waiting" {
-  var state = State(), tx = saved_state.fake_tx("ann", Moment.epoch())
-  for i in 0..10_000 { record(edit state, edit tx, "c", suggestion(i)) }
-  expect record(edit state, edit tx, "c", suggestion(10_000)) fails error.Error { status: 403, .. }
-  record(edit state, edit tx, "c", suggestion(0))
+  var templates = Templates(), tx = saved_state.fake_tx("ann", Moment.epoch())
+  for i in 0..=10_000 { record(edit templates, edit tx, "c{i}", [suggestion(i)]) }
+  expect templates.size() == 10_000 and templates.find(it => it.pattern, "Copy10000") is none
+
+  // A known template is still counted, and others can still propose.
+  record(edit templates, edit tx, "d", [suggestion(0)])
+  expect templates.find(it => it.pattern, "Copy0") is some((_, known)) and known.sightings == 2
+  var other = saved_state.fake_tx("bo", Moment.epoch())
+  record(edit templates, edit other, "e", [suggestion(10_000), suggestion(10_001)])
+  expect templates.size() == 10_002
 }
 
 fn suggestion(number: Int) -> Suggestion {

@@ -96,12 +96,7 @@ fn save(edit state: State, edit tx: Tx, arrival: Arrival, file: attachments.File
   state.copies.insert(id, row)
   state.texts.insert(id, text)
   state.findings.insert(id, finding)
-  spec before = state.templates
-  for suggestion in suggestions {
-    invariant proposals.only_proposes(before, state.templates)
-
-    proposals.record(edit state, edit tx, id, suggestion)
-  }
+  proposals.record(edit state.templates, edit tx, id, suggestions)
 
   // A curator may have decided something since the text was examined.
   if finding.edition != state.edition { rechecks.schedule(edit tx) }

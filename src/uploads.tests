@@ -1,5 +1,6 @@
 import tasks
 import server/scenarios { anonymous }
+import ./state { Template }
 import ./samples
 import ./scene { moths, send_copy, send_form, sign_up, with_server }
 
@@ -84,4 +85,32 @@ test "a contributor stores at most 10 GiB of text" {
   over = PaperCopy { ..samples.row("b"), text_bytes: 6 }
   expect check_quotas(state, over) fails error.Error { status: 403, .. }
   check_quotas(state, PaperCopy { ..over, contributor: "bo" })
+}
+
+const names_ann = "Ann Lee, saved 2026-05-03"
+
+// Bo uploads a line that leads to a proposal with Ann's name in it. This returns his reply's status
+// and the part of the next id that isn't random, which he'd see if he sent two uploads at once.
+fn what_bo_learns(is_proposed_already: Bool, waiting: Int) -> (u16, Text) {
+  var state = State(), tx = saved_state.fake_tx("bo", Moment.epoch())
+  for i in 0..waiting {
+    state.templates.insert("{i}", Template {
+      ..samples.template("Copy {i}", :proposed),
+      proposer: "bo",
+    })
+  }
+
+  arrival = study(state, "moths", :pdf, Transcript { pages: [names_ann, names_ann] })
+  expect arrival.suggestions.map(found => "{found.pattern}") == [`Ann Lee, saved {numeric}`]
+  if is_proposed_already {
+    state.templates.insert("t", samples.template(`Ann Lee, saved {numeric}`, :proposed))
+  }
+
+  reply = save(edit state, edit tx, arrival, attachments.fake_file("guess"))
+  (reply.status, tx.new_id()[..14])
+}
+
+test "an upload doesn't show whether a name is among the proposals, even at the quota" {
+  waiting = each(0, 10_000)
+  expect what_bo_learns(true, waiting) == what_bo_learns(false, waiting)
 }
