@@ -44,7 +44,7 @@ spec fn is_original(state: State, id: Text, paper: Str, version: Str) -> Bool {
   }
 }
 
-fn clean_original(state: State, paper: PaperId, version_id: Str) -> PaperCopy {
+pub fn clean_original(state: State, paper: PaperId, version_id: Str) -> PaperCopy {
   // No line of the copy's text matches any confirmed template, even if its saved finding is wrong.
   claim if succeeds {
     any id: Text { state.copies.row(id) == some(result) and state.is_clean(id) }

@@ -14,6 +14,7 @@ import ./accounts
 import ./copies
 import ./downloads
 import ./papers
+import ./privacy
 import ./rechecks
 import ./roles
 import ./state { database }

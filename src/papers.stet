@@ -3,16 +3,16 @@ import error
 import json { Json }
 import server/http { Anyone, Request }
 import server/verbs { Verbs }
-import ./paper_id
+import ./paper_id { PaperId }
 import ./state { database, State }
 import ./versions { Version }
 
 pub fn add_routes(edit router: http.Router<Text>) { router.read("GET /papers/:paper*", show) }
 
-data PaperView is Json { paper: Text, versions: List<VersionView> }
-data OriginalView is Json { sha256: Text, bytes: Int }
+pub data PaperView is Json { paper: Text, versions: List<VersionView> }
+pub data OriginalView is Json { sha256: Text, bytes: Int }
 
-data VersionView {
+pub data VersionView {
   id: Text,
   first_seen: Moment,
   copies: Int,
@@ -20,18 +20,21 @@ data VersionView {
   original: OriginalView?,
 }
 
-VersionView is Json { writes_null = true }
+pub VersionView is Json { writes_null = true }
 
 fn show(_: Anyone, request: Request, paper: http.WithSlashes) -> PaperView {
   id = paper_id.from_path(paper)
-  database.read(request, state => {
-    found = versions.of_paper(state, id)
-    if found.is_empty() { fail error.not_found() }
-    PaperView { paper: id, versions: found.map(version => view(state, version)) }
-  })
+  database.read(request, state => listing(state, id))
 }
 
-fn view(state: State, version: Version) -> VersionView {
+// privacy.stet proves that this doesn't depend on what a stamp says, so keep the whole reply here.
+pub fn listing(state: State, paper: PaperId) -> PaperView {
+  found = versions.of_paper(state, paper)
+  if found.is_empty() { fail error.not_found() }
+  PaperView { paper, versions: found.map(version => view(state, version)) }
+}
+
+pub fn view(state: State, version: Version) -> VersionView {
   first = state.copy_at(version.members[0].copy_id)
   VersionView {
     id: version.id,

@@ -1,4 +1,6 @@
 // Sorting a paper's copies into versions.
+part proofs/versions
+
 import ./paper_id { PaperId }
 import ./stamps { Finding }
 import ./state { is_right, State }
@@ -51,23 +53,43 @@ pub fn of_paper(state: State, paper: PaperId) -> List<Version> {
     }
   }
 
-  group(members_of(state, paper))
+  // They depend on nothing else in the store.
+  claim every members: List<Member> {
+    if state.is_valid() and are_members(state, paper, members) { result == group(members) }
+  }
+
+  found = members_of(state, paper)
+  prove every members: List<Member> {
+    if state.is_valid() and are_members(state, paper, members) { found == members }
+  } by {
+    members_are_unique(state, paper, found, members)
+  }
+
+  group(found)
 }
 
-fn members_of(state: State, paper: PaperId) -> List<Member> {
-  claim is_oldest_first(result)
-  claim every id: Text {
-    (any member in result { member.copy_id == id })
+// Whether these are the paper's copies, oldest first.
+spec fn are_copies_of(state: State, paper: Str, members: [Member]) -> Bool {
+  is_oldest_first(members) and every id: Text {
+    (any member in members { member.copy_id == id })
       == (state.copies.row(id) is some(row) and row.paper == paper)
   }
+}
 
-  claim every member in result { member.finding.edition == state.edition }
-  claim if state.is_valid() {
-    every member in result {
-      state.texts.row(member.copy_id) is some(text)
-        and is_right(state.templates, text, member.finding)
-    }
-  }
+pub spec fn has_right_finding(state: State, member: Member) -> Bool {
+  member.finding.edition == state.edition
+    and state.texts.row(member.copy_id) is some(text)
+    and is_right(state.templates, text, member.finding)
+}
+
+pub spec fn are_members(state: State, paper: Str, members: [Member]) -> Bool {
+  are_copies_of(state, paper, members)
+    and every member in members { has_right_finding(state, member) }
+}
+
+pub fn members_of(state: State, paper: PaperId) -> List<Member> {
+  claim are_copies_of(state, paper, result)
+  claim if state.is_valid() { are_members(state, paper, result) }
 
   stamps = state.stamps()
   state.copies.all_with_key(it => it.paper, paper).keys().map(copy_id => {
@@ -75,7 +97,7 @@ fn members_of(state: State, paper: PaperId) -> List<Member> {
   })
 }
 
-fn group(members: [Member]) -> List<Version> {
+pub fn group(members: [Member]) -> List<Version> {
   // Copies are together exactly when their findings agree, and keep their order.
   claim every version in result {
     version.members.size > 0

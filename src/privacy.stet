@@ -1,0 +1,74 @@
+// Proves that what a confirmed stamp says makes no difference to a reader. Nothing calls this code.
+part proofs/privacy
+
+import error
+import ./downloads
+import ./paper_id { PaperId }
+import ./papers
+import ./state {
+  confirm_the_same, is_stamp, is_stamped, only_confirmed_count, State, Templates, version_of,
+}
+import ./transcript { Transcript }
+import ./versions { Member, Version }
+
+// Two stores that have the same confirmed templates, and the same copies but for their stamps.
+// Their proposals, example lines and saved findings may differ in any way.
+spec fn differ_only_in_stamps(a: State, b: State) -> Bool {
+  a.is_valid()
+    and b.is_valid()
+    and a.edition == b.edition
+    and confirm_the_same(a.templates, b.templates)
+    and every id: Text { copy_differs_only_in_stamps(a, b, id) }
+}
+
+// A stamped copy may have other stamps, and any number of them, in another file from someone else.
+spec fn copy_differs_only_in_stamps(a: State, b: State, id: Text) -> Bool {
+  ours = a.copies.row(id) else return b.copies.row(id) is none
+  b.copies.row(id) is some(theirs)
+    and ours.paper == theirs.paper
+    and ours.uploaded_at == theirs.uploaded_at
+    and (identical(ours, theirs) or not a.is_clean(id))
+    and a.texts.row(id) is some(our_text)
+    and b.texts.row(id) is some(their_text)
+    and is_stamped(a.templates, our_text) == is_stamped(a.templates, their_text)
+    and other_lines(a.templates, our_text) == other_lines(a.templates, their_text)
+}
+
+spec fn other_lines(templates: Templates, text: Transcript) -> [[u8]] {
+  opaque
+  text.inks().filter(ink => not is_stamp(templates, ink))
+}
+
+type Outcome<T> = replied(T) | refused(error.Error)
+
+fn outcome<T>(reply: fn() -> T fails error.Error) -> Outcome<T> {
+  :replied(reply() catch refusal { return :refused(refusal) })
+}
+
+pub fn stamps_change_no_listing(a: State, b: State, paper: PaperId) -> ProofOnly<Bool>
+    fails nothing {
+  claim result
+
+  ours = outcome(() => papers.listing(a, paper))
+  theirs = outcome(() => papers.listing(b, paper))
+  members = versions.members_of(a, paper)
+  proof if differ_only_in_stamps(a, b) { members_agree(a, b, paper, members) }
+  found = versions.group(members)
+  proof if differ_only_in_stamps(a, b) { listings_agree(a, b, paper, members, found) }
+  proof_only(if differ_only_in_stamps(a, b) { identical(ours, theirs) })
+}
+
+pub fn stamps_change_no_download(
+  a: State,
+  b: State,
+  paper: PaperId,
+  version: Str,
+) -> ProofOnly<Bool> fails nothing {
+  claim result
+
+  ours = outcome(() => downloads.clean_original(a, paper, version))
+  theirs = outcome(() => downloads.clean_original(b, paper, version))
+  members = versions.members_of(a, paper)
+  proof if differ_only_in_stamps(a, b) { members_agree(a, b, paper, members) }
+  proof_only(if differ_only_in_stamps(a, b) { identical(ours, theirs) })
+}
