@@ -1,4 +1,5 @@
-// Proves that what a confirmed stamp says makes no difference to a reader. Nothing calls this code.
+// Proves that what a confirmed stamp says makes no difference to a reader or a contributor. Nothing
+// calls this code.
 part proofs/privacy
 
 import error
@@ -6,9 +7,11 @@ import ./downloads
 import ./paper_id { PaperId }
 import ./papers
 import ./state {
-  confirm_the_same, is_stamp, is_stamped, only_confirmed_count, State, Templates, version_of,
+  confirm_the_same, is_stamp, is_stamped, only_confirmed_count, PaperCopy, State, Templates,
+  version_of,
 }
 import ./transcript { Transcript }
+import ./uploads
 import ./versions { Member, Version }
 
 // Two stores that have the same confirmed templates, and the same copies but for their stamps.
@@ -71,4 +74,27 @@ pub fn stamps_change_no_download(
   members = versions.members_of(a, paper)
   proof if differ_only_in_stamps(a, b) { members_agree(a, b, paper, members) }
   proof_only(if differ_only_in_stamps(a, b) { identical(ours, theirs) })
+}
+
+// Whether an upload is new, a repeat or refused doesn't depend on any template, or on the text of
+// any file but the one that was sent.
+pub fn stamps_change_no_admission(
+  a: State,
+  b: State,
+  row: PaperCopy,
+  text: Transcript,
+) -> ProofOnly<Bool> fails nothing {
+  claim result
+
+  ours = outcome(() => uploads.admit(a, row, text))
+  theirs = outcome(() => uploads.admit(b, row, text))
+  proof_only(if have_the_same_files(a, b, row.file.sha256) { identical(ours, theirs) })
+}
+
+spec fn have_the_same_files(a: State, b: State, sent_sha256: Str) -> Bool {
+  identical(a.copies, b.copies) and every id: Text {
+    if a.copies.row(id) is some(stored) and stored.file.sha256 == sent_sha256 {
+      a.texts.row(id) == b.texts.row(id)
+    }
+  }
 }

@@ -78,6 +78,12 @@ fn copies_to_compare(state: State, paper: PaperId) -> List<Text> {
 }
 
 fn save(edit state: State, edit tx: Tx, arrival: Arrival, file: attachments.File) -> Response {
+  // Nothing else turns an upload away.
+  claim if fails { admit failed _ }
+  claim if succeeds {
+    result.status == if admit returned none { 201 } else { 200 }
+  }
+
   Arrival { paper, kind, text, stamps, finding, suggestions } = arrival
   row = PaperCopy {
     paper,
@@ -88,9 +94,8 @@ fn save(edit state: State, edit tx: Tx, arrival: Arrival, file: attachments.File
     uploaded_at: tx.now,
   }
 
-  if earlier_upload(state, row, text) is some(id) { return receipt(200, id, row) }
+  if admit(state, row, text) is some(id) { return receipt(200, id, row) }
 
-  check_quotas(state, row)
   state.check_stamps(stamps)
   id = tx.new_id()
   state.copies.insert(id, row)
@@ -115,8 +120,15 @@ fn read_text(pages_json: Str) -> Transcript {
   text
 }
 
-// Returns the id of the copy that this upload repeats, if any. A file has only one text, or it
-// could be held back as one copy and served as another.
+// Refuses the upload, or returns the id of the copy that it repeats, if any. privacy.stet proves
+// that this doesn't depend on any other copy's text, or on the templates.
+pub fn admit(state: State, row: PaperCopy, text: Transcript) -> Text? {
+  earlier = earlier_upload(state, row, text)
+  if earlier is none { check_quotas(state, row) }
+  earlier
+}
+
+// A file has only one text, or it could be held back as one copy and served as another.
 fn earlier_upload(state: State, row: PaperCopy, text: Transcript) -> Text? {
   (id, earlier) = try state.copies.find(it => it.sha256, row.file.sha256)
   if earlier.paper != row.paper {
