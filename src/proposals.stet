@@ -26,8 +26,6 @@ pub fn record(edit templates: Templates, edit tx: Tx, copy_id: Str, suggestions:
   claim never uses Tx.new_id
 
   for number, Suggestion { pattern, clue, line } in suggestions {
-    invariant only_proposes(old templates, templates)
-
     example = Example { copy_id, clue, line }
     if templates.find(it => it.pattern, pattern.key()) is some((id, _)) {
       _ = templates.update(id, known => {

@@ -67,7 +67,6 @@ fn fingerprint(lines: [Line]) -> Text {
 
   inks = lines.map(line => line.ink)
   proof joins_end_to_end(inks_of(lines))
-  prove inks.map(ink => ink.bytes) == inks_of(lines)
   codec.hex(sha256.sha256(inks.join("")))
 }
 

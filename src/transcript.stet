@@ -26,11 +26,7 @@ pub fn Transcript.lines(self) -> List<Line> {
   claim inks_of(result) == @inks()
 
   var lines = List<Line>()
-  for number, page in @pages {
-    invariant inks_of(lines) == @pages[..number].flat_map(done => inks_on(done))
-
-    add_lines(edit lines, page, number)
-  }
+  for number, page in @pages { add_lines(edit lines, page, number) }
 
   lines
 }

@@ -4,8 +4,6 @@ part of pattern
 proof fn shown_joins(a: [u8], b: [u8]) {
   require is_utf8(a)
   claim shown(a + b) == shown(a) + shown(b)
-
-  utf8_chars_join(a, b)
 }
 
 // A brace is never part of another character's bytes.
@@ -14,10 +12,7 @@ proof fn has_no_brace(text: [u8]) {
   claim not utf8_chars(text).has('{')
   decreases text.size
 
-  if text.size > 0 {
-    utf8_rest(text)
-    has_no_brace(text[utf8_width(text[0])..])
-  }
+  if text.size > 0 { has_no_brace(text[utf8_width(text[0])..]) }
 }
 
 proof fn plain_text_moves(fixed: Str, rest: Str, end: Int) {
@@ -53,7 +48,4 @@ proof fn variable_is_spelled(rest: [u8], variable: Variable, name: [u8], tail: [
 
   prove shown(`{text}`) == Variable.text.spelled()
   prove shown(`{numeric}`) == Variable.numeric.spelled()
-
-  shown_joins(`{text}`, tail)
-  shown_joins(`{numeric}`, tail)
 }

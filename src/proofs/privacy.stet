@@ -10,8 +10,6 @@ proof fn texts_agree(a: State, b: State, id: Text) {
       and version_of(a.templates, ours) == version_of(b.templates, theirs)
   }
 
-  prove copy_differs_only_in_stamps(a, b, id)
-
   if b.texts.row(id) is some(theirs) { only_confirmed_count(a.templates, b.templates, theirs) }
 }
 
@@ -24,19 +22,6 @@ proof fn members_agree(a: State, b: State, paper: PaperId, members: [Member]) {
   }
 }
 
-proof fn views_agree(a: State, b: State, paper: PaperId, members: [Member], version: Version) {
-  require differ_only_in_stamps(a, b), versions.are_members(a, paper, members)
-  require version.members.size > 0, every member in version.members { members.has(member) }
-  claim papers.view(a, version) == papers.view(b, version)
-
-  prove copy_differs_only_in_stamps(a, b, version.members[0].copy_id)
-
-  if version.original() is some(id) {
-    prove a.is_clean(id) and a.copies.row(id) is not none
-    prove copy_differs_only_in_stamps(a, b, id)
-  }
-}
-
 proof fn listings_agree(a: State, b: State, paper: PaperId, members: [Member], found: [Version]) {
   require differ_only_in_stamps(a, b), versions.are_members(a, paper, members)
   require every version in found {
@@ -46,7 +31,5 @@ proof fn listings_agree(a: State, b: State, paper: PaperId, members: [Member], f
   claim found.map(version => papers.view(a, version))
     == found.map(version => papers.view(b, version))
 
-  prove every version in found { papers.view(a, version) == papers.view(b, version) } by {
-    views_agree(a, b, paper, members, version)
-  }
+  prove every version in found { papers.view(a, version) == papers.view(b, version) }
 }

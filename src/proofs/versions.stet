@@ -5,17 +5,13 @@ proof fn is_among(state: State, paper: Str, members: [Member], member: Member) {
   require are_members(state, paper, members), has_right_finding(state, member)
   require state.copies.row(member.copy_id) is some(row) and row.paper == paper
   claim members.has(member)
-
-  prove any other in members { other.copy_id == member.copy_id }
-  prove every other in members {
-    if other.copy_id == member.copy_id { other == member }
-  }
 }
 
 proof fn members_are_unique(state: State, paper: Str, a: [Member], b: [Member]) {
   require are_members(state, paper, a), are_members(state, paper, b)
   claim a == b
 
+  // Each has all of the other's members, and both are in the same order.
   prove every member in a { b.has(member) } by { is_among(state, paper, b, member) }
   prove every member in b { a.has(member) } by { is_among(state, paper, a, member) }
 
