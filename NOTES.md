@@ -14,6 +14,10 @@
 - **Should an upload be refused when its contributor has 10,000 proposals waiting?** It isn't, and
   its new proposals are dropped. A refusal would tell them whether a proposal with a reader's name in
   it exists already, which breaks rule 6. The price is that such a copy's stamp may go unproposed.
+- **May a contributor learn that a stamped file is stored?** One who sends its very bytes does, from
+  the 200 or 409, and also whether it's stored with the text that they sent. So someone who can rebuild
+  a publisher's file for a guessed name and date can confirm the guess. Hiding that would mean giving
+  up storing each file once, with one text.
 
 ## Rules that must always hold
 1. A reader is never given a copy that has a line matching a confirmed template, from the moment
@@ -23,7 +27,8 @@
 3. A stored file is never edited. A download is, byte for byte, what a contributor sent.
 4. If a version has a clean copy, readers can download one.
 5. Only a curator decides what is a stamp. A proposal changes nothing for readers.
-6. Only curators see the stamp lines that were found, since those name people.
+6. Only curators see the stamp lines that were found, since those name people. No reply to anyone
+   else depends on what a confirmed stamp says, unless they've sent that very file.
 7. An upload that was acknowledged isn't lost, and sending it again doesn't store it twice.
 
 ## Other rules

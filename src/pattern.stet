@@ -2,8 +2,8 @@
 part proofs/pattern
 
 import unicode
-import ./wording { visible }
 import ./transcript { ink_of, Line }
+import ./wording { visible }
 
 pub const max_bytes = 1_000
 

@@ -7,9 +7,9 @@ import server/jobs
 import server/saved_state { Tx }
 import server/store
 import server/verbs { Verbs }
-import ./transcript { Transcript }
 import ./stamps { Finding, Stamps }
 import ./state { database, State }
+import ./transcript { Transcript }
 
 const batch_copies = 200
 const batch_text_bytes = 1 << 20
