@@ -1,5 +1,6 @@
 import tasks
 import server/scenarios { anonymous, becomes_true, power_loss, start }
+import ./samples
 import ./scene { admin, confirm, downloaded, for_ann, moths, send_copy, with_server }
 
 test "several batches are rechecked across a power loss, and readers needn't wait" with scenarios {
@@ -43,4 +44,14 @@ test "decisions, an upload and a removal that overlap a recheck leave every find
       expect anonymous().get(moths).body == at_once.body
     })
   })
+}
+
+test "a text of 200,000 blank pages fills a batch" {
+  var state = State()
+  for id in ["a", "b"] {
+    samples.add_copy(edit state, id, List.filled(200_000, ""))
+    state.findings.put(id, Stamps { edition: -1, confirmed: [] }.examine([]))
+  }
+
+  expect examine_batch(state).done.size == 1
 }
