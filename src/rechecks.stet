@@ -63,7 +63,7 @@ fn examine_batch(state: State) -> Batch {
   for copy_id in outdated(state, batch_copies) {
     text = state.text_of(copy_id)
     finding = stamps.examine(text.lines())
-    text_bytes += text.size()
+    text_bytes += text.footprint()
     done.push(Recheck { copy_id, text, finding })
     if text_bytes >= batch_text_bytes { break }
   }

@@ -22,7 +22,7 @@ pub data PaperCopy {
   paper: PaperId,
   file: attachments.File,
   kind: FileKind,
-  text_bytes: Size,
+  text_bytes: Size,  // what its text counted for when it was uploaded
   contributor: Text,
   uploaded_at: Moment,
 }

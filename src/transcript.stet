@@ -15,7 +15,13 @@ pub type Line {
 
 pub fn Line.new(text: Str, page: Size = 0) -> Line { Line { page, text, ink: ink_of(text) } }
 
-pub fn Transcript.size(self) -> Size { @pages.sum(page => page.size) }
+// However short a line is, it takes memory, and it may be tried against every template.
+const bytes_per_line = 64
+
+// How many bytes the text counts for, in a quota or a batch. Even a blank page has a line.
+pub fn Transcript.footprint(self) -> Size {
+  @pages.sum(page => page.size) + bytes_per_line * @line_count()
+}
 
 // The ink of each line that isn't blank. Claims about a copy's text start from this.
 pub spec fn Transcript.inks(self) -> [[u8]] { @pages.flat_map(page => inks_on(page)) }

@@ -18,5 +18,5 @@ test "the lines hold every character that isn't spacing, in order" (pages: List<
 // Whatever a text is cut into takes memory and work, even a piece that's empty.
 test "a text counts for its bytes, and for each page and line that it has" (pages: List<Text>) {
   text = Transcript { pages }
-  expect text.size() >= pages.join("").size + 32 * (pages.size + text.lines().size)
+  expect text.footprint() >= pages.join("").size + 32 * (pages.size + text.lines().size)
 }

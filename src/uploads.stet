@@ -36,6 +36,7 @@ type Arrival {
   paper: PaperId,
   kind: FileKind,
   text: Transcript,
+  text_bytes: Size,
   stamps: Stamps,
   finding: Finding,
   suggestions: List<Suggestion>,
@@ -68,7 +69,7 @@ fn study(state: State, paper: PaperId, kind: FileKind, text: Transcript) -> Arri
     copies_to_compare(state, paper).map(id => stamps.remaining_lines(state.text_of(id).lines()))
   suggestions = learning.suggest(stamps.remaining_lines(lines), others)
   finding = stamps.examine(lines)
-  Arrival { paper, kind, text, stamps, finding, suggestions }
+  Arrival { paper, kind, text, text_bytes: text.footprint(), stamps, finding, suggestions }
 }
 
 // The oldest copy and the two newest, so that an upload's cost doesn't grow with their number.
@@ -84,15 +85,8 @@ fn save(edit state: State, edit tx: Tx, arrival: Arrival, file: attachments.File
     result.status == if admit returned none { 201 } else { 200 }
   }
 
-  Arrival { paper, kind, text, stamps, finding, suggestions } = arrival
-  row = PaperCopy {
-    paper,
-    file,
-    kind,
-    text_bytes: text.size(),
-    contributor: tx.user_id,
-    uploaded_at: tx.now,
-  }
+  Arrival { paper, kind, text, text_bytes, stamps, finding, suggestions } = arrival
+  row = PaperCopy { paper, file, kind, text_bytes, contributor: tx.user_id, uploaded_at: tx.now }
 
   if admit(state, row, text) is some(id) { return receipt(200, id, row) }
 

@@ -61,9 +61,9 @@ test "an empty file is refused, and so are pages that are malformed or blank" {
 }
 
 test "a text may have 4 MiB and 200,000 lines" {
-  expect read_text("[\"{"a".repeat(4_194_300)}\"]").size() == 4_194_300
+  expect read_text("[\"{"a".repeat(4_194_300)}\"]").pages[0].size == 4_194_300
   expect read_text("[\"{"a".repeat(4_194_301)}\"]") fails error.Error { status: 413, .. }
-  expect read_text("[\"a{`\n`.repeat(199_999)}\"]").size() == 200_000
+  expect read_text("[\"a{`\n`.repeat(199_999)}\"]").pages[0].size == 200_000
   expect read_text("[\"a{`\n`.repeat(200_000)}\"]") fails error.Error { status: 413, .. }
 }
 
