@@ -78,6 +78,14 @@ test "a paper has at most 1,000 copies" {
   check_quotas(state, PaperCopy { ..samples.row("more"), paper: "bats" })
 }
 
+test "one contributor's 1,000 copies don't shut another's out" {
+  var state = State()
+  for i in 0..1_000 { samples.add_copy(edit state, "junk {i}", ["x"]) }
+
+  real = PaperCopy { ..samples.row("real"), contributor: "bo" }
+  expect admit(state, real, Transcript { pages: ["Moths fly."] }) is none
+}
+
 test "a contributor stores at most 10 GiB of text" {
   var state = State()
   state.copies.insert("a", PaperCopy { ..samples.row("a"), text_bytes: (10 << 30) - 5 })
