@@ -86,6 +86,39 @@ test "one contributor's 1,000 copies don't shut another's out" {
   expect admit(state, real, Transcript { pages: ["Moths fly."] }) is none
 }
 
+// Some copies from someone who isn't Bo.
+data Crowd { contributor: u8, is_same_paper: Bool, hundreds: Hundreds, text_bytes: TextBytes }
+type Crowds = List<Crowd> where it.size <= 3
+type Hundreds = Int where 0 <= it <= 10
+type TextBytes = Int where 0 <= it <= 17_000_000  // The largest text counts for nearly this.
+type FewCopies = Int where 0 <= it <= 9
+
+test "whatever others have sent, there's room for a contributor's first ten copies of a paper" (
+  crowds: Crowds,
+  sent_before: FewCopies,
+  text_bytes: TextBytes,
+) {
+  set_time_limit(5m)
+  var state = State()
+  for number, crowd in crowds {
+    for i in 0..100 * crowd.hundreds {
+      state.copies.insert("{number}.{i}", PaperCopy {
+        ..samples.row("{number}.{i}"),
+        paper: if crowd.is_same_paper { "moths" } else { "bats" },
+        contributor: "{crowd.contributor}",
+        text_bytes: crowd.text_bytes,
+      })
+    }
+  }
+
+  for i in 0..sent_before {
+    state.copies.insert("{i}", PaperCopy { ..samples.row("{i}"), contributor: "bo" })
+  }
+
+  next = PaperCopy { ..samples.row("next"), contributor: "bo", text_bytes }
+  expect admit(state, next, Transcript { pages: ["Moths fly."] }) is none
+}
+
 test "a contributor stores at most 10 GiB of text" {
   var state = State()
   state.copies.insert("a", PaperCopy { ..samples.row("a"), text_bytes: (10 << 30) - 5 })
