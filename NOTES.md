@@ -37,7 +37,8 @@
 - An upload may have 64 MiB, of which `pages` may be 4 MiB and 200,000 lines. Past that it gets 413.
 - An empty file is refused. So is a copy with no text, since it would pass for clean.
 - A file belongs to one paper and has one text. Sending it with another of either gets 409.
-- A paper may have 1,000 copies, and 1,000 templates may be confirmed. Past that it's 409.
+- Once a paper has 1,000 copies, a contributor who has 10 or more of them gets 409.
+- 1,000 templates may be confirmed. Past that it's 409.
 - A contributor may store 50 GiB in 100,000 files and 10 GiB of text. An upload past that is refused.
   In a quota, each line of text counts for 64 bytes more than its own, even if it's blank.
 - A contributor may have caused 10,000 proposals that are still waiting. Past that, an upload is

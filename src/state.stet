@@ -30,7 +30,8 @@ pub data PaperCopy {
 pub data CopyIndexes {
   paper: store.Index<Text>,
   sha256: store.Index<Text>,
-  text_bytes: store.Index<Text>,  // by contributor
+  text_bytes: store.Index<Text>,     // by contributor
+  share: store.Index<(Text, Text)>,  // by paper and contributor
 }
 
 pub CopyIndexes is store.Indexes<Text, PaperCopy> {
@@ -38,6 +39,7 @@ pub CopyIndexes is store.Indexes<Text, PaperCopy> {
     @paper.add(row.paper)
     @sha256.add_unique(row.file.sha256)
     @text_bytes.add_amount(row.contributor, row.text_bytes)
+    @share.add((row.paper, row.contributor))
   }
 }
 

@@ -17,7 +17,11 @@ import ./transcript { Transcript }
 const max_upload_bytes = 64 << 20
 const max_text_bytes = 4 << 20
 const max_lines = 200_000
-const max_copies_per_paper = 1_000
+
+// A paper's copies are all read to list it, so they're limited. But each contributor has a few
+// places of their own, or anyone could fill a paper and keep its clean copy out.
+const shared_places_per_paper = 1_000
+const own_places_per_paper = 10
 
 // The library's quota only counts the files.
 const max_text_bytes_per_contributor = 10 << 30
@@ -137,8 +141,13 @@ fn earlier_upload(state: State, row: PaperCopy, text: Transcript) -> Text? {
 }
 
 fn check_quotas(state: State, row: PaperCopy) {
-  if state.copies.count_by(it => it.paper, row.paper) >= max_copies_per_paper {
-    fail error.conflict("this paper has 1,000 copies already", code: "too_many_copies")
+  share = (row.paper, row.contributor)
+  if state.copies.count_by(it => it.paper, row.paper) >= shared_places_per_paper
+      and state.copies.count_by(it => it.share, share) >= own_places_per_paper {
+    fail error.conflict(
+      "this paper is full, and has 10 or more of your copies",
+      code: "too_many_copies",
+    )
   }
 
   if state.copies.sum_by(it => it.text_bytes, row.contributor) + row.text_bytes

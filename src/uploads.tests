@@ -67,7 +67,7 @@ test "a text may have 4 MiB and 200,000 lines" {
   expect read_text("[\"a{`\n`.repeat(200_000)}\"]") fails error.Error { status: 413, .. }
 }
 
-test "a paper has at most 1,000 copies" {
+test "once a paper has 1,000 copies, each contributor only has their ten places" {
   var state = State()
   for i in 0..1_000 {
     check_quotas(state, samples.row("{i}"))
@@ -76,6 +76,14 @@ test "a paper has at most 1,000 copies" {
 
   expect check_quotas(state, samples.row("more")) fails error.Error { status: 409, .. }
   check_quotas(state, PaperCopy { ..samples.row("more"), paper: "bats" })
+
+  from_bo = PaperCopy { ..samples.row("more"), contributor: "bo" }
+  for i in 0..10 {
+    check_quotas(state, from_bo)
+    state.copies.insert("bo {i}", PaperCopy { ..samples.row("bo {i}"), contributor: "bo" })
+  }
+
+  expect check_quotas(state, from_bo) fails error.Error { status: 409, .. }
 }
 
 test "one contributor's 1,000 copies don't shut another's out" {
