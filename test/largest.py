@@ -12,6 +12,12 @@ MAX_TEXT = 4 << 20
 STAMP = "Downloaded by {text} on {numeric}"
 
 
+class UnexpectedReply(Exception):
+    @property
+    def status(self):
+        return self.args[0]
+
+
 def start():
     settings = dict(os.environ, ADMIN_NAME="root", ADMIN_PASSWORD="a long secret")
     server = subprocess.Popen(
@@ -34,7 +40,8 @@ def call(method, path, status, body=b"", token=None, content_type="application/j
     seconds = time.monotonic() - began
     if seconds > 0.3:
         print(f"{seconds:.1f} s for {method} {path[:40]}")
-    assert response.status == status, (method, path, response.status, reply[:200])
+    if response.status != status:
+        raise UnexpectedReply(response.status, method, path, reply[:200])
     return json.loads(reply) if "json" in response.getheader("content-type", "") else reply
 
 
@@ -109,6 +116,21 @@ def most_copies(token):
     upload(token, "popular", b"one too many", ["Moths"], status=409)
 
 
+def crowd_paper(token):
+    """Follows a real copy with as many texts of 200,000 lines as the server takes, up to 200."""
+    upload(token, "crowded", b"real", ["Moths fly."])
+    try:
+        for number in range(200):
+            upload(token, "crowded", b"junk %d" % number, ["a\n" * 199_999])
+    except UnexpectedReply as refusal:
+        assert refusal.status == 403, refusal
+
+
+def confirm_presses(token, numbers):
+    for number in numbers:
+        confirm(token, "{text} of press %d" % number if number % 2 else "Press %d: {text}" % number)
+
+
 def main():
     server = start()
     try:
@@ -116,10 +138,13 @@ def main():
         token = call("POST", "/login", 200, login)["token"]
         clean = largest_copies(token)
         most_copies(token)
+        crowd_paper(token)
 
         [proposal] = call("GET", "/templates", 200, token=token)["templates"]
-        for number in range(998):
-            confirm(token, "{text} of press %d" % number if number % 2 else "Press %d: {text}" % number)
+        confirm_presses(token, range(300))
+        assert download("crowded") == b"real"
+
+        confirm_presses(token, range(300, 998))
         call("POST", f"/templates/{proposal['id']}/confirm", 200, token=token)
 
         # Every saved finding is out of date now.
