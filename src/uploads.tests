@@ -127,6 +127,31 @@ test "whatever others have sent, there's room for a contributor's first ten copi
   expect admit(state, next, Transcript { pages: ["Moths fly."] }) is none
 }
 
+type LineCount = Int where 1 <= it <= 5_000
+type LineWidth = Int where 1 <= it <= 200
+
+// A read may have to examine all of a paper's text, and has to finish in seconds.
+test "one contributor gives a paper at most 2.1 million lines and 128 MiB, in any shape" (
+  lines: LineCount,
+  width: LineWidth,
+) {
+  set_time_limit(5m)
+  text = Transcript { pages: ["{"a".repeat(width)}\n".repeat(lines)] }
+  var state = State()
+  text_bytes = study(state, "moths", :pdf, text).text_bytes
+  for i in 0..1_000 {
+    row = PaperCopy { ..samples.row("{i}"), text_bytes }
+    _ = admit(state, row, text) catch error.Error { status: 403, .. } { break }
+    state.copies.insert("{i}", row)
+  }
+
+  stored_lines = state.copies.size() * lines
+  expect stored_lines <= 2_100_000 and stored_lines * width <= 128 << 20
+
+  // There's still room for 1,000 copies of an ordinary paper.
+  if lines <= 800 and width <= 100 { expect state.copies.size() == 1_000 }
+}
+
 test "a contributor stores at most 10 GiB of text" {
   var state = State()
   state.copies.insert("a", PaperCopy { ..samples.row("a"), text_bytes: (10 << 30) - 5 })
