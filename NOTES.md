@@ -39,8 +39,9 @@
 - A file belongs to one paper and has one text. Sending it with another of either gets 409.
 - Once a paper has 1,000 copies, a contributor who has 10 or more of them gets 409.
 - 1,000 templates may be confirmed. Past that it's 409.
-- A contributor may store 50 GiB in 100,000 files and 10 GiB of text. An upload past that is refused.
-  In a quota, each line of text counts for 64 bytes more than its own, even if it's blank.
+- A contributor may store 50 GiB in 100,000 files and 10 GiB of text, of which 128 MiB may be for
+  one paper. An upload past that is refused. In a quota, each line of text counts for 64 bytes more
+  than its own, even if it's blank.
 - A contributor may have caused 10,000 proposals that are still waiting. Past that, an upload is
   stored but makes no new proposal, and the log names the copy.
 - An upload makes at most 20 proposals, from lines of up to 400 bytes. A rejected template isn't

@@ -39,7 +39,7 @@ pub CopyIndexes is store.Indexes<Text, PaperCopy> {
     @paper.add(row.paper)
     @sha256.add_unique(row.file.sha256)
     @text_bytes.add_amount(row.contributor, row.text_bytes)
-    @share.add((row.paper, row.contributor))
+    @share.add_amount((row.paper, row.contributor), row.text_bytes)
   }
 }
 

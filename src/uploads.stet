@@ -26,6 +26,10 @@ const own_places_per_paper = 10
 // The library's quota only counts the files.
 const max_text_bytes_per_contributor = 10 << 30
 
+// After a decision, a read examines all of a paper's text. This limit is for each contributor,
+// since a shared one would let them fill a paper, and measure the stamps in other people's copies.
+const max_text_bytes_per_share = 128 << 20
+
 pub fn add_routes(edit router: http.Router<Text>) {
   router.with(http.Options { max_body: max_upload_bytes, memory: 512 << 20, cpu: 2s }, group => {
     group.write("POST /papers/:paper*/copies", upload)
@@ -148,6 +152,10 @@ fn check_quotas(state: State, row: PaperCopy) {
       "this paper is full, and has 10 or more of your copies",
       code: "too_many_copies",
     )
+  }
+
+  if state.copies.sum_by(it => it.share, share) + row.text_bytes > max_text_bytes_per_share {
+    fail error.forbidden("you have sent too much text for this paper", code: "over_quota")
   }
 
   if state.copies.sum_by(it => it.text_bytes, row.contributor) + row.text_bytes

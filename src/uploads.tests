@@ -154,7 +154,12 @@ test "one contributor gives a paper at most 2.1 million lines and 128 MiB, in an
 
 test "a contributor stores at most 10 GiB of text" {
   var state = State()
-  state.copies.insert("a", PaperCopy { ..samples.row("a"), text_bytes: (10 << 30) - 5 })
+  state.copies.insert("a", PaperCopy {
+    ..samples.row("a"),
+    paper: "bats",
+    text_bytes: (10 << 30) - 5,
+  })
+
   check_quotas(state, PaperCopy { ..samples.row("b"), text_bytes: 5 })
   over = PaperCopy { ..samples.row("b"), text_bytes: 6 }
   expect check_quotas(state, over) fails error.Error { status: 403, .. }
