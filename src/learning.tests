@@ -44,6 +44,10 @@ test "two readers' copies show which words vary, in any language" {
   expect suggested(ann, bo) == [`Persönliche Kopie für {text}`]
 }
 
+test "a name that begins with the other reader's still varies" {
+  expect suggested(paper("Kopie für Anna"), paper("Kopie für Ann")) == [`Kopie für {text}`]
+}
+
 test "a comparison takes the place of a guess that would keep the reader's name" {
   (ann, bo) = (paper("Ann Lee, saved 2026-05-03"), paper("Bo Chan, saved 2026-06-01"))
   expect suggested(ann, bo) == [`{text} saved {numeric}`]
