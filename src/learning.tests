@@ -48,6 +48,22 @@ test "a name that begins with the other reader's still varies" {
   expect suggested(paper("Kopie für Anna"), paper("Kopie für Ann")) == [`Kopie für {text}`]
 }
 
+// With so few syllables, one reader's name is often a part of another's.
+type Syllable = an | na
+type Name = List<Syllable> where 1 <= it.size <= 3
+
+test "any two readers' stamps lead to a pattern that matches a third's" (a: Name, b: Name) {
+  if a == b { return }
+  wording = each("Kopie für NAME", "NAME hat diese Kopie", "Nur für NAME bestimmt")
+  is_on_every_page = each(false, true)
+  copies = [a, b].map(name => {
+    line = wording.replace("NAME", name.map(syllable => syllable.name).join(""))
+    if is_on_every_page { paper(line) } else { edited(bottom_line, "{bottom_line}\n{line}") }
+  })
+
+  expect suggested(copies[0], copies[1]) == [wording.replace("NAME", `{text}`)]
+}
+
 test "a comparison takes the place of a guess that would keep the reader's name" {
   (ann, bo) = (paper("Ann Lee, saved 2026-05-03"), paper("Bo Chan, saved 2026-06-01"))
   expect suggested(ann, bo) == [`{text} saved {numeric}`]
