@@ -34,13 +34,23 @@ pub fn suggest(lines: [Line], others: [List<Line>]) -> List<Suggestion> {
   found
 }
 
-// A line that only one of two copies has. `stands_alone` says that it's worth suggesting even if
-// the other copy has nothing like it.
-data Suspect { line: Line, guess: Draft, stands_alone: Bool }
+// A line that only one of two copies has.
+data Suspect {
+  line: Line,
+  guess: Draft,
+  // Its words are nowhere in the other copy. If they are, that may only be broken into lines at
+  // other places, but it may also have a longer stamp, as "for Anna" is to "for Ann".
+  is_new: Bool,
+  // It's worth suggesting even if the other copy has nothing like it.
+  stands_alone: Bool,
+}
 
 fn compare(edit found: List<Suggestion>, ours: [Suspect], theirs: [Suspect]) {
   for suspect in ours {
-    merges = theirs.filter_map(other => suspect.guess.merge(other.guess))
+    merges = theirs.filter_map(other => {
+      if suspect.is_new or other.is_new { suspect.guess.merge(other.guess) } else { none }
+    })
+
     if merges.max_by(merged => merged.word_count()) is some(best) {
       add(edit found, best, :differs_between_copies, suspect.line)
     }
@@ -99,12 +109,12 @@ fn Sheet.suspects(self, other: Sheet) -> List<Suspect> {
     is_suspect = is_repeated or (is_close and (is_in_margin or guess.is_personal))
     if not is_suspect or found.any(earlier => earlier.guess == guess) { continue }
 
-    stands_alone = guess.is_personal or (is_close and is_repeated)
-    found.push(Suspect { line, guess, stands_alone })
+    is_new = not other.ink.contains(ink)
+    stands_alone = is_new and (guess.is_personal or (is_close and is_repeated))
+    found.push(Suspect { line, guess, is_new, stands_alone })
   }
 
-  // The other copy may have the same words, broken into lines at other places.
-  found.filter(suspect => not other.ink.contains(suspect.line.ink))
+  found
 }
 
 fn in_margins(lines: [Line]) -> List<Line> {
