@@ -31,6 +31,20 @@ test "a rejected template isn't proposed again" with scenarios {
   })
 }
 
+test "once a guess is rejected as too broad, the stamp that it covered is proposed" with scenarios {
+  with_server(() => {
+    curator = admin()
+    _ = send_copy(curator, "a", [for_ann])
+    _ = send_copy(curator, "b", ["{scene.clean}\nPrinted by Bo on 4 May 2026"])
+    broad = curator.get("/templates")
+    expect broad.text_at("templates.0.pattern") == `{text} by {text} on {numeric}`
+    _ = curator.post("/templates/{broad.text_at("templates.0.id")}/reject", "")
+
+    _ = send_copy(curator, "c", ["{scene.clean}\nPrinted by Cy on 5 May 2026"])
+    expect curator.get("/templates").contains(downloaded)
+  })
+}
+
 test "a contributor has at most 10,000 proposals waiting" {
   var templates = Templates(), tx = saved_state.fake_tx("ann", Moment.epoch())
   for i in 0..=10_000 { record(edit templates, edit tx, "c{i}", [suggestion(i)]) }
