@@ -45,6 +45,39 @@ test "once a guess is rejected as too broad, the stamp that it covered is propos
   })
 }
 
+table Publisher | wording: Str {
+  wiley         | `Downloaded by {text} on {numeric}`
+  sage          | `Printed by {text} on {numeric}`
+  ieee          | `Licensed to {text} on {numeric}`
+  jstor         | `Downloaded from {numeric} on {numeric}`
+}
+
+test "a curator who rejects every wrong guess is left with each publisher's own stamp" (
+  publishers: [Publisher; 3],
+) with scenarios {
+  set_time_limit(5m)
+  with_server(() => {
+    curator = admin()
+    right = Set.of(publishers.map(publisher => "{publisher.wording}"))
+
+    // Each round is another paper. Three stamps can be merged in at most three ways.
+    for round in 0..=3 {
+      for i, publisher in publishers {
+        stamp = publisher.wording.replace(`{text}`, "Ann").replace(`{numeric}`, "2026-05-1{i}")
+        _ = send_copy(curator, "{round}.{i}", ["Moths fly.\n{stamp}"], "/papers/{round}")
+      }
+
+      waiting = curator.get("/templates")
+      for i in 0..waiting.int_at("templates.size") {
+        if right.has(waiting.text_at("templates.{i}.pattern")) { continue }
+        _ = curator.post("/templates/{waiting.text_at("templates.{i}.id")}/reject", "")
+      }
+    }
+
+    expect curator.get("/templates").int_at("templates.size") == right.size
+  })
+}
+
 test "a contributor has at most 10,000 proposals waiting" {
   var templates = Templates(), tx = saved_state.fake_tx("ann", Moment.epoch())
   for i in 0..=10_000 { record(edit templates, edit tx, "c{i}", [suggestion(i)]) }
