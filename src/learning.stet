@@ -18,17 +18,22 @@ pub type Clue = repeated_margin | differs_between_copies
 pub data Suggestion { pattern: Pattern, clue: Clue, line: Text }
 
 // Looks at a new copy's margins, and compares it with `others` of the same paper. The lines leave
-// out the stamps that are already confirmed.
-pub fn suggest(lines: [Line], others: [List<Line>]) -> List<Suggestion> {
+// out the stamps that are already confirmed. A rejected pattern is passed over, or it would take
+// the place of a better one.
+pub fn suggest(
+  lines: [Line],
+  others: [List<Line>],
+  is_rejected: fn(Pattern) -> Bool,
+) -> List<Suggestion> {
   var found = List<Suggestion>()
   sheet = Sheet(lines)
   for other_lines in others {
     other = Sheet(other_lines)
-    compare(edit found, sheet.suspects(other), other.suspects(sheet))
+    compare(edit found, sheet.suspects(other), other.suspects(sheet), is_rejected)
   }
 
   for guess, line in sheet.repeated {
-    if guess.is_personal { add(edit found, guess, :repeated_margin, line) }
+    if guess.is_personal { add(edit found, guess, :repeated_margin, line, is_rejected) }
   }
 
   found
@@ -45,28 +50,41 @@ data Suspect {
   stands_alone: Bool,
 }
 
-fn compare(edit found: List<Suggestion>, ours: [Suspect], theirs: [Suspect]) {
+fn compare(
+  edit found: List<Suggestion>,
+  ours: [Suspect],
+  theirs: [Suspect],
+  is_rejected: fn(Pattern) -> Bool,
+) {
   for suspect in ours {
     merges = theirs.filter_map(other => {
       if suspect.is_new or other.is_new { suspect.guess.merge(other.guess) } else { none }
     })
 
-    if merges.max_by(merged => merged.word_count()) is some(best) {
-      add(edit found, best, :differs_between_copies, suspect.line)
+    // Only the closest one that isn't rejected is added, since that then covers the line.
+    for merged in merges.sorted_by(merged => -merged.word_count()) {
+      add(edit found, merged, :differs_between_copies, suspect.line, is_rejected)
     }
   }
 
   for suspect in ours + theirs {
     if suspect.stands_alone {
-      add(edit found, suspect.guess, :differs_between_copies, suspect.line)
+      add(edit found, suspect.guess, :differs_between_copies, suspect.line, is_rejected)
     }
   }
 }
 
 // An earlier suggestion that covers the line is the better one, so the line then adds nothing.
-fn add(edit found: List<Suggestion>, guess: Draft, clue: Clue, line: Line) {
+fn add(
+  edit found: List<Suggestion>,
+  guess: Draft,
+  clue: Clue,
+  line: Line,
+  is_rejected: fn(Pattern) -> Bool,
+) {
   if found.size == max_suggestions or found.any(earlier => earlier.pattern.matches(line)) { return }
-  if guess.pattern() is some(pattern) { found.push(Suggestion { pattern, clue, line: line.text }) }
+  pattern = guess.pattern() else return
+  if not is_rejected(pattern) { found.push(Suggestion { pattern, clue, line: line.text }) }
 }
 
 // One copy's lines, arranged for comparing.

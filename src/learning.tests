@@ -15,7 +15,7 @@ fn paper(foot: Str, pages: Int = 3) -> List<Text> {
 fn suggested(pages: [Text], other: [Text] = []) -> List<Text> {
   var others = List<List<Line>>()
   if not other.is_empty() { others.push(Transcript { pages: other }.lines()) }
-  suggest(Transcript { pages }.lines(), others).map(found => "{found.pattern}")
+  suggest(Transcript { pages }.lines(), others, _ => false).map(found => "{found.pattern}")
 }
 
 const stamp = "Downloaded by Ann Lee on 3 May 2026"

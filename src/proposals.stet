@@ -1,10 +1,15 @@
 // Turning what was learned from an upload into proposals for the curators.
 import server/saved_state { Tx }
 import ./learning { Suggestion }
+import ./pattern { Pattern }
 import ./state { Example, Template, Templates }
 
 const max_examples = 3
 const max_waiting_per_contributor = 10_000
+
+pub fn is_rejected(templates: Templates, pattern: Pattern) -> Bool {
+  templates.find(it => it.pattern, pattern.key()) is some((_, known)) and known.status is :rejected
+}
 
 // Each template keeps its wording and its status, and a new one is only proposed.
 pub spec fn only_proposes(before: Templates, after: Templates) -> Bool {

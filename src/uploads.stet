@@ -75,7 +75,10 @@ fn study(state: State, paper: PaperId, kind: FileKind, text: Transcript) -> Arri
   (stamps, lines) = (state.stamps(), text.lines())
   others =
     copies_to_compare(state, paper).map(id => stamps.remaining_lines(state.text_of(id).lines()))
-  suggestions = learning.suggest(stamps.remaining_lines(lines), others)
+  suggestions = learning.suggest(stamps.remaining_lines(lines), others, pattern => {
+    proposals.is_rejected(state.templates, pattern)
+  })
+
   finding = stamps.examine(lines)
   Arrival { paper, kind, text, text_bytes: text.footprint(), stamps, finding, suggestions }
 }
