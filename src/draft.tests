@@ -34,6 +34,18 @@ test "running heads aren't personal" {
 
 expect guess("2026-05-03 10:15:02") is none
 
+test "a name beside an e-mail address that has a digit isn't a date" {
+  for line in [
+    "Copy of Jan (jan7@example.org), 2026",
+    "Copy May @2 aM",
+    "Reader: May <may7@example.org> only",
+  ] {
+    expect Draft(line).pattern() is some(guessed) and guessed.matches(Line(line))
+  }
+
+  expect guess("Sent to lee7@example.org (Jan Lee)") == `Sent to {text} (Jan Lee)`
+}
+
 const vocabulary: List<Text> = [
   "by",
   "on",
