@@ -56,18 +56,25 @@ const vocabulary: List<Text> = [
   "3",
   "Ann.",
   "a@b",
+  "a7@b",
   `{`,
   `{text}`,
   "é",
 ]
 
-type Word = Int where 0 <= it < 12
+type Word = Int where 0 <= it < 13
 
 fn sentence(words: [Word]) -> Text { words.map(word => vocabulary[word]).join(" ") }
 
 test "a line matches the pattern that's guessed from it" (words: List<Word>, rest: Text) {
   line = "Copy {sentence(words.first_items(50))} {rest.first_bytes(100)}"
   expect Draft(line).pattern() is some(guessed) and guessed.matches(Line(line))
+}
+
+test "a guess also matches the line with another address and other numbers" (words: List<Word>) {
+  line = "Copy {sentence(words.first_items(50))}"
+  another = line.replace("a7@b", "c@d").replace("3", "28")
+  expect Draft(line).pattern() is some(guessed) and guessed.matches(Line(another))
 }
 
 fn merged(a: Str, b: Str) -> Text? {
