@@ -86,7 +86,11 @@ const weekdays: List<Text> = [
 
 fn plain(word: Str) -> Text { word.trim_chars(punctuation).lower_ascii() }
 fn has_digit(word: Str) -> Bool { word.bytes.any(byte => byte.is_digit()) }
-fn has_digit_at(words: [Str], at: Int) -> Bool { words.get(at) is some(word) and has_digit(word) }
+
+// An e-mail address isn't one, even if it has a digit.
+fn is_number_at(words: [Str], at: Int) -> Bool {
+  words.get(at) is some(word) and has_digit(word) and not word.has('@')
+}
 
 // An initial or a title, such as "J." or "Prof.", doesn't end one.
 fn ends_sentence(word: Str) -> Bool {
@@ -110,7 +114,7 @@ fn abbreviates_one_of(names: [Text], word: Str) -> Bool {
 // A month, a weekday, AM or PM, next to a number.
 fn is_date_word(words: [Str], at: Size) -> Bool {
   word = words[at]
-  (has_digit_at(words, at - 1) or has_digit_at(words, at + 1))
+  (is_number_at(words, at - 1) or is_number_at(words, at + 1))
     and (abbreviates_one_of(months, word)
       or abbreviates_one_of(weekdays, word)
       or plain(word) is "am" | "pm")
@@ -118,7 +122,7 @@ fn is_date_word(words: [Str], at: Size) -> Bool {
 
 // As in "3 May 2026" or "May 3, 2026", but not a volume and its issue, as in "12 (May 2026)".
 fn is_month_of_full_date(words: [Str], at: Size) -> Bool {
-  if not abbreviates_one_of(months, words[at]) or not has_digit_at(words, at + 1) { return false }
+  if not abbreviates_one_of(months, words[at]) or not is_number_at(words, at + 1) { return false }
   follows_day = at > 0 and starts_with_day(words[at - 1]) and not words[at].starts_with("(")
   follows_day or starts_with_day(words[at + 1])
 }
