@@ -77,7 +77,8 @@ pub fn stamps_change_no_download(
 }
 
 // Whether an upload is new, a repeat or refused doesn't depend on any template, or on the text of
-// any file but the one that was sent.
+// any file but the one that was sent. The texts' sizes are in `copies`, so this doesn't cover
+// those.
 pub fn stamps_change_no_admission(
   a: State,
   b: State,
