@@ -1,3 +1,5 @@
+import codec
+import sha256
 import tasks
 import server/scenarios { anonymous }
 import ./scene {
@@ -75,5 +77,28 @@ test "once a curator removes the original, the next clean copy takes its place" 
     expect curator.delete(forged).status() == 204 and curator.delete(forged).status() == 404
     expect curator.get("{forged}/file").status() == 404
     expect anonymous().get(first_download()).body == "real"
+  })
+}
+
+test "plain form changes neither a version's id nor the text that a curator sees" {
+  with_server(() => {
+    curator = admin()
+    _ = confirm(curator, scene.confidential)
+    texts = ["We \u{fb01}nd moths.", "We find moths.", "We fi\u{ad}nd moths."]
+    for i, text in texts { _ = send_copy(curator, "file {i}", [text]) }
+    stamp = "Con\u{fb01}dential copy for Ann"
+    id = send_copy(curator, "stamped", ["{texts[0]}\n{stamp}"]).text_at("id")
+
+    listing = anonymous().get(moths)
+    expect listing.int_at("versions.size") == 3
+    for i, text in texts {
+      expect listing.text_at("versions.{i}.id") == codec.hex(sha256.sha256(text.replace(" ", "")))
+    }
+
+    expect listing.int_at("versions.0.copies") == 2
+    expect listing.int_at("versions.0.stamped_copies") == 1
+    shown = curator.get("/copies/{id}/text")
+    expect shown.text_at("pages.0") == "{texts[0]}\n{stamp}"
+    expect shown.text_at("stamps.0.line") == stamp
   })
 }

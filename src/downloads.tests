@@ -3,8 +3,8 @@ import tasks
 import server/scenarios { anonymous, becomes_true, kill, start }
 import ./samples
 import ./scene {
-  admin, clean, confirm, downloaded, first_download, for_ann, moths, send_copy, sign_up,
-  with_server,
+  admin, clean, confidential, confirm, downloaded, first_download, for_ann, moths, send_copy,
+  sign_up, with_server,
 }
 
 with scenarios
@@ -78,4 +78,29 @@ test "a wrong saved finding stops the download, and doesn't let a stamped copy o
   expect tasks.isolated(
     () => clean_original(state, "moths", wrong.version)
   ) fails tasks.StopReport { .. }
+}
+
+test "a stamp is held back though it has a ligature or an invisible character" {
+  with_server(() => {
+    curator = admin()
+    for pattern in [confidential, downloaded] { _ = confirm(curator, pattern) }
+    stamps = [
+      "Con\u{fb01}dential copy for Ann Lee",
+      "\u{200e}Downloaded by Ann Lee on 3 May 2026",
+      "Down\u{ad}loaded by Ann Lee on 3 May 2026",
+      "Down\u{0}loaded by Ann Lee on 3 May 2026",
+    ]
+
+    for i, stamp in stamps { _ = send_copy(curator, "file {i}", ["Moths fly.\n{stamp}"]) }
+    listing = anonymous().get(moths)
+    expect listing.int_at("versions.size") == 1
+    expect listing.int_at("versions.0.copies") == 4
+    expect listing.int_at("versions.0.stamped_copies") == 4
+    refusal = anonymous().get(first_download())
+    expect refusal.status() == 404 and refusal.text_at("error") == "no_clean_copy"
+
+    _ = send_copy(curator, "%PDF-clean", ["Moths fly."])
+    expect anonymous().get(moths).int_at("versions.0.copies") == 5
+    expect anonymous().get(first_download()).body == "%PDF-clean"
+  })
 }

@@ -15,6 +15,16 @@ expect not is_match("For personal use only", "For personal use only.")
 expect is_match(`Copy {{{numeric}}`, `Copy {17}`)
 expect not is_match(`Copy {{text}`, "Copy 17")
 
+const telecharge = "T\u{e9}l\u{e9}charg\u{e9} par \{text} le \{numeric}"
+
+expect is_match(telecharge, "Te\u{301}le\u{301}charge\u{301} par Ann le 3 mai")
+expect is_match(telecharge, "Te\u{ad}\u{301}l\u{e9}charg\u{e9} par Ann le 3 mai")
+expect not is_match(telecharge, "Telecharge par Ann le 3 mai")
+expect not is_match(telecharge, "t\u{e9}l\u{e9}charg\u{e9} par Ann le 3 mai")
+expect is_match("O\u{fb03}cial copy for \{text}", "Official copy for Ann")
+expect is_match(`Cafe{text}`, "Cafe\u{301} Ann")  // only as it's written
+expect not is_match(`Cafe{text}`, "Caf\u{e9} Ann")
+
 test "a pattern needs wording of its own, known variables and a single line" {
   source = each("", " ", `{text}`, `{numeric} - {text}`, `By {name}`, `By {text`, `By {`, "By\nAnn")
   expect Pattern.read(source) is none
@@ -23,6 +33,7 @@ test "a pattern needs wording of its own, known variables and a single line" {
 expect Pattern.read("a".repeat(1_000)) is not none
 expect Pattern.read("a".repeat(1_001)) is none
 expect Pattern.read(`By  {text} .`)?.key() == Pattern.read(`By {text}.`)?.key()
+expect Pattern.read("O\u{fb03}cial")?.key() != Pattern.read("Official")?.key()
 
 // Tries every length for each variable. Here * is {text} and # is {numeric}.
 fn slow_match(symbols: Str, line: Str) -> Bool {
