@@ -15,6 +15,7 @@ table Revision | pieces: Str {
   corrected    | "We caught|13|moths.|Downloaded by millions on Sunday"
   capitalized  | "We caught|12|Moths.|Downloaded by millions on Sunday"
   reordered    | "12|moths.|We caught|Downloaded by millions on Sunday"
+  hyphenated   | "We cau\u{ad}ght|12|moths.|Downloaded by millions on Sunday"
   shortened    | "We caught|12|moths.|"
 }
 
@@ -22,6 +23,7 @@ table Publisher | wording: Str {
   wiley         | "Downloaded by READER on 3 May 2026"
   ieee          | "Licensed to READER."
   springer      | `READER: persönliche Kopie {17}`
+  sage          | "Official copy for READER, not to be posted"
 }
 
 table Reader | full_name: Str {
@@ -29,7 +31,19 @@ table Reader | full_name: Str {
   zoe        | "Zoë Monk"
 }
 
-data Stamp { publisher: Publisher, reader: Reader }
+// How an extractor may write a stamp, which still looks the same.
+table Spelling    | usual: Str | odd: Str {
+  ordinary        | "e"        | "e"
+  ligature        | "fi"       | "\u{fb01}"
+  late_ligature   | "st"       | "\u{fb06}"
+  separate_accent | "ö"        | "o\u{308}"
+  parted_accent   | "ö"        | "o\u{2060}\u{308}"
+  soft_hyphen     | "e"        | "e\u{ad}"
+  control         | "o"        | "\u{0}o\u{9f}"
+  direction_mark  | "."        | ".\u{200e}"
+}
+
+data Stamp { publisher: Publisher, reader: Reader, spelling: Spelling = :ordinary }
 
 // `ieee_for_ann` overlaps `ieee`, and `lower_case` matches no line.
 table Template | pattern: Str {
@@ -37,6 +51,7 @@ table Template | pattern: Str {
   ieee         | `Licensed to {text}.`
   ieee_for_ann | `Licensed to Ann.`
   springer     | `{text}: persönliche Kopie {{{numeric}}`
+  sage         | "O\u{fb00}icial copy for \{text}, not to be post\u{ad}ed"
   lower_case   | `licensed to {text}.`
 }
 
@@ -45,6 +60,7 @@ table covers(template: Template, publisher: Publisher, reader: Reader) -> Bool {
   :ieee         | :ieee     | _    => true
   :ieee_for_ann | :ieee     | :ann => true
   :springer     | :springer | _    => true
+  :sage         | :sage     | _    => true
   _             | _         | _    => false
 }
 
@@ -71,7 +87,9 @@ type Gaps = List<Gap> where it.size <= 5
 data Sent { paper: Paper, revision: Revision, gaps: Gaps }
 data Stored { id: Text, file: Text, sent: Sent }
 
-fn Stamp.text(self) -> Text { @publisher.wording.replace("READER", @reader.full_name) }
+fn Stamp.text(self) -> Text {
+  @publisher.wording.replace("READER", @reader.full_name).replace(@spelling.usual, @spelling.odd)
+}
 
 // Puts the copy's text together, with `write` saying what stands in each gap.
 fn Sent.written(self, write: fn(Gap) -> Text) -> Text {

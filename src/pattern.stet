@@ -2,6 +2,7 @@
 part proofs/pattern
 
 import unicode
+import ./ink { Form }
 import ./transcript { ink_of, Line }
 import ./wording { visible }
 
@@ -97,21 +98,29 @@ pub fn Variable.written(self) -> Text { "\{{@name}}" }
 // Two patterns have the same key if they differ only in spacing.
 pub fn Pattern.key(self) -> Text { ink_of(@source) }
 
-// What it means to match: the line's ink can be cut, in some way, into the opening and then each
-// variable and its fixed text, with nothing left over.
+// What it means to match: the line fits the wording as both are written, or with both in plain
+// form.
 pub spec fn Pattern.describes(self, ink: [u8]) -> Bool {
-  appears_at(ink, @opening.bytes, 0) and fits(@parts, 0, ink, @opening.size)
+  @describes_in(:written, ink) or @describes_in(:plain, Form.plain.applied_to(ink))
+}
+
+// Whether ink that's in this form can be cut, in some way, into the opening and then each variable
+// and its fixed text, with nothing left over.
+spec fn Pattern.describes_in(self, form: Form, ink: [u8]) -> Bool {
+  opening = form.applied_to(@opening)
+  appears_at(ink, opening, 0) and fits(@parts, form, 0, ink, opening.size)
 }
 
 // Whether the parts from `index` on fit the ink from `start` on.
-spec fn fits(parts: [Part], index: Int, ink: [u8], start: Int) -> Bool {
+spec fn fits(parts: [Part], form: Form, index: Int, ink: [u8], start: Int) -> Bool {
   decreases parts.size - index
 
   part = parts.get(index) else return start == ink.size
+  fixed = form.applied_to(part.fixed)
   any end in start..=ink.size {
     part.variable.stands_for(ink, start, end)
-      and appears_at(ink, part.fixed.bytes, end)
-      and fits(parts, index + 1, ink, end + part.fixed.size)
+      and appears_at(ink, fixed, end)
+      and fits(parts, form, index + 1, ink, end + fixed.size)
   }
 }
 
@@ -134,7 +143,8 @@ pub fn Pattern.matches(self, line: Line) -> Bool {
   var at = @opening.size
   for index in 0..@parts.size {
     // No choice that's been made so far has lost a match, or made one up.
-    invariant fits(@parts, index, ink, at) == fits(@parts, 0, ink, @opening.size)
+    invariant fits(@parts, :written, index, ink, at)
+      == fits(@parts, :written, 0, ink, @opening.size)
 
     at = pass_part(@parts, index, ink, at) else return false
   }
@@ -146,8 +156,8 @@ pub fn Pattern.matches(self, line: Line) -> Bool {
 fn pass_part(parts: [Part], index: Size, ink: [u8], start: Size) -> Size? {
   proved require index < parts.size and start <= ink.size
   claim if result is some(next) { next <= ink.size }
-  claim fits(parts, index, ink, start)
-    == (result is some(next) and fits(parts, index + 1, ink, next))
+  claim fits(parts, :written, index, ink, start)
+    == (result is some(next) and fits(parts, :written, index + 1, ink, next))
 
   Part { variable, fixed } = parts[index]
   from = try variable.earliest_end(ink, start)
