@@ -18,9 +18,6 @@
   limit for each address, or trusting the saved findings, which are proved right.
 - **How much is "spacing"?** All of it: spaces, line breaks and page breaks, since extractors
   disagree about each. So "1 23" and "12 3" count as the same text.
-- **Should a template match text that only looks the same?** It doesn't. A copy is served if its
-  stamp's wording has "ﬁ" for "fi", a separate accent, a soft hyphen, or an invisible mark such as
-  U+200E. Each spelling needs its own template. The alternative is to fold those before matching.
 - **May a template have no wording?** It needs a letter outside its variables, so a stamp that's only
   a name or an e-mail address and a date needs a template for each reader or domain. Allowing
   `{text}@{text} {numeric}` would cover some, but could match an author's address too.
@@ -38,8 +35,8 @@
   up storing each file once, with one text.
 
 ## Rules that must always hold
-1. A reader is never given a copy that has a line matching a confirmed template, from the moment
-   that the template is confirmed.
+1. A reader is never given a copy that has a line matching a confirmed template, as written or in
+   plain form, from the moment that the template is confirmed.
 2. Two copies are one version only when their text is identical, apart from confirmed stamps and
    spacing. A real revision is never hidden behind another.
 3. A stored file is never edited. A download is, byte for byte, what a contributor sent.
@@ -71,7 +68,10 @@
 - Two lines are only merged into a pattern if they share a third of their words. If either copy has
   over 20 lines that the other lacks, only their repeated margins are compared.
 - A pattern has up to 1,000 bytes, and needs a letter outside its variables.
-- Spacing is Unicode's white space, U+200B and U+FEFF. Hyphens, ligatures and case all count as text.
+- Spacing is Unicode's white space, U+200B and U+FEFF. When copies are compared, all else counts as
+  text, even a soft hyphen or a ligature.
+- Plain form spells U+FB05 as "st", and not with a long s. Each stretch of a template's wording is
+  put in plain form by itself, so no accent is composed across a variable.
 - Copies whose only text is stamps form one version, which has no original.
 - A version's id changes only when a decision changes which of its lines are stamps.
 - A download that was asked for before a confirmation isn't cut off by it. It's named paper.pdf, or

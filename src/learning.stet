@@ -98,9 +98,9 @@ type Sheet {
 fn Sheet.new(lines: [Line]) -> Sheet {
   margins = in_margins(lines)
   Sheet {
-    ink: lines.map(line => line.ink).join(""),
-    distinct: Map.of(lines, line => (line.ink, line)),
-    margin_inks: Set.of(margins.map(line => line.ink)),
+    ink: lines.map(line => line.ink.written).join(""),
+    distinct: Map.of(lines, line => (line.ink.written, line)),
+    margin_inks: Set.of(margins.map(line => line.ink.written)),
     repeated: repeated_lines(margins, count_pages(lines)),
   }
 }

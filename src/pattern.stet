@@ -2,9 +2,9 @@
 part proofs/pattern
 
 import unicode
-import ./ink { Form }
+import ./ink { Form, Ink }
 import ./transcript { ink_of, Line }
-import ./wording { visible }
+import ./wording { in_plain_form, visible }
 
 pub const max_bytes = 1_000
 
@@ -13,14 +13,15 @@ pub const max_bytes = 1_000
 pub type Variable = text | numeric
 
 // A variable, and the ink of the fixed text that follows it.
-data Part { variable: Variable, fixed: Text }
+data Part { variable: Variable, fixed: Ink }
 
-pub type Pattern { source: Text, opening: Text, parts: List<Part> }
+pub type Pattern { source: Text, opening: Ink, parts: List<Part>, is_plain: Bool }
+  claim @is_plain == (@opening.is_plain() and every part in @parts { part.fixed.is_plain() })
 
 // Whether its pieces, written out again, are this text, spacing aside. No two lists of pieces are
 // written alike, so this settles what the text means.
 spec fn Pattern.is_spelled(self, source: [u8]) -> Bool {
-  shown(source) == escaped(utf8_chars(@opening)) + @parts.flat_map(part => part.spelled())
+  shown(source) == escaped(utf8_chars(@opening.written)) + @parts.flat_map(part => part.spelled())
 }
 
 spec fn shown(text: [u8]) -> [Int] { visible(utf8_chars(text)) }
@@ -36,7 +37,7 @@ spec fn Variable.spelled(self) -> [Int] {
   }
 }
 
-spec fn Part.spelled(self) -> [Int] { @variable.spelled() + escaped(utf8_chars(@fixed)) }
+spec fn Part.spelled(self) -> [Int] { @variable.spelled() + escaped(utf8_chars(@fixed.written)) }
 
 pub Pattern is Shown {
   fn text(self) -> Text { @source }
@@ -51,22 +52,25 @@ pub Pattern is FromText {
     if source.size > max_bytes or source.chars.any(transcript.is_line_break) { return none }
 
     var rest = source, parts = List<Part>()
-    opening = take_fixed(edit rest)
+    opening = Ink(take_fixed(edit rest))
     while not rest.is_empty() {
       invariant rest.size == 0 or rest[0] == '{'
       invariant shown(source)
-        == escaped(utf8_chars(opening)) + parts.flat_map(part => part.spelled()) + shown(rest)
+        == escaped(utf8_chars(opening.written))
+          + parts.flat_map(part => part.spelled())
+          + shown(rest)
 
       (name, after) = rest[1..].cut('}')
       variable = try Variable.from_name(name)
       proof if after is some(tail) { variable_is_spelled(rest, variable, name, tail) }
       rest = try after
-      parts.push(Part { variable, fixed: take_fixed(edit rest) })
+      parts.push(Part { variable, fixed: Ink(take_fixed(edit rest)) })
     }
 
     // With no wording of its own, it would match lines of every paper.
     if not has_letter(opening) and not parts.any(part => has_letter(part.fixed)) { return none }
-    Pattern { source, opening, parts }
+    is_plain = opening.is_plain() and parts.all(part => part.fixed.is_plain())
+    Pattern { source, opening, parts, is_plain }
   }
 }
 
@@ -89,7 +93,7 @@ fn take_fixed(edit rest: Str) -> Text {
   }
 }
 
-fn has_letter(text: Str) -> Bool { text.chars.any(unicode.is_letter) }
+fn has_letter(ink: Ink) -> Bool { ink.written.chars.any(unicode.is_letter) }
 
 // How fixed text and variables are written in a pattern.
 pub fn escape(fixed: Str) -> Text { fixed.replace(`{`, `{{`) }
@@ -101,13 +105,14 @@ pub fn Pattern.key(self) -> Text { ink_of(@source) }
 // What it means to match: the line fits the wording as both are written, or with both in plain
 // form.
 pub spec fn Pattern.describes(self, ink: [u8]) -> Bool {
+  opaque
   @describes_in(:written, ink) or @describes_in(:plain, Form.plain.applied_to(ink))
 }
 
 // Whether ink that's in this form can be cut, in some way, into the opening and then each variable
 // and its fixed text, with nothing left over.
 spec fn Pattern.describes_in(self, form: Form, ink: [u8]) -> Bool {
-  opening = form.applied_to(@opening)
+  opening = form.applied_to(@opening.written)
   appears_at(ink, opening, 0) and fits(@parts, form, 0, ink, opening.size)
 }
 
@@ -116,7 +121,7 @@ spec fn fits(parts: [Part], form: Form, index: Int, ink: [u8], start: Int) -> Bo
   decreases parts.size - index
 
   part = parts.get(index) else return start == ink.size
-  fixed = form.applied_to(part.fixed)
+  fixed = form.applied_to(part.fixed.written)
   any end in start..=ink.size {
     part.variable.stands_for(ink, start, end)
       and appears_at(ink, fixed, end)
@@ -128,41 +133,51 @@ spec fn Variable.stands_for(self, ink: [u8], start: Int, end: Int) -> Bool {
   self is :text or any at in 0..ink.size { start <= at < end and ink[at] is '0'..='9' }
 }
 
-// Whether the whole line matches, spacing aside.
-//
-// A variable can always stand for more, so taking each fixed text at its first occurrence misses no
-// match. There's no backtracking for a contributor's text to exploit.
+// Whether the whole line matches, spacing aside, as it's written or in plain form.
 pub fn Pattern.matches(self, line: Line) -> Bool {
-  claim result == @describes(line.ink)
+  claim result == @describes(line.ink.written)
   claim never panics
   claim terminates
 
-  ink = line.ink.bytes
-  if not ink.starts_with(@opening) { return false }
+  if @matches_in(:written, line.ink.written) { return true }
+  if @is_plain and line.ink.is_plain() {
+    proof plain_parts_fit_alike(@parts, 0, line.ink.written, @opening.written.size)
+    return false
+  }
 
-  var at = @opening.size
+  @matches_in(:plain, line.ink.in_form(:plain))
+}
+
+// A variable can always stand for more, so taking each fixed text at its first occurrence misses no
+// match. There's no backtracking for a contributor's text to exploit.
+inline fn Pattern.matches_in(self, form: Form, ink: [u8]) -> Bool {
+  claim result == @describes_in(form, ink)
+
+  opening = @opening.in_form(form)
+  if not starts_with(ink, opening) { return false }
+
+  var at = opening.size
   for index in 0..@parts.size {
     // No choice that's been made so far has lost a match, or made one up.
-    invariant fits(@parts, :written, index, ink, at)
-      == fits(@parts, :written, 0, ink, @opening.size)
+    invariant fits(@parts, form, index, ink, at) == fits(@parts, form, 0, ink, opening.size)
 
-    at = pass_part(@parts, index, ink, at) else return false
+    at = pass_part(@parts, form, index, ink, at) else return false
   }
 
   at == ink.size
 }
 
 // Returns where the part that begins at `start` should end, or none if it can't be there.
-fn pass_part(parts: [Part], index: Size, ink: [u8], start: Size) -> Size? {
+inline fn pass_part(parts: [Part], form: Form, index: Size, ink: [u8], start: Size) -> Size? {
   proved require index < parts.size and start <= ink.size
   claim if result is some(next) { next <= ink.size }
-  claim fits(parts, :written, index, ink, start)
-    == (result is some(next) and fits(parts, :written, index + 1, ink, next))
+  claim fits(parts, form, index, ink, start)
+    == (result is some(next) and fits(parts, form, index + 1, ink, next))
 
-  Part { variable, fixed } = parts[index]
+  (variable, fixed) = (parts[index].variable, parts[index].fixed.in_form(form))
   from = try variable.earliest_end(ink, start)
   if index == parts.size - 1 {
-    return if ink[from..].ends_with(fixed) { ink.size } else { none }
+    return if ends_with(ink[from..], fixed) { ink.size } else { none }
   }
 
   (try find_from(ink, fixed, from)) + fixed.size
@@ -190,4 +205,17 @@ fn find_from(ink: [u8], fixed: [u8], from: Size) -> Size? {
   }
 
   from + (try ink[from..].find_bytes(fixed))
+}
+
+// Every line is tried against every template, and one byte settles most of those tries.
+inline fn starts_with(ink: [u8], fixed: [u8]) -> Bool {
+  claim result == ink.starts_with(fixed)
+
+  fixed.is_empty() or (ink.first() == fixed.first() and ink.starts_with(fixed))
+}
+
+inline fn ends_with(ink: [u8], fixed: [u8]) -> Bool {
+  claim result == ink.ends_with(fixed)
+
+  fixed.is_empty() or (ink.last() == fixed.last() and ink.ends_with(fixed))
 }

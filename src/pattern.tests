@@ -19,6 +19,7 @@ const telecharge = "T\u{e9}l\u{e9}charg\u{e9} par \{text} le \{numeric}"
 
 expect is_match(telecharge, "Te\u{301}le\u{301}charge\u{301} par Ann le 3 mai")
 expect is_match(telecharge, "Te\u{ad}\u{301}l\u{e9}charg\u{e9} par Ann le 3 mai")
+expect is_match(telecharge, "Te \u{301}l\u{e9}charg\u{e9} par Ann le 3 mai")
 expect not is_match(telecharge, "Telecharge par Ann le 3 mai")
 expect not is_match(telecharge, "t\u{e9}l\u{e9}charg\u{e9} par Ann le 3 mai")
 expect is_match("O\u{fb03}cial copy for \{text}", "Official copy for Ann")

@@ -34,7 +34,7 @@ pub spec fn Stamps.find(self, inks: [[u8]], finding: Finding) -> Bool {
 }
 
 pub fn Stamps.is_stamp(self, line: Line) -> Bool {
-  claim result == @describe(line.ink)
+  claim result == @describe(line.ink.written)
 
   @template_of(line) is not none
 }
@@ -65,7 +65,7 @@ pub fn Stamps.examine(self, lines: [Line]) -> Finding {
 fn fingerprint(lines: [Line]) -> Text {
   claim result == version_id(inks_of(lines))
 
-  inks = lines.map(line => line.ink)
+  inks = lines.map(line => line.ink.written)
   proof joins_end_to_end(inks_of(lines))
   codec.hex(sha256.sha256(inks.join("")))
 }

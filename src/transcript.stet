@@ -1,5 +1,6 @@
 // A copy's extracted text, and what counts as a line and as spacing in it.
 import unicode
+import ./ink { Ink }
 import ./wording { ends_line, ink_in, inks_on, is_blank, visible }
 
 // The text exactly as its contributor sent it.
@@ -10,10 +11,10 @@ pub data Transcript { pages: List<Text> }
 pub type Line {
   pub readonly page: Size,  // counted from 0
   pub readonly text: Text,
-  pub readonly ink: Text,
+  pub readonly ink: Ink,
 }
 
-pub fn Line.new(text: Str, page: Size = 0) -> Line { Line { page, text, ink: ink_of(text) } }
+pub fn Line.new(text: Str, page: Size = 0) -> Line { Line { page, text, ink: Ink(ink_of(text)) } }
 
 // However short a line is, it takes memory, and it may be tried against every template.
 const bytes_per_line = 64
@@ -26,7 +27,7 @@ pub fn Transcript.footprint(self) -> Size {
 // The ink of each line that isn't blank. Claims about a copy's text start from this.
 pub spec fn Transcript.inks(self) -> [[u8]] { @pages.flat_map(page => inks_on(page)) }
 
-pub spec fn inks_of(lines: [Line]) -> [[u8]] { lines.map(line => line.ink.bytes) }
+pub spec fn inks_of(lines: [Line]) -> [[u8]] { lines.map(line => line.ink.written.bytes) }
 
 pub fn Transcript.lines(self) -> List<Line> {
   claim inks_of(result) == @inks()
@@ -46,7 +47,7 @@ fn add_lines(edit lines: List<Line>, page: Str, number: Size) {
 
     (text, after) = cut_line(rest)
     line = Line(text, number)
-    if not line.ink.is_empty() { lines.push(line) }
+    if not line.ink.written.is_empty() { lines.push(line) }
     rest = after else return
   }
 }

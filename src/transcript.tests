@@ -12,7 +12,7 @@ test "the lines hold every character that isn't spacing, in order" (pages: List<
     not char.is_space() and char != '\u{200b}' and char != '\u{feff}'
   })
 
-  expect Transcript { pages }.lines().map(line => line.ink).join("").char_list() == kept
+  expect Transcript { pages }.lines().map(line => line.ink.written).join("").char_list() == kept
 }
 
 // Whatever a text is cut into takes memory and work, even a piece that's empty.

@@ -1,4 +1,4 @@
-// Why each step of reading a pattern keeps its spelling.
+// Why each step of reading a pattern keeps its spelling, and why plain text is only matched once.
 part of pattern
 
 proof fn shown_joins(a: [u8], b: [u8]) {
@@ -48,4 +48,20 @@ proof fn variable_is_spelled(rest: [u8], variable: Variable, name: [u8], tail: [
 
   prove shown(`{text}`) == Variable.text.spelled()
   prove shown(`{numeric}`) == Variable.numeric.spelled()
+}
+
+proof fn plain_parts_fit_alike(parts: [Part], index: Int, ink: [u8], start: Int) {
+  require every part in parts { in_plain_form(part.fixed.written) == part.fixed.written }
+  claim fits(parts, :plain, index, ink, start) == fits(parts, :written, index, ink, start)
+  decreases parts.size - index
+
+  if parts.get(index) is some(part) {
+    size = part.fixed.written.size
+    prove every end in start..=ink.size {
+      fits(parts, :plain, index + 1, ink, end + size)
+        == fits(parts, :written, index + 1, ink, end + size)
+    } by {
+      plain_parts_fit_alike(parts, index + 1, ink, end + size)
+    }
+  }
 }
