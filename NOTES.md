@@ -36,7 +36,7 @@
 
 ## Rules that must always hold
 1. A reader is never given a copy that has a line matching a confirmed template, as written or in
-   plain form, from the moment that the template is confirmed.
+   plain form, from the moment that the template is confirmed, and whenever the copy was stored.
 2. Two copies are one version only when their text is identical, apart from confirmed stamps and
    spacing. A real revision is never hidden behind another.
 3. A stored file is never edited. A download is, byte for byte, what a contributor sent.

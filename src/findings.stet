@@ -127,6 +127,11 @@ fn State.update_edition(edit self, before: State) {
   if not has_same_stamps { @edition += 1 }
 }
 
+pub fn State.adopt_current_method(edit self) {
+  @method = current_method
+  @edition += 1
+}
+
 // Whether these are just the confirmed templates, and the current edition.
 pub spec fn State.has_stamps(self, stamps: Stamps) -> Bool {
   stamps.edition == @edition and lists_confirmed(@templates, stamps)

@@ -53,6 +53,7 @@ pub fn main() {
   // Check the settings first, since opening the data may upgrade it, and that can't be undone.
   http_config.validate(host)
   with saved_state.Store = saved_state_disk.open(database, store_options) {
+    rechecks.outdate_other_methods()
     members.add_admin_from_env("ADMIN_NAME", "ADMIN_PASSWORD", database, role: roles.admin)
     cores.each(config.core_count(port), _ => {
       http.serve(

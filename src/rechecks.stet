@@ -1,13 +1,14 @@
-// After the confirmed templates change, this brings the saved findings up to date, a batch at a
-// time. It only saves work: until a copy's turn comes, `State.finding_of` examines it on each read.
+// After a new edition begins, this brings the saved findings up to date, a batch at a time. That
+// only saves work: until a copy's turn comes, `State.finding_of` examines it on each read.
 import json { Json }
 import tasks
 import server/http { Request, Staff }
 import server/jobs
+import server/rules
 import server/saved_state { Tx }
 import server/store
 import server/verbs { Verbs }
-import ./stamps { Finding, Stamps }
+import ./stamps { current_method, Finding, Stamps }
 import ./state { database, State }
 import ./transcript { Transcript }
 
@@ -46,6 +47,17 @@ fn show_progress(_: Staff<Text>, request: Request) -> Progress {
 // Call this at the end of a change that may leave a finding out of date.
 pub fn schedule(edit tx: Tx) {
   if Rechecks {}.count_for(tx, job_owner) == 0 { Rechecks {}.add(edit tx, job_owner, "") }
+}
+
+// Call this before serving any request, since another release's findings may call a stamped copy
+// clean.
+pub fn outdate_other_methods() {
+  if database.state().method == current_method { return }
+  database.change(rules.no_caller(), (state, tx) => {
+    tx.allow_when_full()
+    state.adopt_current_method()
+    schedule(edit tx)
+  })
 }
 
 fn outdated(state: State, limit: Int) -> List<Text> {

@@ -13,9 +13,9 @@ pub const clean = "We caught 12 moths."
 pub const for_ann = "We caught 12 moths.\nDownloaded by Ann Lee on 3 May 2026"
 pub const for_bo = "Downloaded by Bo on 2026-06-01\nWe caught\n12 moths."
 
-pub fn with_server(scene: fn()) {
-  scenarios.run(main.main, settings: ["ADMIN_NAME=root", "ADMIN_PASSWORD=a long secret"], scene)
-}
+pub const settings: List<Text> = ["ADMIN_NAME=root", "ADMIN_PASSWORD=a long secret"]
+
+pub fn with_server(scene: fn()) { scenarios.run(main.main, settings: settings, scene) }
 
 pub fn admin() -> TestClient {
   as_user("root").with_login(anonymous().post("/login", "name=root&password=a+long+secret", :form))

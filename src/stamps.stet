@@ -5,6 +5,10 @@ import server/store
 import ./pattern { Pattern }
 import ./transcript { inks_of, Line }
 
+// Add 1 whenever a release changes what `examine` finds in any text, so that it rechecks the stored
+// copies. Method 0 only matched lines as they were written.
+pub const current_method = 1
+
 // The confirmed templates' ids and patterns. Each change to that set has a new `edition`.
 pub data Stamps { edition: Int, confirmed: List<(Text, Pattern)> }
 

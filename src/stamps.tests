@@ -11,7 +11,7 @@ expect examined(["a b", "c"]).version
   == "ba7816bf8f01cfea414140de5dae2223b00361a396177a9cb410ff61f20015ad"
 
 // Saved findings rest on this answer, which was worked out by another program. A release that
-// changes it has to raise `State.edition` as it starts, or old copies keep their old findings.
+// changes it has to raise `current_method`, or old copies keep their old findings.
 test "a text with every kind of spacing and line break has the finding that it always had" {
   spaces = "\t \u{a0}\u{1680}\u{2000}\u{200a}\u{200b}\u{202f}\u{205f}\u{3000}\u{feff}"
   edge = each("\n", "\r\n", "\r", "\u{b}", "\u{c}", "\u{85}", "\u{2028}", "\u{2029}")

@@ -8,7 +8,7 @@ import ./learning { Clue }
 import ./paper_id { PaperId }
 import ./pattern { Pattern }
 import ./roles
-import ./stamps { Finding, Stamps, version_id }
+import ./stamps { current_method, Finding, Stamps, version_id }
 import ./transcript { Transcript }
 
 // A download is never named as its contributor named it, since that name may be a reader's.
@@ -89,8 +89,10 @@ pub type State {
   pub texts: store.Table<Text, Transcript, store.OnDisk> = store.Table(),
   pub findings: store.Table<Text, Finding, store.InMemory, FindingIndexes> = store.Table(),
   pub templates: Templates = store.Table(),
-  // Goes up whenever the set of confirmed templates changes, which outdates every finding.
+  // Goes up whenever the confirmed templates or the method change, which outdates every finding.
   pub readonly edition: Int = 0,
+  // How text is examined in this edition (stamps.stet).
+  pub readonly method: Int = 0,
 }
 
 pub State is store.Tables
@@ -116,7 +118,7 @@ pub State is saved_state.Stored {
 
   fn rules(before: State, after: State, edit tx: Tx) {
     // A new table won't compile until it's listed here.
-    State { copies: _, texts: _, findings: _, templates: _, edition: _ } = after
+    State { copies: _, texts: _, findings: _, templates: _, edition: _, method: _ } = after
 
     kept_fixed = tx.keeps_rule("a stored copy is never edited", copies_are_fixed(before, after))
     proved require kept_fixed

@@ -2,7 +2,12 @@
 // would notice if a rule were weakened or removed.
 import sim
 import tasks
+import server/rules
+import server/saved_state_disk
+import server/scenarios { anonymous, becomes_true, kill, start }
+import ./main
 import ./samples { add_copy, template }
+import ./scene { moths }
 
 // Returns whether someone in this role may make this edit of a State that has the copy "c" and the
 // confirmed template "t".
@@ -102,4 +107,57 @@ test "a finding that a decision overtook may be saved, and is ignored" {
   state.check_stamps(stamps)
   state.findings.put("c", finding)
   expect finding.is_stamped and not state.finding_of("c", state.stamps()).is_stamped
+}
+
+// Leaves the store as a release without plain form did, if no line matches as it's written, and
+// prints its edition.
+fn make_store_old() {
+  with saved_state.Store = saved_state_disk.open(database) {
+    database.change(rules.no_caller(), (state, _) => {
+      state.method = 0
+      blind = Stamps { edition: state.edition, confirmed: [] }
+      for id in state.copies.all().keys() {
+        state.findings.put(id, blind.examine(state.text_of(id).lines()))
+      }
+    })
+
+    Console.print("{database.state().edition}")
+    database.close()
+  }
+}
+
+fn serve_or_make_old() -> u8 {
+  if Env.args().is_empty() { return main.main() }
+  make_store_old() catch _ { return 1 }
+  0
+}
+
+test "a look-alike that was stored before the upgrade is held back from the first request"
+    with scenarios {
+  scenarios.run(serve_or_make_old, settings: scene.settings, () => {
+    curator = scene.admin()
+    _ = scene.confirm(curator, scene.confidential)
+    stamped = Transcript { pages: ["Moths fly.\nCon\u{fb01}dential copy for Ann Lee"] }
+    _ = scene.send_copy(curator, "%PDF-for Ann", stamped.pages)
+    _ = scene.send_copy(curator, "%PDF-clean", ["Moths fly."])
+    kill()
+    expect scenarios.run_command("make-old").stdout == "2\n"
+
+    start([])
+    listing = anonymous().get(moths)
+    expect listing.int_at("versions.size") == 1
+    expect listing.int_at("versions.0.copies") == 2
+    expect listing.int_at("versions.0.stamped_copies") == 1
+    expect anonymous().get(scene.first_download()).body == "%PDF-clean"
+    old_id = Stamps { edition: 0, confirmed: [] }.examine(stamped.lines()).version
+    expect anonymous().get("{moths}/versions/{old_id}/file").status() == 404
+
+    // The copies are rechecked without a curator, and only once.
+    expect becomes_true(1m, () => curator.get("/rechecks").int_at("copies_left") == 0)
+    kill()
+    start([])
+    expect anonymous().get(moths).body == listing.body
+    kill()
+    expect scenarios.run_command("make-old").stdout == "3\n"
+  })
 }
