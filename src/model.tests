@@ -87,6 +87,13 @@ type Gaps = List<Gap> where it.size <= 5
 data Sent { paper: Paper, revision: Revision, gaps: Gaps }
 data Stored { id: Text, file: Text, sent: Sent }
 
+type Sender = bo | cy
+
+// A stored file, which is sent with any text to either paper.
+data Resent { nth: u8, sender: Sender, sent: Sent }
+data Report { stored: Stored, sender: Sender, line: Text }
+data Account { id: Text, client: TestClient }
+
 fn Stamp.text(self) -> Text {
   @publisher.wording.replace("READER", @reader.full_name).replace(@spelling.usual, @spelling.odd)
 }
@@ -112,7 +119,13 @@ fn Sent.pages(self) -> List<Text> {
   text.split('|').map(page => "{page}")
 }
 
-type Model { copies: List<Stored> = [], confirmed: List<Template> = [], seen_ids: List<Text> = [] }
+type Model {
+  senders: List<Account>,
+  copies: List<Stored> = [],
+  confirmed: List<Template> = [],
+  reports: List<Report> = [],
+  seen_ids: List<Text> = [],
+}
 
 fn Model.is_confirmed(self, stamp: Stamp) -> Bool {
   @confirmed.any(template => covers(template, stamp.publisher, stamp.reader))
@@ -120,6 +133,13 @@ fn Model.is_confirmed(self, stamp: Stamp) -> Bool {
 
 fn Model.is_stamped(self, sent: Sent) -> Bool {
   sent.gaps.any(gap => gap is :stamp(stamp, _, _) and @is_confirmed(stamp))
+}
+
+fn Model.stamp_lines(self, sent: Sent) -> List<Text> {
+  sent.gaps.filter_map(gap => {
+    :stamp(stamp, _, spacing) = gap else return none
+    if @is_confirmed(stamp) { stamp.text().replace(" ", spacing.text) } else { none }
+  })
 }
 
 fn Model.version_id(self, sent: Sent) -> Text {
@@ -171,7 +191,20 @@ fn Model.expect_downloads(self, paper: Paper) {
   }
 }
 
-fn Model.expect_same_as_server(edit self) {
+fn Model.expect_reports(self, curator: TestClient) {
+  listed = curator.get("/reports?limit=200")
+  expect listed.int_at("reports.size") == @reports.size
+  for i, report in @reports {
+    expect listed.text_at("reports.{i}.copy") == report.stored.id
+    expect "/papers/{listed.text_at("reports.{i}.paper").percent_encode()}"
+      == report.stored.sent.paper.path
+    expect listed.text_at("reports.{i}.contributor") == @senders[Int(report.sender)].id
+    expect listed.text_at("reports.{i}.line") == report.line
+  }
+}
+
+fn Model.expect_same_as_server(edit self, curator: TestClient) {
+  @expect_reports(curator)
   for id in @copies.map(stored => @version_id(stored.sent)) { _ = @seen_ids.push_unique(id) }
   for paper in Paper.all {
     @expect_listing(paper)
@@ -183,6 +216,8 @@ type Step =
   | upload(Sent)
   | upload_like(nth: u8, gaps: Gaps)  // another copy of a stored one's paper and revision
   | send_again(nth: u8)
+  | resend(Resent)
+  | dismiss(nth: u8)
   | remove(nth: u8)
   | propose(Template)
   | confirm(Template)
@@ -201,6 +236,25 @@ fn Model.position(self, nth: u8) -> Int? {
   if @copies.is_empty() { none } else { Int(nth) % @copies.size }
 }
 
+fn Model.resend(edit self, resent: Resent) {
+  Resent { nth, sender, sent } = resent
+  stored = @copies[@position(nth) else return]
+  reply = send_copy(@senders[Int(sender)].client, stored.file, sent.pages(), sent.paper.path)
+  if sent.paper == stored.sent.paper and sent.pages() == stored.sent.pages() {
+    expect reply.status() == 200
+    return
+  }
+
+  expect reply.status() == 409
+  expect reply.text_at("error")
+    == if sent.paper == stored.sent.paper { "other_text" } else { "other_paper" }
+  line = @stamp_lines(sent).first() else return
+  has_reported = @reports.any(report => report.stored.id == stored.id and report.sender == sender)
+  if not has_reported and not @is_stamped(stored.sent) {
+    @reports.push(Report { stored, sender, line })
+  }
+}
+
 fn Model.take_step(edit self, curator: TestClient, file: Text, step: Step) {
   match step {
     :upload(sent) => @upload(curator, file, sent)
@@ -213,8 +267,16 @@ fn Model.take_step(edit self, curator: TestClient, file: Text, step: Step) {
       reply = send_copy(curator, stored.file, stored.sent.pages(), stored.sent.paper.path)
       expect reply.status() == 200 and reply.text_at("id") == stored.id
     }
+    :resend(resent) => @resend(resent)
+    :dismiss(nth) => if not @reports.is_empty() {
+      at = Int(nth) % @reports.size
+      id = curator.get("/reports?limit=200").text_at("reports.{at}.id")
+      expect curator.delete("/reports/{id}").status() == 204
+      _ = @reports.remove(at)
+    }
     :remove(nth) => {
       removed = @copies.remove(@position(nth) else return)
+      @reports.retain(report => report.stored.id != removed.id)
       expect curator.delete("/copies/{removed.id}").status() == 204
     }
     :propose(template) => _ = scene.propose(curator, template.pattern)
@@ -242,10 +304,14 @@ fn Model.take_step(edit self, curator: TestClient, file: Text, step: Step) {
 fn play(steps: [Step]) {
   with_server(() => {
     curator = admin()
-    var model = Model {}
+    senders = Sender.all.map(sender => {
+      Account { client: scene.sign_up(sender.name), id: scene.member_id(sender.name) }
+    })
+
+    var model = Model { senders }
     for number, step in steps {
       model.take_step(curator, "file {number}", step)
-      model.expect_same_as_server()
+      model.expect_same_as_server(curator)
     }
   })
 }
@@ -259,6 +325,18 @@ test "after every step, readers get what the model says" (
 ) with scenarios {
   set_time_limit(5m)
   play(sent.map(each => Step.upload(each)) + confirmed.map(each => Step.confirm(each)) + steps)
+}
+
+// Here each run also begins with some reports.
+test "after every step, curators see the reports that the model says" (
+  sent: Sent,
+  resent: [Resent; 5],
+  steps: [Step; 5],
+) with scenarios {
+  set_time_limit(5m)
+  uploads = [Sent { ..sent, gaps: [] }, sent].map(each => Step.upload(each))
+  confirmations = [Template.wiley, :ieee_for_ann, :sage].map(each => Step.confirm(each))
+  play(uploads + confirmations + resent.map(each => Step.resend(each)) + steps[..])
 }
 
 test "a stamp that two templates match is held back until both are rejected" with scenarios {
