@@ -1,12 +1,15 @@
 # Notes
 
 ## Open questions
+- **What if a report can't be saved?** When the store is full or failing, the sender still gets the
+  409, by rule 8, and the log says that a report "may have been lost". An error would prompt them to
+  send it again, but would be another answer.
 - **Should a copy be held back while its stamp is only proposed?** It isn't. Until a curator confirms
   the template, a stamped copy is a version of its own, and readers can download it. Holding it back
   would let any contributor take papers offline by causing a broad proposal.
 - **Can the extracted text be trusted?** It is. The service never looks for text in a file, so it
   can't see a stamp that the text leaves out. A file that was first sent without its stamp line is
-  still served after someone sends it with that line: they get 409, and no curator is told. Holding
+  still served after someone sends it with that line: they get 409, and curators a report. Holding
   it back then would let any contributor take any original offline.
 - **May anyone sign up as a contributor?** They may, at 600 accounts an hour from one address, and
   every quota is for one account. So a few accounts can fill the disk, bury the real proposals, or
@@ -45,6 +48,8 @@
 6. Only curators see the stamp lines that were found, since those name people. No reply to anyone
    else depends on what a confirmed stamp says, unless they've sent that very file.
 7. An upload that was acknowledged isn't lost, and sending it again doesn't store it twice.
+8. A report changes no answer to anyone but a curator. Once saved, it stays as it is until a curator
+   dismisses it or removes its copy.
 
 ## Other rules
 - A paper's id has 1 to 300 ASCII characters and no spaces, and its case is ignored. Copies of
@@ -79,3 +84,5 @@
 - Removing a copy leaves the example lines that it gave to templates, and it can be uploaded again.
 - An example's `upload` is the copy whose arrival led to it. The line may be from a copy that it was
   compared with.
+- A report's line is as it was sent, spacing and all, and its 400 characters are code points.
+- Reports count against no quota.

@@ -16,6 +16,7 @@ import ./downloads
 import ./papers
 import ./privacy
 import ./rechecks
+import ./reports
 import ./roles
 import ./state { database }
 import ./templates
@@ -32,6 +33,7 @@ fn add_routes(edit router: http.Router<Text>) {
   downloads.add_routes(edit router)
   copies.add_routes(edit router)
   templates.add_routes(edit router)
+  reports.add_routes(edit router)
   rechecks.add_routes(edit router)
   router.health("/healthz", () => true)
 }
@@ -52,7 +54,8 @@ pub fn main() {
 
   // Check the settings first, since opening the data may upgrade it, and that can't be undone.
   http_config.validate(host)
-  with saved_state.Store = saved_state_disk.open(database, store_options) {
+  with saved_state.Store = saved_state_disk.open(database, store_options),
+      reports.Unsaved = reports.Backlog.new() {
     rechecks.outdate_other_methods()
     members.add_admin_from_env("ADMIN_NAME", "ADMIN_PASSWORD", database, role: roles.admin)
     cores.each(config.core_count(port), _ => {

@@ -6,13 +6,14 @@ import ./scene { admin, send_copy, sign_up, with_server }
 
 with scenarios
 
-// A contributor, with a clean and a stamped copy of a paper.
+// A contributor, with a clean and a stamped copy of a paper, and a report on the clean one.
 fn set_up_contributor(name: Str) -> Customer {
   (contributor, curator) = (sign_up(name), admin())
   stamped = "{scene.clean}\nDownloaded by {name} on 3 May 2026"
   _ = send_copy(contributor, "%PDF-clean", [scene.clean, scene.clean])
   _ = send_copy(contributor, "%PDF-for {name}", [stamped, stamped])
   _ = scene.confirm(curator, scene.downloaded)
+  expect send_copy(contributor, "%PDF-clean", [stamped]).status() == 409
   expect anonymous().get(scene.first_download()).body == "%PDF-clean"
   Customer {
     people: [contributor],
@@ -22,6 +23,7 @@ fn set_up_contributor(name: Str) -> Customer {
       "/copies/*",
       "/curators/*",
       "/rechecks",
+      "/reports/*",
       "GET /papers/:paper*/copies",
     ],
   }

@@ -15,7 +15,7 @@ import ./uploads
 import ./versions { Member, Version }
 
 // Two stores that have the same confirmed templates, and the same copies but for their stamps.
-// Their proposals, example lines and saved findings may differ in any way.
+// Their proposals, example lines, reports and saved findings may differ in any way.
 spec fn differ_only_in_stamps(a: State, b: State) -> Bool {
   a.is_valid()
     and b.is_valid()
@@ -76,9 +76,9 @@ pub fn stamps_change_no_download(
   proof_only(if differ_only_in_stamps(a, b) { identical(ours, theirs) })
 }
 
-// Whether an upload is new, a repeat or refused doesn't depend on any template, or on the text of
-// any file but the one that was sent. The texts' sizes are in `copies`, so this doesn't cover
-// those.
+// Whether an upload is new, a repeat or refused doesn't depend on any template or report, or on
+// the text of any file but the one that was sent. The texts' sizes are in `copies`, so this doesn't
+// cover those.
 pub fn stamps_change_no_admission(
   a: State,
   b: State,

@@ -1,6 +1,6 @@
 // Each scene is played in two worlds, whose stamps say different things. Afterwards a reader and a
 // contributor try every route, and have to be sent the same bytes in both.
-import server/scenarios { Reply, TestClient, anonymous }
+import server/scenarios { Reply, TestClient, anonymous, checkpoint, wait }
 import server/two_worlds
 import ./scene {
   admin, clean, confirm, downloaded, first_download, moths, send_copy, sign_up, with_server,
@@ -14,6 +14,12 @@ const upload_route = "POST /papers/:paper*/copies"
 
 fn send_stamped(contributor: TestClient, stamp: Str, sender: Str = "ann") -> Reply {
   send_copy(contributor, "%PDF-{sender}: {stamp}", ["{clean}\n{stamp}", stamp])
+}
+
+// These need arguments that two_worlds can't find by itself.
+fn try_other_routes(edit worlds: two_worlds.Worlds, contributor: TestClient) {
+  for outsider in [contributor, anonymous()] { _ = outsider.delete("/reports/1") }
+  worlds.also_get([moths, first_download()])
 }
 
 test "nobody but a curator can tell whom a confirmed stamp names" {
@@ -33,7 +39,7 @@ test "nobody but a curator can tell whom a confirmed stamp names" {
 
       _ = send_stamped(bo, "Downloaded by Ann Lee on 3 May 2026", sender: "bo")
       if has_clean_copy { _ = send_copy(bo, "%PDF-clean", [clean]) }
-      worlds.also_get([moths, first_download()])
+      try_other_routes(edit worlds, bo)
     },
     except: [upload_route],
   )
@@ -58,7 +64,38 @@ test "a contributor can't tell whether a name is among the proposals" {
       guess = "Ann Lee, saved 2026-01-01"
       expect send_copy(bo, "%PDF-guess", [guess, guess], paper: "/papers/bats").status() == 201
       expect send_copy(bo, "%PDF-next", [clean]).status() == 201
-      worlds.also_get([moths, first_download()])
+      try_other_routes(edit worlds, bo)
+    },
+    except: [upload_route],
+  )
+}
+
+// Bo's second refusal saves a report in just one of the worlds.
+test "nobody but a curator can tell that there's a report, not even its sender" {
+  set_time_limit(5m)
+  sends_again = each(false, true)
+  two_worlds.run(
+    with_server,
+    worlds => {
+      (ann, bo, curator) = (sign_up("ann"), sign_up("bo"), admin())
+      _ = confirm(curator, downloaded)
+      _ = send_copy(ann, "%PDF-a", [clean])
+      _ = worlds.secretly_either(
+        owner: curator,
+        outsiders: [ann, bo, anonymous()],
+        () => send_copy(bo, "%PDF-a", [scene.for_ann]),
+        () => send_copy(bo, "%PDF-a", ["Moths fly."]),
+      )
+
+      // Saving takes time, and an id shows when it was made, so both worlds go on a second later.
+      began = checkpoint().at
+      if sends_again {
+        expect send_copy(bo, "%PDF-a", [scene.for_bo]).status() == 409
+      }
+
+      wait(1s - Duration.from_ms(checkpoint().at - began))
+      expect send_copy(bo, "%PDF-next", [clean]).status() == 201
+      try_other_routes(edit worlds, bo)
     },
     except: [upload_route],
   )

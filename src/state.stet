@@ -82,6 +82,22 @@ pub TemplateIndexes is store.Indexes<Text, Template> {
 
 pub type Templates = store.Table<Text, Template, store.InMemory, TemplateIndexes>
 
+// A contributor sent a copy's file with a text that has a stamp, `line`, when its stored text had
+// none.
+pub data Report { copy_id: Text, contributor: Text, sent_at: Moment, line: Text }
+
+pub data ReportIndexes {
+  copy_id: store.Index<Text>,
+  sender: store.Index<(Text, Text)>,  // by copy and contributor
+}
+
+pub ReportIndexes is store.Indexes<Text, Report> {
+  fn add_keys(edit self, _id: Text, report: Report) {
+    @copy_id.add(report.copy_id)
+    @sender.add_unique((report.copy_id, report.contributor))
+  }
+}
+
 pub type State {
   // Ids sort in the order of their uploads.
   pub copies: store.Table<Text, PaperCopy, store.InMemory, CopyIndexes> = store.Table(),
@@ -89,6 +105,9 @@ pub type State {
   pub texts: store.Table<Text, Transcript, store.OnDisk> = store.Table(),
   pub findings: store.Table<Text, Finding, store.InMemory, FindingIndexes> = store.Table(),
   pub templates: Templates = store.Table(),
+  // Ids sort from oldest to newest.
+  pub reports: store.Table<Text, Report, store.OnDisk, ReportIndexes> = store.Table(),
+  pub reports_made: Int = 0,
   // Goes up whenever the confirmed templates or the method change, which outdates every finding.
   pub readonly edition: Int = 0,
   // How text is examined in this edition (stamps.stet).
@@ -109,6 +128,10 @@ pub fn State.text_of(self, copy_id: Str) -> Transcript {
   @texts.get(copy_id) else panic("a stored copy has its text")
 }
 
+pub spec fn State.differs_only_in_reports(self, other: State) -> Bool {
+  identical(self, State { ..other, reports: @reports, reports_made: @reports_made })
+}
+
 pub State is saved_state.Stored {
   keeps_members = true
   keeps_files = true
@@ -118,7 +141,16 @@ pub State is saved_state.Stored {
 
   fn rules(before: State, after: State, edit tx: Tx) {
     // A new table won't compile until it's listed here.
-    State { copies: _, texts: _, findings: _, templates: _, edition: _, method: _ } = after
+    State {
+      copies: _,
+      texts: _,
+      findings: _,
+      templates: _,
+      reports: _,
+      reports_made: _,
+      edition: _,
+      method: _,
+    } = after
 
     kept_fixed = tx.keeps_rule("a stored copy is never edited", copies_are_fixed(before, after))
     proved require kept_fixed
@@ -134,6 +166,7 @@ pub State is saved_state.Stored {
     proved require kept_wording
 
     guard_decisions(before, after, edit tx)
+    guard_reports(before, after, edit tx)
 
     // No saved finding is ever wrong (findings.stet). These are proved, and never run.
     if not tx.skips_proof {
@@ -188,4 +221,23 @@ fn guard_decisions(before: State, after: State, edit tx: Tx) {
     after.templates.count_by(it => it.status, Status.confirmed.name) <= 1_000,
     message: "1,000 templates are confirmed already.",
   )
+}
+
+fn guard_reports(before: State, after: State, edit tx: Tx) {
+  are_kept = after.reports.all_changes(before.reports, (_, was, now) => {
+    was is none or (now is none and tx.role >= roles.curator)
+  })
+
+  tx.guard_rule("a report is never edited, and only a curator removes one", are_kept)
+
+  copies_exist = after.reports.all_new_values(
+    before.reports,
+    report => report.copy_id,
+    id => after.copies.has(id),
+  )
+  none_left = after.copies.all_changes(before.copies, (id, _, now) => {
+    now is not none or after.reports.count_by(it => it.copy_id, id) == 0
+  })
+
+  tx.guard_rule("a report is on a stored copy", copies_exist and none_left)
 }

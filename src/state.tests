@@ -9,16 +9,21 @@ import ./main
 import ./samples { add_copy, template }
 import ./scene { moths }
 
-// Returns whether someone in this role may make this edit of a State that has the copy "c" and the
-// confirmed template "t".
+// Returns whether someone in this role may make this edit of a State that has the copies "b" and
+// "c", the report "r" on "b", and the confirmed template "t".
 fn is_allowed(role: Int, make_edit: fn(edit State)) -> Bool {
   var before = State {}
-  add_copy(edit before, "c")
+  for id in ["b", "c"] { add_copy(edit before, id) }
+  before.reports.insert("r", report_on("b"))
   before.templates.insert("t", template("Licensed", :confirmed))
   var after = copy before, tx = saved_state.fake_tx("ann", Moment.epoch(), role)
   make_edit(edit after)
   saved_state.run_rules(before, after, edit tx)
   tx.broken_rule is none
+}
+
+fn report_on(copy_id: Str) -> Report {
+  Report { copy_id, contributor: "ann", sent_at: Moment.epoch(), line: "Licensed" }
 }
 
 test "a stored copy is never edited" {
@@ -43,6 +48,26 @@ test "only a curator removes a copy" {
   })
 
   expect is_saved == (role > 0)
+}
+
+test "a report is never edited, and only a curator removes one" {
+  role = each(0..=2)
+  expect is_allowed(role, state => state.reports.insert("s", report_on("c")))
+  expect not is_allowed(role, state => state.reports.put("r", report_on("c")))
+  expect is_allowed(role, state => state.reports.remove("r")) == (role > 0)
+}
+
+test "a report is on a stored copy" {
+  expect not is_allowed(1, state => state.reports.insert("s", report_on("d")))
+  removes_report = each(false, true)
+  is_saved = is_allowed(1, state => {
+    state.copies.remove("b")
+    state.texts.remove("b")
+    state.findings.remove("b")
+    if removes_report { state.reports.remove("r") }
+  })
+
+  expect is_saved == removes_report
 }
 
 test "a template is never reworded or removed" {

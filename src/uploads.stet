@@ -10,6 +10,7 @@ import ./learning { Suggestion }
 import ./paper_id { PaperId }
 import ./proposals
 import ./rechecks
+import ./reports
 import ./stamps { Finding, Stamps }
 import ./state { database, FileKind, PaperCopy, State }
 import ./transcript { Transcript }
@@ -68,7 +69,13 @@ fn upload(
   (folder, contents) = (database.upload_folder(), [sent.content[..]])
   attachments.create_many(caller, caller.id, folder, contents, database, (state, tx, files) => {
     save(edit state, edit tx, arrival, files[0])
-  })
+  }) catch refusal {
+    if refusal.client_code() is "other_text" | "other_paper" and arrival.finding.is_stamped {
+      reports.consider(request, caller.id, sent.content, text)
+    }
+
+    fail refusal
+  }
 }
 
 fn study(state: State, paper: PaperId, kind: FileKind, text: Transcript) -> Arrival {
