@@ -61,19 +61,17 @@ pub fn consider(request: Request, contributor: Str, file: [u8], text: Transcript
   // The router adds x-partly-done to a refusal if its own request has saved something.
   claim never uses saved_state.Database.change
 
-  file_hash = codec.hex(sha256.sha256(file))
-
-  // Examining a text can take too long for a change.
-  found = database.read(
-    request,
-    state => find_evidence(state, contributor, file_hash, text),
-  ) catch e {
-    return Log.line("a report on the file {file_hash} may have been lost: {e}")
+  // Hashing a file and examining a text can each take too long for a change.
+  found = database.read(request, state => {
+    find_evidence(state, contributor, codec.hex(sha256.sha256(file)), text)
+  }) catch e {
+    return Log.line("a report from {contributor} may have been lost: {e}")
   }
 
-  turn = Unsaved.add(found else return)
+  evidence = found else return
+  turn = Unsaved.add(evidence)
   if not backlog_changed.wait_until(() => Unsaved.has_finished(turn)) {
-    Log.line("a report on the file {file_hash} may have been lost: it wasn't saved in time")
+    Log.line("a report on copy {evidence.copy_id} may have been lost: it wasn't saved in time")
   }
 }
 

@@ -49,7 +49,7 @@ def upload(token, paper, file, pages, status=201):
     part = b"--edge\r\ncontent-disposition: form-data; name="
     body = b"".join([
         part, b'"file"; filename="a.pdf"\r\n\r\n', file, b"\r\n",
-        part, b'"pages"\r\n\r\n', json.dumps(pages).encode(), b"\r\n--edge--\r\n",
+        part, b'"pages"\r\n\r\n', json.dumps(pages, ensure_ascii=False).encode(), b"\r\n--edge--\r\n",
     ])
     form = "multipart/form-data; boundary=edge"
     return call("POST", f"/papers/{paper}/copies", status, body, token, form)
@@ -108,6 +108,17 @@ def awkward_texts(token):
     assert download("awkward") == b"awkward 0"
 
 
+def largest_reports(token, clean):
+    """Sends stored files again, with the most text that isn't in plain form."""
+    stamp = "Down\u00adloaded by Ann on 3 May 2026"
+    upload(token, "large", clean, ["We \ufb01nd 12 moths.\n" * 199_999 + stamp], status=409)
+
+    # Each accent is out of the order that NFC wants.
+    longest = stamp + "\u0301\u0323" * (MAX_TEXT // 4 - 20)
+    upload(token, "other", b"real", [longest], status=409)
+    return [stamp, longest[:400]]
+
+
 def most_copies(token):
     """Fills a paper with 1,000 copies of 60 KB, of which only the last is clean."""
     for number in range(999):
@@ -151,12 +162,15 @@ def main():
         assert download("popular") == b"clean"
         awkward_texts(token)
         wait_for_rechecks(token)
+        reported = largest_reports(token, clean)
 
         server.kill()
         server.wait()
         server = start()
         assert download("large") == clean
         assert versions("popular")[0]["stamped_copies"] == 999
+        reports = call("GET", "/reports", 200, token=token)["reports"]
+        assert [report["line"] for report in reports] == reported
         server.terminate()
         assert server.wait(30) == 0
     finally:
