@@ -134,7 +134,7 @@ spec fn Variable.stands_for(self, ink: [u8], start: Int, end: Int) -> Bool {
 }
 
 // Whether the whole line matches, spacing aside, as it's written or in plain form.
-pub fn Pattern.matches(self, line: Line) -> Bool {
+pub inline fn Pattern.matches(self, line: Line) -> Bool {
   claim result == @describes(line.ink.written)
   claim never panics
   claim terminates
