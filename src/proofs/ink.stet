@@ -5,7 +5,6 @@ proof fn ascii_is_plain(text: [u8]) {
   require every byte in text { byte is '!'..='~' }
   claim in_plain_form(text) == text
 
-  utf8_ascii(text)
   ascii_is_spelled_out(text)
   unicode.utf8_round_trips_text(text)
 }
