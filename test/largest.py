@@ -150,6 +150,7 @@ def main():
         clean = largest_copies(token)
         most_copies(token)
         crowd_paper(token)
+        reported = largest_reports(token, clean)
 
         [proposal] = call("GET", "/templates", 200, token=token)["templates"]
         confirm_presses(token, range(300))
@@ -162,7 +163,6 @@ def main():
         assert download("popular") == b"clean"
         awkward_texts(token)
         wait_for_rechecks(token)
-        reported = largest_reports(token, clean)
 
         server.kill()
         server.wait()
