@@ -1,23 +1,21 @@
 # Notes
 
 ## Open questions
-- **What if a report can't be saved?** When the store is full or failing, the sender still gets the
-  409, by rule 8, and the log says that a report "may have been lost". An error would prompt them to
-  send it again, but would be another answer.
-- **Should an invisible letter count as a pattern's letter?** It does. Plain form drops the four
-  Hangul fillers, such as U+3164, so one of those and `{text}` matches every line until it's rejected.
-  Refusing to confirm such a pattern would be a new limit.
+None.
 
 ## Rules that must always hold
 1. A reader is never given a copy that has a line matching a confirmed template, as written or in
    plain form, from the moment that the template is confirmed, and whenever the copy was stored.
+   The same goes for a stretch that matches a floating one, wherever its lines break and whatever
+   is beside it.
 2. Two copies are one version only when their text is identical, apart from confirmed stamps and
-   spacing. A real revision is never hidden behind another.
+   spacing. Text outside a stamp counts, even on the stamp's own line. A real revision is never
+   hidden behind another.
 3. A stored file is never edited. A download is, byte for byte, what a contributor sent.
 4. If a version has a clean copy, readers can download one.
 5. Only a curator decides what is a stamp. A proposal changes nothing for readers.
-6. Only curators see the stamp lines that were found, since those name people. No reply to anyone
-   else depends on what a confirmed stamp says, unless they've sent that very file.
+6. Only curators see the stamps that were found, floating or not, since those name people. No reply
+   to anyone else depends on what a confirmed stamp says, unless they've sent that very file.
 7. An upload that was acknowledged isn't lost, and sending it again doesn't store it twice.
 8. A report changes no answer to anyone but a curator. Once saved, it stays as it is until a curator
    dismisses it or removes its copy.
@@ -30,7 +28,9 @@
 - The extracted text is trusted. The service never looks for text in a file.
 - Sign-up is open, at 600 accounts an hour from one address, and every quota is for one account.
 - Every download checks its text again, which takes seconds for the longest under 1,000 templates.
-- A pattern needs a letter outside its variables.
+- A pattern needs a letter outside its variables. In one that doesn't float, an invisible letter
+  counts, so U+3164 and `{text}` matches every line. One that floats needs five in plain form.
+- A report that can't be saved is only logged, and its sender still gets the 409.
 - A contributor may have caused 10,000 proposals that are still waiting. Past that, an upload is
   stored, its new proposals are dropped, and the log names the copy.
 - Someone who sends a file's very bytes may learn that it's stored, and whether with their text.
@@ -44,23 +44,33 @@
 - An empty file is refused. So is a copy with no text, since it would pass for clean.
 - A file belongs to one paper and has one text. Sending it with another of either gets 409.
 - Once a paper has 1,000 copies, a contributor who has 10 or more of them gets 409.
-- 1,000 templates may be confirmed. Past that it's 409.
+- 1,000 templates may be confirmed, of which 100 may float. Past either it's 409.
 - A contributor may store 50 GiB in 100,000 files and 10 GiB of text, of which 128 MiB may be for
   one paper. An upload past that is refused. In a quota, each line of text counts for 64 bytes more
   than its own, even if it's blank.
-- An upload makes at most 20 proposals, from lines of up to 400 bytes. A rejected template isn't
-  proposed again, and patterns that differ only in spacing are one template.
+- An upload makes at most 20 proposals, from its repeated runs and from lines of up to 400 bytes. A
+  rejected template isn't proposed again, and patterns that differ only in spacing are one template.
+- Spacing counts neither when pages' runs are compared nor in a run's 500 code points. Blank pages
+  count among a copy's pages. The run that ends them is proposed before the one that begins them.
+- A run's example has one space between its words. A date still ends a run if punctuation follows.
 - A guess that's covered by a broader one isn't proposed, until that's rejected and another upload
   suggests it.
 - Two lines are only merged into a pattern if they share a third of their words. If either copy has
   over 20 lines that the other lacks, only their repeated margins are compared.
-- A pattern has up to 1,000 bytes.
+- A pattern has up to 1,000 bytes. Spacing may come before its `{anywhere}`.
+- **A stretch's edges.** A page is searched as written, and again with all of it in plain form. An
+  edge falls between two characters of the form that's searched, and the stamp takes whole whatever
+  those were made from. So one that reaches into a ligature takes all of it. An accent that's sent
+  after a stamp's last letter remains as text, unless plain form composes the two. Then that's
+  another letter, and the stamp is only found if it matches as written.
+- A stamp that's a whole line, or is extended to a line's edge, has that line's outer spacing. If
+  several templates find one stretch, `stamps` names the oldest.
 - Spacing is Unicode's white space, U+200B and U+FEFF. When copies are compared, all else counts as
   text, even a soft hyphen or a ligature.
 - Plain form spells U+FB05 as "st", and not with a long s. Each stretch of a template's wording is
   put in plain form by itself, so no accent is composed across a variable.
 - Copies whose only text is stamps form one version, which has no original.
-- A version's id changes only when a decision changes which of its lines are stamps.
+- A version's id changes only when a decision changes which of its text is in stamps.
 - A download that was asked for before a confirmation isn't cut off by it. It's named paper.pdf, or
   paper if it isn't a PDF, and never by its contributor's name for it.
 - Removing a copy leaves the example lines that it gave to templates, and it can be uploaded again.
