@@ -3,6 +3,7 @@ part proofs/pattern
 
 import unicode
 import ./ink { Form, Ink }
+import ./phrase { Phrase }
 import ./transcript { ink_of, Line }
 import ./wording { in_plain_form, visible }
 
@@ -12,16 +13,19 @@ pub const max_bytes = 1_000
 // such as a date, a time or an IP address.
 pub type Variable = text | numeric
 
-// A variable, and the ink of the fixed text that follows it.
-data Part { variable: Variable, fixed: Ink }
+// This variable has a few exact forms, so it's matched as a part of a phrase.
+pub const date_variable = `{date}`
 
-pub type Pattern { source: Text, opening: Ink, parts: List<Part>, is_plain: Bool }
-  claim @is_plain == (@opening.is_plain() and every part in @parts { part.fixed.is_plain() })
+// A variable, and the phrase that follows it.
+data Part { variable: Variable, phrase: Phrase }
+
+pub type Pattern { source: Text, opening: Phrase, parts: List<Part>, is_plain: Bool }
+  claim @is_plain == (@opening.is_plain() and every part in @parts { part.phrase.is_plain() })
 
 // Whether its pieces, written out again, are this text, spacing aside. No two lists of pieces are
 // written alike, so this settles what the text means.
 spec fn Pattern.is_spelled(self, source: [u8]) -> Bool {
-  shown(source) == escaped(utf8_chars(@opening.written)) + @parts.flat_map(part => part.spelled())
+  shown(source) == spelled(@opening) + @parts.flat_map(part => part.spelled())
 }
 
 spec fn shown(text: [u8]) -> [Int] { visible(utf8_chars(text)) }
@@ -37,14 +41,22 @@ spec fn Variable.spelled(self) -> [Int] {
   }
 }
 
-spec fn Part.spelled(self) -> [Int] { @variable.spelled() + escaped(utf8_chars(@fixed.written)) }
+spec fn spelled(phrase: Phrase) -> [Int] {
+  escaped(utf8_chars(phrase.fixed.written)) + phrase.dated.flat_map(after => spelled_date(after))
+}
+
+spec fn spelled_date(after: Ink) -> [Int] {
+  ['{', 'd', 'a', 't', 'e', '}'] + escaped(utf8_chars(after.written))
+}
+
+spec fn Part.spelled(self) -> [Int] { @variable.spelled() + spelled(@phrase) }
 
 pub Pattern is Shown {
   fn text(self) -> Text { @source }
 }
 
 pub Pattern is FromText {
-  misfit = `must be one line of up to 1,000 bytes, with a letter outside {text} and {numeric}, and {{ for any other {`
+  misfit = `must be one line of up to 1,000 bytes, with a letter outside {text}, {numeric} and {date}, and {{ for any other {`
 
   fn read(source: Str) -> Pattern? {
     claim if result is some(pattern) { pattern.source == source and pattern.is_spelled(source) }
@@ -52,25 +64,39 @@ pub Pattern is FromText {
     if source.size > max_bytes or source.chars.any(transcript.is_line_break) { return none }
 
     var rest = source, parts = List<Part>()
-    opening = Ink(take_fixed(edit rest))
+    opening = take_phrase(edit rest)
     while not rest.is_empty() {
       invariant rest.size == 0 or rest[0] == '{'
       invariant shown(source)
-        == escaped(utf8_chars(opening.written))
-          + parts.flat_map(part => part.spelled())
-          + shown(rest)
+        == spelled(opening) + parts.flat_map(part => part.spelled()) + shown(rest)
 
       (name, after) = rest[1..].cut('}')
       variable = try Variable.from_name(name)
       proof if after is some(tail) { variable_is_spelled(rest, variable, name, tail) }
       rest = try after
-      parts.push(Part { variable, fixed: Ink(take_fixed(edit rest)) })
+      parts.push(Part { variable, phrase: take_phrase(edit rest) })
     }
 
     // With no wording of its own, it would match lines of every paper.
-    if not has_letter(opening) and not parts.any(part => has_letter(part.fixed)) { return none }
-    is_plain = opening.is_plain() and parts.all(part => part.fixed.is_plain())
+    wording = opening.wording() + parts.flat_map(part => part.phrase.wording())
+    if not wording.any(has_letter) { return none }
+    is_plain = opening.is_plain() and parts.all(part => part.phrase.is_plain())
     Pattern { source, opening, parts, is_plain }
+  }
+}
+
+// Moves `rest` to the brace that opens its next variable that isn't a date.
+fn take_phrase(edit rest: Str) -> Phrase {
+  claim shown(old rest) == spelled(result) + shown(rest)
+  claim rest.size == 0 or rest[0] == '{'
+
+  var phrase = Phrase { fixed: Ink(take_fixed(edit rest)), dated: [] }
+  loop {
+    invariant shown(old rest) == spelled(phrase) + shown(rest)
+    invariant rest.size == 0 or rest[0] == '{'
+
+    rest = rest.strip_prefix(date_variable) else return phrase
+    phrase.dated.push(Ink(take_fixed(edit rest)))
   }
 }
 
@@ -109,23 +135,25 @@ pub spec fn Pattern.describes(self, ink: [u8]) -> Bool {
   @describes_in(:written, ink) or @describes_in(:plain, Form.plain.applied_to(ink))
 }
 
-// Whether ink that's in this form can be cut, in some way, into the opening and then each variable
-// and its fixed text, with nothing left over.
-spec fn Pattern.describes_in(self, form: Form, ink: [u8]) -> Bool {
-  opening = form.applied_to(@opening.written)
-  appears_at(ink, opening, 0) and fits(@parts, form, 0, ink, opening.size)
+spec fn Pattern.describes_in(self, form: Form, ink: [u8]) -> Bool { @spans(form, ink, 0, ink.size) }
+
+// Whether ink that's in this form can be cut, in some way, from `start` to `stop`, into the opening
+// and then each variable and its phrase, with nothing left over.
+pub spec fn Pattern.spans(self, form: Form, ink: [u8], start: Int, stop: Int) -> Bool {
+  any next in start..=ink.size {
+    @opening.spans(form, ink, start, next) and fits(@parts, form, 0, ink, next, stop)
+  }
 }
 
-// Whether the parts from `index` on fit the ink from `start` on.
-spec fn fits(parts: [Part], form: Form, index: Int, ink: [u8], start: Int) -> Bool {
+// Whether the parts from `index` on fit the ink from `start` to `stop`.
+spec fn fits(parts: [Part], form: Form, index: Int, ink: [u8], start: Int, stop: Int) -> Bool {
   decreases parts.size - index
 
-  part = parts.get(index) else return start == ink.size
-  fixed = form.applied_to(part.fixed.written)
+  part = parts.get(index) else return start == stop
   any end in start..=ink.size {
-    part.variable.stands_for(ink, start, end)
-      and appears_at(ink, fixed, end)
-      and fits(parts, form, index + 1, ink, end + fixed.size)
+    part.variable.stands_for(ink, start, end) and any next in end..=ink.size {
+      part.phrase.spans(form, ink, end, next) and fits(parts, form, index + 1, ink, next, stop)
+    }
   }
 }
 
@@ -141,25 +169,24 @@ pub inline fn Pattern.matches(self, line: Line) -> Bool {
 
   if @matches_in(:written, line.ink.written) { return true }
   if @is_plain and line.ink.is_plain() {
-    proof plain_parts_fit_alike(@parts, 0, line.ink.written, @opening.written.size)
+    proof plain_patterns_match_alike(self, line.ink.written)
     return false
   }
 
   @matches_in(:plain, line.ink.in_form(:plain))
 }
 
-// A variable can always stand for more, so taking each fixed text at its first occurrence misses no
+// A variable can always stand for more, so taking each phrase at its first occurrence misses no
 // match. There's no backtracking for a contributor's text to exploit.
 inline fn Pattern.matches_in(self, form: Form, ink: [u8]) -> Bool {
   claim result == @describes_in(form, ink)
 
-  opening = @opening.in_form(form)
-  if not starts_with(ink, opening) { return false }
-
-  var at = opening.size
+  opening_end = @opening.end_of(form, ink, 0) else return false
+  var at = opening_end
   for index in 0..@parts.size {
     // No choice that's been made so far has lost a match, or made one up.
-    invariant fits(@parts, form, index, ink, at) == fits(@parts, form, 0, ink, opening.size)
+    invariant fits(@parts, form, index, ink, at, ink.size)
+      == fits(@parts, form, 0, ink, opening_end, ink.size)
 
     at = pass_part(@parts, form, index, ink, at) else return false
   }
@@ -171,16 +198,16 @@ inline fn Pattern.matches_in(self, form: Form, ink: [u8]) -> Bool {
 inline fn pass_part(parts: [Part], form: Form, index: Size, ink: [u8], start: Size) -> Size? {
   proved require index < parts.size and start <= ink.size
   claim if result is some(next) { next <= ink.size }
-  claim fits(parts, form, index, ink, start)
-    == (result is some(next) and fits(parts, form, index + 1, ink, next))
+  claim fits(parts, form, index, ink, start, ink.size)
+    == (result is some(next) and fits(parts, form, index + 1, ink, next, ink.size))
 
-  (variable, fixed) = (parts[index].variable, parts[index].fixed.in_form(form))
+  Part { variable, phrase } = parts[index]
   from = try variable.earliest_end(ink, start)
   if index == parts.size - 1 {
-    return if ends_with(ink[from..], fixed) { ink.size } else { none }
+    return if phrase.closes(form, ink, from) { ink.size } else { none }
   }
 
-  (try find_from(ink, fixed, from)) + fixed.size
+  (try phrase.find(form, ink, from)).1
 }
 
 // Where the shortest text ends that begins at `start` and that this variable can stand for.
@@ -195,27 +222,4 @@ fn Variable.earliest_end(self, ink: [u8], start: Size) -> Size? {
     :text => start
     :numeric => start + (try ink[start..].find_where(byte => byte.is_digit())) + 1
   }
-}
-
-fn find_from(ink: [u8], fixed: [u8], from: Size) -> Size? {
-  proved require from <= ink.size
-  claim if result is some(first) { from <= first and appears_at(ink, fixed, first) }
-  claim every at in from..=ink.size {
-    if appears_at(ink, fixed, at) { result is some(first) and first <= at }
-  }
-
-  from + (try ink[from..].find_bytes(fixed))
-}
-
-// Every line is tried against every template, and one byte settles most of those tries.
-inline fn starts_with(ink: [u8], fixed: [u8]) -> Bool {
-  claim result == ink.starts_with(fixed)
-
-  fixed.is_empty() or (ink.first() == fixed.first() and ink.starts_with(fixed))
-}
-
-inline fn ends_with(ink: [u8], fixed: [u8]) -> Bool {
-  claim result == ink.ends_with(fixed)
-
-  fixed.is_empty() or (ink.last() == fixed.last() and ink.ends_with(fixed))
 }

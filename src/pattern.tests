@@ -26,6 +26,17 @@ expect is_match("O\u{fb03}cial copy for \{text}", "Official copy for Ann")
 expect is_match(`Cafe{text}`, "Cafe\u{301} Ann")  // only as it's written
 expect not is_match(`Cafe{text}`, "Caf\u{e9} Ann")
 
+const dated = `Downloaded by {text} on {date}`
+
+expect is_match(dated, "Downloaded by Ann on September 14, 2026")
+expect is_match(dated, "Downloaded by Ann on 3 May 2026 on 4.5.2026")
+expect is_match(dated, "Downloaded by Ann on 2026\u{ad}-05-03")
+expect not is_match(dated, "Downloaded by Ann on 3.5.2026 Moths fly.")
+expect not is_match(dated, "Downloaded by Ann on 3 May 2026 12")
+expect is_match(`{date} to {date}: {text}`, "3/5/2026 to May 4, 2026: Ann")
+expect is_match(`Copy {{date}`, `Copy {date}`)
+expect Pattern.read(`{date} - {text}`) is none
+
 test "a pattern needs wording of its own, known variables and a single line" {
   source = each("", " ", `{text}`, `{numeric} - {text}`, `By {name}`, `By {text`, `By {`, "By\nAnn")
   expect Pattern.read(source) is none
@@ -36,13 +47,14 @@ expect Pattern.read("a".repeat(1_001)) is none
 expect Pattern.read(`By  {text} .`)?.key() == Pattern.read(`By {text}.`)?.key()
 expect Pattern.read("O\u{fb03}cial")?.key() != Pattern.read("Official")?.key()
 
-// Tries every length for each variable. Here * is {text} and # is {numeric}.
+// Tries every length for each variable. Here * is {text}, # is {numeric} and @ is {date}.
 fn slow_match(symbols: Str, line: Str) -> Bool {
   if symbols.is_empty() { return line.is_empty() }
   for cut in 0..=line.size {
     fits = match symbols[0] {
       '*' => true
       '#' => line[..cut].has('1')
+      '@' => line[..cut] is "1.1.1111" | "11.1.1111" | "1.11.1111" | "11.11.1111"
       else => line[..cut] == symbols[..1]
     }
 
@@ -67,6 +79,16 @@ test "every short pattern matches the lines that a search of all splits finds" {
   for symbols in all_texts("ab1*#", 4) {
     if not symbols.has('a') { continue }
     source = symbols.replace("*", `{text}`).replace("#", `{numeric}`)
+    for line in lines { expect is_match(source, line) == slow_match(symbols, line) }
+  }
+}
+
+// These lines have dates that overlap, and others that lack a digit.
+test "so does every short pattern with a date" {
+  lines = all_texts("a1D", 4).map(line => line.replace("D", ".1.1111"))
+  for symbols in all_texts("a1*#@", 4) {
+    if not symbols.has('a') or not symbols.has('@') { continue }
+    source = symbols.replace("*", `{text}`).replace("#", `{numeric}`).replace("@", `{date}`)
     for line in lines { expect is_match(source, line) == slow_match(symbols, line) }
   }
 }

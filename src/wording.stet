@@ -42,3 +42,46 @@ pub spec fn in_plain_form(text: [u8]) -> [u8] {
   opaque
   unicode.nfc_spec(unicode.utf8_of_chars(utf8_chars(text).flat_map(spelled_out)))
 }
+
+// Whether the ink from `start` to `end` is written like one of 3May2026, May3,2026, 3/5/2026,
+// 3.5.2026 and 2026-05-03.
+pub spec fn is_date(ink: [u8], start: Int, end: Int) -> Bool {
+  opaque
+  year = end - 4
+  ends_in_year = are_digits(ink, year, end) and any cut in start..year {
+    (is_number(ink, start, cut) and is_month(ink, cut, year))
+      or (is_month(ink, start, cut) and is_number(ink, cut, year - 1) and ink[year - 1] == ',')
+      or (is_number(ink, start, cut)
+        and is_number(ink, cut + 1, year - 1)
+        and ink[cut] is '/' | '.'
+        and ink[year - 1] == ink[cut])
+  }
+
+  begins_with_year = end == start + 10
+    and are_digits(ink, start, start + 4)
+    and are_digits(ink, start + 5, start + 7)
+    and are_digits(ink, start + 8, end)
+    and ink[start + 4] == '-'
+    and ink[start + 7] == '-'
+  ends_in_year or begins_with_year
+}
+
+pub spec fn are_digits(ink: [u8], start: Int, end: Int) -> Bool {
+  0 <= start <= end <= ink.size and every at in start..end { ink[at] is '0'..='9' }
+}
+
+pub spec fn is_number(ink: [u8], start: Int, end: Int) -> Bool {
+  end - start is 1 | 2 and are_digits(ink, start, end)
+}
+
+pub spec fn is_month(ink: [u8], start: Int, end: Int) -> Bool {
+  0 <= start <= end <= ink.size and is_month_name(ink[start..end])
+}
+
+pub spec fn is_month_name(word: [u8]) -> Bool {
+  opaque
+  word is "Jan" | "Feb" | "Mar" | "Apr" | "May" | "Jun" | "Jul" | "Aug" | "Sep" | "Oct" | "Nov"
+      | "Dec"
+    or word is "January" | "February" | "March" | "April" | "June" | "July" | "August"
+    or word is "September" | "October" | "November" | "December"
+}

@@ -50,18 +50,7 @@ proof fn variable_is_spelled(rest: [u8], variable: Variable, name: [u8], tail: [
   prove shown(`{numeric}`) == Variable.numeric.spelled()
 }
 
-proof fn plain_parts_fit_alike(parts: [Part], index: Int, ink: [u8], start: Int) {
-  require every part in parts { in_plain_form(part.fixed.written) == part.fixed.written }
-  claim fits(parts, :plain, index, ink, start) == fits(parts, :written, index, ink, start)
-  decreases parts.size - index
-
-  if parts.get(index) is some(part) {
-    size = part.fixed.written.size
-    prove every end in start..=ink.size {
-      fits(parts, :plain, index + 1, ink, end + size)
-        == fits(parts, :written, index + 1, ink, end + size)
-    } by {
-      plain_parts_fit_alike(parts, index + 1, ink, end + size)
-    }
-  }
+proof fn plain_patterns_match_alike(pattern: Pattern, ink: [u8]) {
+  require pattern.is_plain
+  claim pattern.describes_in(:plain, ink) == pattern.describes_in(:written, ink)
 }
