@@ -9,6 +9,10 @@ import ./wording { in_plain_form, visible }
 
 pub const max_bytes = 1_000
 
+// A pattern that begins with this floats: it also finds stamps that aren't whole lines.
+pub const anywhere = `{anywhere}`
+const min_floating_letters = 5
+
 // `text` stands for anything, even nothing. `numeric` stands for anything that has a digit in it,
 // such as a date, a time or an IP address.
 pub type Variable = text | numeric
@@ -19,19 +23,30 @@ pub const date_variable = `{date}`
 // A variable, and the phrase that follows it.
 data Part { variable: Variable, phrase: Phrase }
 
-pub type Pattern { source: Text, opening: Phrase, parts: List<Part>, is_plain: Bool }
+pub type Pattern {
+  source: Text,
+  pub readonly floats: Bool,
+  opening: Phrase,
+  parts: List<Part>,
+  is_plain: Bool,
+}
   claim @is_plain == (@opening.is_plain() and every part in @parts { part.phrase.is_plain() })
 
 // Whether its pieces, written out again, are this text, spacing aside. No two lists of pieces are
 // written alike, so this settles what the text means.
 spec fn Pattern.is_spelled(self, source: [u8]) -> Bool {
-  shown(source) == spelled(@opening) + @parts.flat_map(part => part.spelled())
+  shown(source)
+    == spelled_marker(@floats) + spelled(@opening) + @parts.flat_map(part => part.spelled())
 }
 
 spec fn shown(text: [u8]) -> [Int] { visible(utf8_chars(text)) }
 
 spec fn escaped(codes: [Int]) -> [Int] {
   codes.flat_map(code => if code == '{' { [code, code] } else { [code] })
+}
+
+spec fn spelled_marker(floats: Bool) -> [Int] {
+  if floats { ['{', 'a', 'n', 'y', 'w', 'h', 'e', 'r', 'e', '}'] } else { [] }
 }
 
 spec fn Variable.spelled(self) -> [Int] {
@@ -56,7 +71,7 @@ pub Pattern is Shown {
 }
 
 pub Pattern is FromText {
-  misfit = `must be one line of up to 1,000 bytes, with a letter outside {text}, {numeric} and {date}, and {{ for any other {`
+  misfit = `must be one line of up to 1,000 bytes, with a letter outside {text}, {numeric} and {date}, and {{ for any other {. It may begin with {anywhere}, if it has five letters`
 
   fn read(source: Str) -> Pattern? {
     claim if result is some(pattern) { pattern.source == source and pattern.is_spelled(source) }
@@ -64,11 +79,15 @@ pub Pattern is FromText {
     if source.size > max_bytes or source.chars.any(transcript.is_line_break) { return none }
 
     var rest = source, parts = List<Part>()
+    floats = take_marker(edit rest)
     opening = take_phrase(edit rest)
     while not rest.is_empty() {
       invariant rest.size == 0 or rest[0] == '{'
       invariant shown(source)
-        == spelled(opening) + parts.flat_map(part => part.spelled()) + shown(rest)
+        == spelled_marker(floats)
+          + spelled(opening)
+          + parts.flat_map(part => part.spelled())
+          + shown(rest)
 
       (name, after) = rest[1..].cut('}')
       variable = try Variable.from_name(name)
@@ -80,9 +99,20 @@ pub Pattern is FromText {
     // With no wording of its own, it would match lines of every paper.
     wording = opening.wording() + parts.flat_map(part => part.phrase.wording())
     if not wording.any(has_letter) { return none }
+    if floats and wording.sum(count_plain_letters) < min_floating_letters { return none }
     is_plain = opening.is_plain() and parts.all(part => part.phrase.is_plain())
-    Pattern { source, opening, parts, is_plain }
+    Pattern { source, floats, opening, parts, is_plain }
   }
+}
+
+// Moves `rest` past {anywhere}, if it begins with that, spacing aside.
+fn take_marker(edit rest: Str) -> Bool {
+  claim shown(old rest) == spelled_marker(result) + shown(rest)
+
+  var ahead = rest
+  if not take_fixed(edit ahead).is_empty() { return false }
+  rest = ahead.strip_prefix(anywhere) else return false
+  true
 }
 
 // Moves `rest` to the brace that opens its next variable that isn't a date.
@@ -120,6 +150,8 @@ fn take_fixed(edit rest: Str) -> Text {
 }
 
 fn has_letter(ink: Ink) -> Bool { ink.written.chars.any(unicode.is_letter) }
+
+fn count_plain_letters(ink: Ink) -> Int { ink.in_form(:plain).char_list().count(unicode.is_letter) }
 
 // How fixed text and variables are written in a pattern.
 pub fn escape(fixed: Str) -> Text { fixed.replace(`{`, `{{`) }

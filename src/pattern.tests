@@ -42,6 +42,25 @@ test "a pattern needs wording of its own, known variables and a single line" {
   expect Pattern.read(source) is none
 }
 
+test "\{anywhere} only comes first, and needs five letters in plain form" {
+  for source in [`{anywhere}Copy f{text}`, " \{anywhere} Co\u{fb03}", `{anywhere}By{date}Ann`] {
+    expect Pattern.read(source)?.floats == true
+  }
+
+  for source in [
+    `{anywhere}`,
+    `{anywhere}Copy 17`,
+    `{anywhere}{anywhere}Private`,
+    `{date}{anywhere}Private`,
+    `Private{anywhere}`,
+    "\{anywhere}\u{1112}\u{1161}\u{11ab}by",
+  ] {
+    expect Pattern.read(source) is none
+  }
+}
+
+expect Pattern.read(`{{anywhere}Private`)?.floats == false
+expect is_match(`{anywhere}Private copy`, "Private copy")
 expect Pattern.read("a".repeat(1_000)) is not none
 expect Pattern.read("a".repeat(1_001)) is none
 expect Pattern.read(`By  {text} .`)?.key() == Pattern.read(`By {text}.`)?.key()

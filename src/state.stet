@@ -70,6 +70,7 @@ pub data TemplateIndexes {
   pattern: store.Index<Text>,
   status: store.Index<Text>,
   waiting_from: store.Index<Text>,
+  floating_status: store.Index<Text>,
 }
 
 pub TemplateIndexes is store.Indexes<Text, Template> {
@@ -77,6 +78,7 @@ pub TemplateIndexes is store.Indexes<Text, Template> {
     @pattern.add_unique(template.pattern.key())
     @status.add(template.status.name)
     if template.status is :proposed { @waiting_from.add(template.proposer) }
+    if template.pattern.floats { @floating_status.add(template.status.name) }
   }
 }
 
@@ -200,8 +202,8 @@ fn wording_is_fixed(before: State, after: State) -> Bool {
   })
 }
 
-// These are only checked as each change runs. Roles come from the library, and the last rule is how
-// one confirmation too many is refused.
+// These are only checked as each change runs. Roles come from the library, and the last two rules
+// are how one confirmation too many is refused.
 fn guard_decisions(before: State, after: State, edit tx: Tx) {
   none_removed = after.copies.all_changes(before.copies, (_, _, now) => now is not none)
   tx.guard_rule("only a curator removes a copy", none_removed or tx.role >= roles.curator)
@@ -220,6 +222,13 @@ fn guard_decisions(before: State, after: State, edit tx: Tx) {
     "at most 1,000 templates are confirmed",
     after.templates.count_by(it => it.status, Status.confirmed.name) <= 1_000,
     message: "1,000 templates are confirmed already.",
+  )
+
+  // Every page of every copy is searched for each of these.
+  tx.guard_rule(
+    "at most 100 floating templates are confirmed",
+    after.templates.count_by(it => it.floating_status, Status.confirmed.name) <= 100,
+    message: "100 floating templates are confirmed already.",
   )
 }
 

@@ -1,3 +1,4 @@
+import tasks
 import server/scenarios { anonymous, power_loss, start }
 import ./scene { admin, sign_up, with_server }
 
@@ -25,6 +26,43 @@ test "a pattern that can't be read is refused with the reason" {
   with_server(() => {
     refused = scene.propose(admin(), `Licensed to {name}`)
     expect refused.status() == 400 and refused.contains("must be one line")
+  })
+}
+
+test "a floating pattern is a template of its own, and needs five letters" {
+  with_server(() => {
+    curator = admin()
+    for source in [
+      `Copy for {anywhere}{text}`,
+      `{anywhere}Copy {numeric}`,
+      "\{anywhere}Copy\u{3164}\{text}",
+    ] {
+      expect scene.propose(curator, source).status() == 400
+    }
+
+    for source in [`{anywhere}Copy f{text}`, `Copy f{text}`] {
+      expect scene.propose(curator, source).status() == 201
+    }
+  })
+}
+
+test "100 floating templates may be confirmed, even if two curators take the last place at once" {
+  set_time_limit(5m)
+  with_server(() => {
+    curator = admin()
+    paths = List.filled_by(99, i => scene.confirm(curator, "\{anywhere}Press {i}"))
+    last = ["Private", "Licensed"].map(word => {
+      "/templates/{scene.propose(curator, "\{anywhere}{word}").text_at("id")}/confirm"
+    })
+
+    statuses = tasks.map_index(2, i => curator.post(last[i], "").status())
+    expect statuses.sorted() == [200, 409]
+    refused = last[if statuses[0] == 409 { 0 } else { 1 }]
+
+    _ = scene.confirm(curator, "Private")
+    expect curator.post(refused, "").status() == 409
+    expect curator.post("{paths[0]}/reject", "").status() == 200
+    expect curator.post(refused, "").status() == 200
   })
 }
 
