@@ -59,7 +59,7 @@ fn plain_form(text: Str) -> Text {
   unicode.nfc(spelled)
 }
 
-fn spell_out(edit text: Text, char: Char) {
+pub fn spell_out(edit text: Text, char: Char) {
   claim utf8_chars(text) == utf8_chars(old text) + spelled_out(Int(char))
 
   match char {

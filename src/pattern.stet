@@ -1,9 +1,10 @@
 // The wording of a stamp, such as "Downloaded by {text} on {numeric}", and the lines that match it.
-part proofs/pattern
+part shortest, proofs/pattern
 
 import unicode
 import ./ink { Form, Ink }
 import ./phrase { Phrase }
+import ./span { Span }
 import ./transcript { ink_of, Line }
 import ./wording { in_plain_form, visible }
 
@@ -28,7 +29,7 @@ pub type Pattern {
   pub readonly floats: Bool,
   opening: Phrase,
   parts: List<Part>,
-  is_plain: Bool,
+  pub readonly is_plain: Bool,
 }
   claim @is_plain == (@opening.is_plain() and every part in @parts { part.phrase.is_plain() })
 
