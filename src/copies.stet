@@ -3,9 +3,10 @@ import error
 import json { Json }
 import server/http { Request, Response, Staff }
 import server/verbs { Verbs }
+import ./page { Page }
 import ./paging { Paging }
 import ./paper_id
-import ./stamps { Finding }
+import ./stamps { Excerpt, Finding }
 import ./state { database, PaperCopy }
 
 pub fn add_routes(edit router: http.Router<Text>) {
@@ -58,9 +59,12 @@ data TextView is Json { pages: List<Text>, stamps: List<StampView> }
 fn show_text(_: Staff<Text>, request: Request, id: Str) -> TextView {
   database.read(request, state => {
     (text, stamps) = (error.found(state.texts.get(id)), state.stamps())
-    found = text.lines().filter_map(line => {
-      StampView { page: line.page + 1, line: line.text, template: try stamps.template_of(line) }
-    })
+    var found = List<StampView>()
+    for number, sent in text.pages {
+      for Excerpt { span, template } in stamps.excerpts(Page(sent, number)) {
+        found.push(StampView { page: number + 1, line: sent[span.start..span.end], template })
+      }
+    }
 
     TextView { pages: text.pages, stamps: found }
   })

@@ -45,7 +45,7 @@ spec fn is_original(state: State, id: Text, paper: Str, version: Str) -> Bool {
 }
 
 pub fn clean_original(state: State, paper: PaperId, version_id: Str) -> PaperCopy {
-  // No line of the copy's text matches any confirmed template, even if its saved finding is wrong.
+  // No confirmed template finds a stamp in the copy's text, even if its saved finding is wrong.
   claim if succeeds {
     any id: Text { state.copies.row(id) == some(result) and state.is_clean(id) }
   }
@@ -75,7 +75,7 @@ pub fn clean_original(state: State, paper: PaperId, version_id: Str) -> PaperCop
   stamps = state.stamps()
   text = state.text_of(copy_id)
   proof examining_is_right(state.templates, stamps, text)
-  if text.lines().any(line => stamps.is_stamp(line)) { stop_stamped_copy() }
+  if stamps.are_in(text) { stop_stamped_copy() }
 
   state.copy_at(copy_id)
 }

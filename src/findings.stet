@@ -4,22 +4,36 @@ part of state
 // ## What's true of a text
 // These look at the table of templates itself, and not at its index or at any saved finding.
 
-pub spec fn is_stamp(templates: Templates, ink: [u8]) -> Bool {
+pub spec fn is_stamp(templates: Templates, page: Str, stamp: Span) -> Bool {
   any id: Text {
     templates.row(id) is some(template)
       and template.status is :confirmed
-      and template.pattern.describes(ink)
+      and is_stamp_of(template.pattern, page, stamp)
   }
 }
 
 pub spec fn is_stamped(templates: Templates, text: Transcript) -> Bool {
   opaque
-  any ink in text.inks() { is_stamp(templates, ink) }
+  any page in text.pages {
+    any stamp: Span { is_stamp(templates, page, stamp) }
+  }
+}
+
+// The page's ink that's in no stamp.
+pub spec fn left_on(templates: Templates, page: Str) -> [u8] {
+  ink = ink_on(page)
+  without(ink, range_list(0, ink.size)
+    .map(at => any stamp: Span { is_stamp(templates, page, stamp) and stamp.has(at) }))
+}
+
+pub spec fn remaining_ink(templates: Templates, text: Transcript) -> [u8] {
+  opaque
+  text.pages.flat_map(page => left_on(templates, page))
 }
 
 pub spec fn version_of(templates: Templates, text: Transcript) -> Text {
   opaque
-  version_id(text.inks().filter(ink => not is_stamp(templates, ink)))
+  version_id(remaining_ink(templates, text))
 }
 
 pub spec fn is_right(templates: Templates, text: Transcript, finding: Finding) -> Bool {
@@ -111,10 +125,6 @@ proof fn change_keeps_valid(before: State, after: State) {
 pub proof fn only_confirmed_count(a: Templates, b: Templates, text: Transcript) {
   require confirm_the_same(a, b)
   claim is_stamped(a, text) == is_stamped(b, text) and version_of(a, text) == version_of(b, text)
-
-  prove every ink in text.inks() { is_stamp(a, ink) == is_stamp(b, ink) }
-  prove text.inks().filter(ink => not is_stamp(a, ink))
-    == text.inks().filter(ink => not is_stamp(b, ink))
 }
 
 // ## Reading and saving findings
@@ -149,12 +159,10 @@ spec fn lists_confirmed(templates: Templates, stamps: Stamps) -> Bool {
 pub proof fn examining_is_right(templates: Templates, stamps: Stamps, text: Transcript) {
   require lists_confirmed(templates, stamps)
   claim every finding: Finding {
-    if stamps.find(text.inks(), finding) { is_right(templates, text, finding) }
+    if stamps.find(text, finding) { is_right(templates, text, finding) }
   }
 
-  claim is_stamped(templates, text) == any ink in text.inks() { stamps.describe(ink) }
-
-  prove every ink in text.inks() { stamps.describe(ink) == is_stamp(templates, ink) }
+  claim is_stamped(templates, text) == stamps.mark(text)
 }
 
 pub fn State.stamps(self) -> Stamps {
@@ -174,7 +182,7 @@ pub fn State.finding_of(self, copy_id: Str, stamps: Stamps) -> Finding {
   if @findings.get(copy_id) is some(saved) and saved.edition == stamps.edition { return saved }
   text = @text_of(copy_id)
   proof if @has_stamps(stamps) { examining_is_right(@templates, stamps, text) }
-  stamps.examine(text.lines())
+  stamps.examine(text)
 }
 
 // Call this in a change that saves what `stamps`, which were read before it, have found. It's cheap
@@ -182,7 +190,7 @@ pub fn State.finding_of(self, copy_id: Str, stamps: Stamps) -> Finding {
 pub fn State.check_stamps(self, stamps: Stamps) {
   claim every text: Transcript {
     every finding: Finding {
-      if stamps.find(text.inks(), finding) { @is_sound(text, finding) }
+      if stamps.find(text, finding) { @is_sound(text, finding) }
     }
   }
 
@@ -190,7 +198,7 @@ pub fn State.check_stamps(self, stamps: Stamps) {
   if stamps != @stamps() { panic("an edition has only one set of stamps") }
   prove every text: Transcript {
     every finding: Finding {
-      if stamps.find(text.inks(), finding) { is_right(@templates, text, finding) }
+      if stamps.find(text, finding) { is_right(@templates, text, finding) }
     }
   } by {
     examining_is_right(@templates, stamps, text)

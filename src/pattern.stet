@@ -3,6 +3,7 @@ part shortest, proofs/pattern
 
 import unicode
 import ./ink { Form, Ink }
+import ./page { Reach }
 import ./phrase { Phrase }
 import ./span { Span }
 import ./transcript { ink_of, Line }

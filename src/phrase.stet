@@ -8,6 +8,8 @@ pub data Phrase { fixed: Ink, dated: List<Ink> }
 
 pub fn Phrase.wording(self) -> List<Ink> { [@fixed] + @dated }
 
+pub fn Phrase.is_empty(self) -> Bool { @fixed.written.is_empty() and @dated.is_empty() }
+
 pub fn Phrase.is_plain(self) -> Bool { @fixed.is_plain() and @dated.all(ink => ink.is_plain()) }
 
 // Whether ink that's in this form has the phrase from `start` to `end`.

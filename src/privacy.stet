@@ -7,8 +7,7 @@ import ./downloads
 import ./paper_id { PaperId }
 import ./papers
 import ./state {
-  confirm_the_same, is_stamp, is_stamped, only_confirmed_count, PaperCopy, State, Templates,
-  version_of,
+  confirm_the_same, is_stamped, only_confirmed_count, PaperCopy, remaining_ink, State, version_of,
 }
 import ./transcript { Transcript }
 import ./uploads
@@ -34,12 +33,7 @@ spec fn copy_differs_only_in_stamps(a: State, b: State, id: Text) -> Bool {
     and a.texts.row(id) is some(our_text)
     and b.texts.row(id) is some(their_text)
     and is_stamped(a.templates, our_text) == is_stamped(a.templates, their_text)
-    and other_lines(a.templates, our_text) == other_lines(a.templates, their_text)
-}
-
-spec fn other_lines(templates: Templates, text: Transcript) -> [[u8]] {
-  opaque
-  text.inks().filter(ink => not is_stamp(templates, ink))
+    and remaining_ink(a.templates, our_text) == remaining_ink(a.templates, their_text)
 }
 
 type Outcome<T> = replied(T) | refused(error.Error)

@@ -67,14 +67,14 @@ fn outdated(state: State, limit: Int) -> List<Text> {
 data Recheck { copy_id: Text, text: Transcript, finding: Finding }
 
 type Batch { stamps: Stamps, done: List<Recheck> }
-  claim every recheck in @done { @stamps.find(recheck.text.inks(), recheck.finding) }
+  claim every recheck in @done { @stamps.find(recheck.text, recheck.finding) }
 
 fn examine_batch(state: State) -> Batch {
   stamps = state.stamps()
   var done = List<Recheck>(), text_bytes = 0
   for copy_id in outdated(state, batch_copies) {
     text = state.text_of(copy_id)
-    finding = stamps.examine(text.lines())
+    finding = stamps.examine(text)
     text_bytes += text.footprint()
     done.push(Recheck { copy_id, text, finding })
     if text_bytes >= batch_text_bytes { break }

@@ -50,7 +50,7 @@ test "a text of 200,000 blank pages fills a batch" {
   var state = State()
   for id in ["a", "b"] {
     samples.add_copy(edit state, id, List.filled(200_000, ""))
-    state.findings.put(id, Stamps { edition: -1, confirmed: [] }.examine([]))
+    state.findings.put(id, Stamps { edition: -1, confirmed: [] }.examine(Transcript { pages: [] }))
   }
 
   expect examine_batch(state).done.size == 1

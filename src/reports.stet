@@ -95,9 +95,7 @@ fn find_evidence(state: State, contributor: Str, file_hash: Str, text: Transcrip
   if state.finding_of(copy_id, stamps).is_stamped { return none }
 
   proof examining_is_right(state.templates, stamps, text)
-  lines = text.lines()
-  stamp = try lines.first_where(line => stamps.is_stamp(line))
-  Evidence { copy_id, contributor, line: shortened(stamp.text) }
+  Evidence { copy_id, contributor, line: shortened(try stamps.first_in(text)) }
 }
 
 fn shortened(line: Str) -> Str {

@@ -6,8 +6,9 @@ import ./main
 // The path of the paper that most scenes are about.
 pub const moths = "/papers/10.1000%2Fmoths"
 
-// Two templates, and three texts of that paper.
+// Three templates, and three texts of that paper.
 pub const downloaded = `Downloaded by {text} on {numeric}`
+pub const floating = `{anywhere}Downloaded by {text} on {date}`
 pub const confidential = `Confidential copy for {text}`
 pub const clean = "We caught 12 moths."
 pub const for_ann = "We caught 12 moths.\nDownloaded by Ann Lee on 3 May 2026"

@@ -1,6 +1,15 @@
 // Finding a pattern's shortest matches anywhere in some ink.
 part of pattern
 
+// A variable at either end of a pattern has no wording to stop at, so it takes the rest of its
+// line. A date that ends a pattern stops by itself.
+pub fn Pattern.reach(self) -> Reach {
+  Reach {
+    to_start: @opening.fixed.written.is_empty(),
+    to_end: @parts.last() is some(part) and part.phrase.is_empty(),
+  }
+}
+
 // Whether some match lies between `from` and `to`.
 pub spec fn Pattern.occurs(self, form: Form, ink: [u8], from: Int, to: Int) -> Bool {
   any start in from..=to {

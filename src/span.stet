@@ -20,3 +20,25 @@ pub fn innermost(spans: [Span]) -> List<Span> {
 
   kept
 }
+
+// Returns the bytes that are in none of the spans, which may overlap and come in any order.
+pub fn outside(bytes: [u8], spans: [Span]) -> List<u8> {
+  claim result
+    == without(bytes, range_list(0, bytes.size).map(at => spans.any(span => span.has(at))))
+
+  var kept = List<u8>(), done = 0
+  for span in spans.sorted_by(span => span.start) {
+    if done < span.start { kept.extend(bytes[done..span.start]) }
+    done = max(done, span.end)
+  }
+
+  kept.extend(bytes[done..])
+  kept
+}
+
+pub spec fn without(bytes: [u8], is_left_out: [Bool]) -> [u8] {
+  if bytes.size == 0 { return [] }
+  last = bytes.size - 1
+  without(bytes[..last], is_left_out)
+    + if is_left_out.get(last) == true { [] } else { [bytes[last]] }
+}

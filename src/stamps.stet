@@ -2,8 +2,12 @@
 import codec
 import sha256
 import server/store
+import ./page { is_extended, Page, Reach }
 import ./pattern { Pattern }
-import ./transcript { inks_of, Line }
+import ./span { Span, without }
+import ./stretches { is_stretch, Readings }
+import ./transcript { Line, Transcript }
+import ./wording { ink_on, inks_on, line_edge }
 
 // Add 1 whenever a release changes what `examine` finds in any text, so that it rechecks the stored
 // copies. Method 0 only matched lines as they were written.
@@ -21,57 +25,143 @@ pub type Finding {
 
 pub Finding is store.Row
 
-pub spec fn Stamps.describe(self, ink: [u8]) -> Bool {
-  any entry in @confirmed { entry.1.describes(ink) }
+// Whether this span of a page's ink is one of the pattern's stamps.
+pub spec fn is_stamp_of(pattern: Pattern, page: Str, stamp: Span) -> Bool {
+  opaque
+  is_whole_line = any line in 0..inks_on(page).size {
+    pattern.describes(inks_on(page)[line])
+      and stamp.start == line_edge(page, line)
+      and stamp.end == line_edge(page, line + 1)
+  }
+
+  is_whole_line
+    or (pattern.floats and any stretch: Span {
+      is_stretch(pattern, page, stretch) and is_extended(page, stretch, pattern.reach(), stamp)
+    })
 }
 
-// The id of the version that's made of these lines, wherever they were broken.
-pub spec fn version_id(inks: [[u8]]) -> Text {
-  codec.hex_of(sha256.sha256_of(inks.flat_map(ink => ink)))
+pub spec fn Stamps.describe(self, page: Str, stamp: Span) -> Bool {
+  any entry in @confirmed { is_stamp_of(entry.1, page, stamp) }
 }
 
-// Whether this is what they make of a text whose lines have these inks.
-pub spec fn Stamps.find(self, inks: [[u8]], finding: Finding) -> Bool {
-  finding.edition == @edition
-    and finding.is_stamped == (any ink in inks { @describe(ink) })
-    and finding.version == version_id(inks.filter(ink => not @describe(ink)))
-}
-
-pub fn Stamps.is_stamp(self, line: Line) -> Bool {
-  claim result == @describe(line.ink.written)
-
-  @template_of(line) is not none
-}
-
-// Returns the id of the first template that the line matches.
-pub fn Stamps.template_of(self, line: Line) -> Text? {
-  (id, _) = try @confirmed.first_where(((_, pattern)) => pattern.matches(line))
-  id
-}
-
-pub fn Stamps.remaining_lines(self, lines: [Line]) -> List<Line> {
-  claim inks_of(result) == inks_of(lines).filter(ink => not @describe(ink))
-
-  lines.filter(line => not @is_stamp(line))
-}
-
-pub fn Stamps.examine(self, lines: [Line]) -> Finding {
-  claim @find(inks_of(lines), result)
-
-  remaining = @remaining_lines(lines)
-  Finding {
-    edition: @edition,
-    is_stamped: remaining.size < lines.size,
-    version: fingerprint(remaining),
+pub spec fn Stamps.mark(self, text: Transcript) -> Bool {
+  any page in text.pages {
+    any stamp: Span { @describe(page, stamp) }
   }
 }
 
-fn fingerprint(lines: [Line]) -> Text {
-  claim result == version_id(inks_of(lines))
-
-  inks = lines.map(line => line.ink.written)
-  proof joins_end_to_end(inks_of(lines))
-  codec.hex(sha256.sha256(inks.join("")))
+// The page's ink that's in no stamp.
+pub spec fn Stamps.leave(self, page: Str) -> [u8] {
+  ink = ink_on(page)
+  without(ink, range_list(0, ink.size)
+    .map(at => any stamp: Span { @describe(page, stamp) and stamp.has(at) }))
 }
 
-proof fn joins_end_to_end(inks: [[u8]]) { claim inks.join("") == inks.flat_map(ink => ink) }
+// The id of the version that has this ink.
+pub spec fn version_id(ink: [u8]) -> Text { codec.hex_of(sha256.sha256_of(ink)) }
+
+// Whether this is what they make of the text.
+pub spec fn Stamps.find(self, text: Transcript, finding: Finding) -> Bool {
+  finding.edition == @edition
+    and finding.is_stamped == @mark(text)
+    and finding.version == version_id(text.pages.flat_map(page => @leave(page)))
+}
+
+// A span of a page's ink, and the index in `confirmed` of a template that finds it.
+data Stamp { span: Span, reach: Reach, template: Size }
+
+const whole_line = Reach { to_start: true, to_end: true }
+
+// They come in no order, and may overlap or repeat.
+fn Stamps.on_page(self, page: Page) -> List<Stamp> {
+  claim every span: Span {
+    (any stamp in result { stamp.span == span }) == @describe(page.text, span)
+  }
+
+  var found = List<Stamp>()
+  for index, line in page.lines {
+    template = @confirmed.find_where(((_, pattern)) => pattern.matches(line)) else continue
+    found.push(Stamp { span: page.span_of_line(index), reach: whole_line, template })
+  }
+
+  if not @confirmed.any(((_, pattern)) => pattern.floats) { return found }
+  readings = Readings(page.text)
+  for template, (_, pattern) in @confirmed {
+    if not pattern.floats { continue }
+    for stretch in readings.search(pattern) {
+      reach = pattern.reach()
+      found.push(Stamp { span: page.extend(stretch, reach), reach, template })
+    }
+  }
+
+  found
+}
+
+pub fn Stamps.examine(self, text: Transcript) -> Finding {
+  claim @find(text, result)
+
+  var remaining = List<u8>(), is_stamped = false
+  for number, sent in text.pages {
+    page = Page(sent, number)
+    found = @on_page(page)
+    if not found.is_empty() { is_stamped = true }
+    remaining += span.outside(page.ink(), found.map(stamp => stamp.span))
+  }
+
+  Finding { edition: @edition, is_stamped, version: codec.hex(sha256.sha256(remaining)) }
+}
+
+pub fn Stamps.are_in(self, text: Transcript) -> Bool {
+  claim result == @mark(text)
+
+  text.pages.any(sent => not @on_page(Page(sent, 0)).is_empty())
+}
+
+// A span of a page's text as it was sent, and the id of the first template that finds it.
+pub data Excerpt { span: Span, template: Text }
+
+// The page's stamps in order, leaving out repeats and any that's inside another.
+pub fn Stamps.excerpts(self, page: Page) -> List<Excerpt> {
+  found = @on_page(page)
+  spans = page.as_sent(found.map(stamp => (stamp.span, stamp.reach)))
+  var sent = List.filled_by(found.size, at => (spans[at], found[at].template))
+  sent.sort_by(((span, template)) => (span.start, -span.end, template))
+
+  var kept = List<Excerpt>()
+  for (span, template) in sent {
+    if (kept.last()?.span.end else 0) < span.end {
+      kept.push(Excerpt { span, template: @confirmed[template].0 })
+    }
+  }
+
+  kept
+}
+
+// The first stamp as it was sent, line breaks included.
+pub fn Stamps.first_in(self, text: Transcript) -> Text? {
+  claim (result is not none) == @mark(text)
+
+  for number, sent in text.pages {
+    first = @excerpts(Page(sent, number)).first() else continue
+    return sent[first.span.start..first.span.end]
+  }
+
+  none
+}
+
+// The lines that are left once the stamps are cut out, along with any line breaks inside them.
+pub fn Stamps.remaining_lines(self, text: Transcript) -> List<Line> {
+  var lines = List<Line>()
+  for number, sent in text.pages {
+    page = Page(sent, number)
+    spans = @excerpts(page).map(excerpt => excerpt.span)
+    if spans.is_empty() {
+      lines += page.lines
+    } else {
+      rest = span.outside(sent, spans).into_text() else panic("a stamp has whole characters")
+      transcript.add_lines(edit lines, rest, number)
+    }
+  }
+
+  lines
+}

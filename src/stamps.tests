@@ -1,9 +1,8 @@
 import ./samples
-import ./transcript { Transcript }
 
 fn examined(pages: [Text]) -> Finding {
   pattern = samples.template(`Downloaded by {text} on {numeric}`, :confirmed).pattern
-  Stamps { edition: 1, confirmed: [("t", pattern)] }.examine(Transcript { pages }.lines())
+  Stamps { edition: 1, confirmed: [("t", pattern)] }.examine(Transcript { pages })
 }
 
 // This is the SHA-256 of "abc".

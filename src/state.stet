@@ -8,8 +8,10 @@ import ./learning { Clue }
 import ./paper_id { PaperId }
 import ./pattern { Pattern }
 import ./roles
-import ./stamps { current_method, Finding, Stamps, version_id }
+import ./span { Span, without }
+import ./stamps { current_method, Finding, is_stamp_of, Stamps, version_id }
 import ./transcript { Transcript }
+import ./wording { ink_on }
 
 // A download is never named as its contributor named it, since that name may be a reader's.
 pub table FileKind | media_type: Str            | file_name: Str {

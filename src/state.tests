@@ -142,7 +142,7 @@ fn make_store_old() {
       state.method = 0
       blind = Stamps { edition: state.edition, confirmed: [] }
       for id in state.copies.all().keys() {
-        state.findings.put(id, blind.examine(state.text_of(id).lines()))
+        state.findings.put(id, blind.examine(state.text_of(id)))
       }
     })
 
@@ -174,7 +174,7 @@ test "a look-alike that was stored before the upgrade is held back from the firs
     expect listing.int_at("versions.0.copies") == 2
     expect listing.int_at("versions.0.stamped_copies") == 1
     expect anonymous().get(scene.first_download()).body == "%PDF-clean"
-    old_id = Stamps { edition: 0, confirmed: [] }.examine(stamped.lines()).version
+    old_id = Stamps { edition: 0, confirmed: [] }.examine(stamped).version
     expect anonymous().get("{moths}/versions/{old_id}/file").status() == 404
 
     // The copies are rechecked without a curator, and only once.

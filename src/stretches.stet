@@ -10,13 +10,13 @@ import ./wording { in_plain_form, ink_in }
 const max_chars = 500
 
 // A page's ink in both forms, and where the plain one came from.
-pub type Readings { ink: Ink, origins: Origins }
+pub type Readings { page: Str, ink: Ink, origins: Origins }
 
 pub fn Readings.new(page: Str) -> Readings {
   claim result.ink.written == ink_in(utf8_chars(page))
 
   both = Ink(ink_of(page))
-  Readings { origins: Origins(both), ink: both }
+  Readings { page, origins: Origins(both), ink: both }
 }
 
 // Whether it's a match that has no shorter one inside it, in either form, and isn't too long.

@@ -9,12 +9,15 @@ pub data Transcript { pages: List<Text> }
 // A line that isn't blank. Its `ink` is its text without any spacing. Extractors disagree about
 // spacing, so lines are only ever compared and matched by their ink.
 pub type Line {
-  pub readonly page: Size,  // counted from 0
+  pub readonly page: Size,    // counted from 0
+  pub readonly offset: Size,  // where its text begins in the page's
   pub readonly text: Text,
   pub readonly ink: Ink,
 }
 
-pub fn Line.new(text: Str, page: Size = 0) -> Line { Line { page, text, ink: Ink(ink_of(text)) } }
+pub fn Line.new(text: Str, page: Size = 0, offset: Size = 0) -> Line {
+  Line { page, offset, text, ink: Ink(ink_of(text)) }
+}
 
 // However short a line is, it takes memory, and it may be tried against every template.
 const bytes_per_line = 64
@@ -38,7 +41,7 @@ pub fn Transcript.lines(self) -> List<Line> {
   lines
 }
 
-fn add_lines(edit lines: List<Line>, page: Str, number: Size) {
+pub fn add_lines(edit lines: List<Line>, page: Str, number: Size) {
   claim inks_of(lines) == inks_of(old lines) + inks_on(page)
 
   var rest = page
@@ -46,7 +49,7 @@ fn add_lines(edit lines: List<Line>, page: Str, number: Size) {
     invariant inks_of(lines) + inks_on(rest) == inks_of(old lines) + inks_on(page)
 
     (text, after) = cut_line(rest)
-    line = Line(text, number)
+    line = Line(text, number, page.size - rest.size)
     if not line.ink.written.is_empty() { lines.push(line) }
     rest = after else return
   }

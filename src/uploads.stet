@@ -50,7 +50,7 @@ type Arrival {
   finding: Finding,
   suggestions: List<Suggestion>,
 }
-  claim @stamps.find(@text.inks(), @finding)
+  claim @stamps.find(@text, @finding)
 
 fn upload(
   caller: SignedIn<Text>,
@@ -79,14 +79,13 @@ fn upload(
 }
 
 fn study(state: State, paper: PaperId, kind: FileKind, text: Transcript) -> Arrival {
-  (stamps, lines) = (state.stamps(), text.lines())
-  others =
-    copies_to_compare(state, paper).map(id => stamps.remaining_lines(state.text_of(id).lines()))
-  suggestions = learning.suggest(stamps.remaining_lines(lines), others, pattern => {
+  stamps = state.stamps()
+  others = copies_to_compare(state, paper).map(id => stamps.remaining_lines(state.text_of(id)))
+  suggestions = learning.suggest(stamps.remaining_lines(text), others, pattern => {
     proposals.is_rejected(state.templates, pattern)
   })
 
-  finding = stamps.examine(lines)
+  finding = stamps.examine(text)
   Arrival { paper, kind, text, text_bytes: text.footprint(), stamps, finding, suggestions }
 }
 

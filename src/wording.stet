@@ -20,6 +20,13 @@ pub spec fn inks_on(page: [u8]) -> [[u8]] {
   utf8_chars(page).split_where(ends_line).map(line => ink_in(line)).filter(ink => ink.size > 0)
 }
 
+pub spec fn ink_on(page: [u8]) -> [u8] { inks_on(page).flat_map(ink => ink) }
+
+// Where a page's first `count` lines end in its ink.
+pub spec fn line_edge(page: [u8], count: Int) -> Int {
+  inks_on(page).first_items(count).sum(ink => ink.size)
+}
+
 // Spacing, control characters and Unicode's default ignorable characters.
 pub spec fn is_unseen(code: Int) -> Bool {
   is_blank(code) or code is 0..=0x1f | 0x7f..=0x9f or unicode.is_default_ignorable_spec(code)

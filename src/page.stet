@@ -1,0 +1,101 @@
+// One page of a text. A place on it is an offset into its ink, which is its lines' inks end to end.
+import unicode
+import ./span { Span }
+import ./transcript { inks_of, Line }
+import ./wording { ink_on, inks_on, line_edge }
+
+// `edges` has where each line's ink begins, and then where the last one's ends.
+pub type Page { pub readonly text: Str, pub readonly lines: List<Line>, edges: List<Size> }
+  claim inks_of(@lines) == inks_on(@text)
+  claim @edges.size == @lines.size + 1
+  claim every count, edge in @edges { edge == line_edge(@text, count) }
+
+pub fn Page.new(text: Str, number: Size) -> Page {
+  claim result.text == text
+
+  var lines = List<Line>(), edges: List<Size> = [0]
+  transcript.add_lines(edit lines, text, number)
+  for at, line in lines { edges.push(edges[at] + line.ink.written.size) }
+
+  Page { text, lines, edges }
+}
+
+pub fn Page.ink(self) -> Text {
+  claim result == ink_on(@text)
+
+  @lines.map(line => line.ink.written).join("")
+}
+
+pub fn Page.span_of_line(self, index: Size) -> Span {
+  proved require index < @lines.size
+  claim result.start == line_edge(@text, index) and result.end == line_edge(@text, index + 1)
+
+  Span { start: @edges[index], end: @edges[index + 1] }
+}
+
+// The indexes of the lines in which a span begins and ends.
+fn Page.first_line(self, span: Span) -> Int {
+  @edges.partition_point(edge => edge <= span.start) - 1
+}
+
+fn Page.last_line(self, span: Span) -> Int { @edges.partition_point(edge => edge < span.end) - 1 }
+
+// Which ends of a stamp reach to the edges of its lines.
+pub data Reach { to_start: Bool, to_end: Bool }
+
+pub spec fn is_extended(page: [u8], stretch: Span, reach: Reach, stamp: Span) -> Bool {
+  starts_right = if reach.to_start {
+    any line in 0..inks_on(page).size {
+      stamp.start == line_edge(page, line)
+        and stamp.start <= stretch.start < line_edge(page, line + 1)
+    }
+  } else {
+    stamp.start == stretch.start
+  }
+
+  starts_right
+    and if reach.to_end {
+      any line in 0..inks_on(page).size {
+        stamp.end == line_edge(page, line + 1) and line_edge(page, line) < stretch.end <= stamp.end
+      }
+    } else {
+      stamp.end == stretch.end
+    }
+}
+
+pub fn Page.extend(self, stretch: Span, reach: Reach) -> Span {
+  claim every stamp: Span {
+    is_extended(@text, stretch, reach, stamp) == (stamp == result)
+  }
+
+  Span {
+    start: if reach.to_start { @edges[@first_line(stretch)] } else { stretch.start },
+    end: if reach.to_end { @edges[@last_line(stretch) + 1] } else { stretch.end },
+  }
+}
+
+// Turns spans of the ink into spans of the text as it was sent. One that reaches to a line's edge
+// takes in the spacing there.
+pub fn Page.as_sent(self, spans: [(Span, Reach)]) -> List<Span> {
+  var offsets = List<u32>()
+  if spans.any(((_, reach)) => not (reach.to_start and reach.to_end)) { offsets = @ink_offsets() }
+
+  spans.map(((span, reach)) => {
+    (first, last) = (@lines[@first_line(span)], @lines[@last_line(span)])
+    Span {
+      start: if reach.to_start { first.offset } else { Int(offsets[span.start]) },
+      end: if reach.to_end { last.offset + last.text.size } else { Int(offsets[span.end - 1]) + 1 },
+    }
+  })
+}
+
+// Where each byte of the ink is in the text.
+fn Page.ink_offsets(self) -> List<u32> {
+  var offsets = List<u32>()
+  for (at, char) in unicode.char_indices(@text) {
+    if transcript.is_spacing(char) { continue }
+    for offset in at..at + char.utf8_size() { offsets.push(u32(offset)) }
+  }
+
+  offsets
+}
