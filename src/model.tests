@@ -24,6 +24,7 @@ table Publisher | wording: Str {
   ieee          | "Licensed to READER."
   springer      | `READER: persönliche Kopie {17}`
   sage          | "Official copy for READER, not to be posted"
+  nature        | "First Göttingen file for READER!"
 }
 
 table Reader | full_name: Str {
@@ -53,6 +54,7 @@ table Template | pattern: Str {
   springer     | `{text}: persönliche Kopie {{{numeric}}`
   sage         | "O\u{fb00}icial copy for \{text}, not to be post\u{ad}ed"
   lower_case   | `licensed to {text}.`
+  nature       | `{anywhere}First Göttingen file for {text}!`
 }
 
 table covers(template: Template, publisher: Publisher, reader: Reader) -> Bool {
@@ -61,6 +63,7 @@ table covers(template: Template, publisher: Publisher, reader: Reader) -> Bool {
   :ieee_for_ann | :ieee     | :ann => true
   :springer     | :springer | _    => true
   :sage         | :sage     | _    => true
+  :nature       | :nature   | _    => true
   _             | _         | _    => false
 }
 
@@ -79,8 +82,30 @@ table Break | text: Str {
   page      | "|"
 }
 
-// A stamp is a line of its own, with that spacing between its words.
-type Gap = spacing(Spacing) | line_break(Break) | stamp(Stamp, Break, Spacing)
+// A `stamp` is a line of its own, with that spacing between its words. Nature's floats, so it may
+// also be `joined` to the text, and wrap. A dagger follows it then, or a line with one at each end
+// would match as a whole.
+type Gap =
+  | spacing(Spacing)
+  | line_break(Break)
+  | stamp(Stamp, Break, Spacing)
+  | joined(Reader, Spelling, wraps: Bool)
+
+// The gap's stamp, and how it's sent.
+fn Gap.held(self) -> (Stamp, Text)? {
+  match self {
+    :stamp(stamp, _, spacing) => (stamp, stamp.text().replace(" ", spacing.text))
+    :joined(reader, spelling, wraps) => {
+      stamp = Stamp { publisher: :nature, reader, spelling }
+      (stamp, stamp.text().replace(" ", if wraps { " \r\n" } else { " " }))
+    }
+    :spacing(_) | :line_break(_) => none
+  }
+}
+
+fn Gap.dagger(self) -> Text {
+  if self is :joined(_, _, _) { "†" } else { "" }
+}
 
 // `gaps` go before, between and after the revision's pieces.
 type Gaps = List<Gap> where it.size <= 5
@@ -113,7 +138,8 @@ fn Sent.pages(self) -> List<Text> {
   text = @written(gap => match gap {
     :spacing(spacing) => spacing.text
     :line_break(edge) => edge.text
-    :stamp(stamp, edge, spacing) => edge.text + stamp.text().replace(" ", spacing.text) + edge.text
+    :stamp(_, edge, _) => edge.text + (gap.held()?.1 else "") + edge.text
+    :joined(_, _, _) => (gap.held()?.1 else "") + gap.dagger()
   })
 
   text.split('|').map(page => "{page}")
@@ -132,19 +158,20 @@ fn Model.is_confirmed(self, stamp: Stamp) -> Bool {
 }
 
 fn Model.is_stamped(self, sent: Sent) -> Bool {
-  sent.gaps.any(gap => gap is :stamp(stamp, _, _) and @is_confirmed(stamp))
+  sent.gaps.any(gap => gap.held() is some((stamp, _)) and @is_confirmed(stamp))
 }
 
 fn Model.stamp_lines(self, sent: Sent) -> List<Text> {
   sent.gaps.filter_map(gap => {
-    :stamp(stamp, _, spacing) = gap else return none
-    if @is_confirmed(stamp) { stamp.text().replace(" ", spacing.text) } else { none }
+    (stamp, line) = try gap.held()
+    if @is_confirmed(stamp) { line } else { none }
   })
 }
 
 fn Model.version_id(self, sent: Sent) -> Text {
   remaining = sent.written(gap => {
-    if gap is :stamp(stamp, _, _) and not @is_confirmed(stamp) { stamp.text() } else { "" }
+    (stamp, _) = gap.held() else return ""
+    (if @is_confirmed(stamp) { "" } else { stamp.text() }) + gap.dagger()
   })
 
   hash(remaining.replace(" ", ""))
@@ -335,7 +362,7 @@ test "after every step, curators see the reports that the model says" (
 ) with scenarios {
   set_time_limit(5m)
   uploads = [Sent { ..sent, gaps: [] }, sent].map(each => Step.upload(each))
-  confirmations = [Template.wiley, :ieee_for_ann, :sage].map(each => Step.confirm(each))
+  confirmations = [Template.wiley, :ieee_for_ann, :sage, :nature].map(each => Step.confirm(each))
   play(uploads + confirmations + resent.map(each => Step.resend(each)) + steps[..])
 }
 
@@ -352,5 +379,16 @@ test "a stamp that two templates match is held back until both are rejected" wit
     :upload_like(nth: 0, gaps: []),
     :remove(nth: 2),
     :reject(:ieee_for_ann),
+  ])
+}
+
+test "joined stamps are set aside while their template is confirmed" with scenarios {
+  gaps = [Gap.joined(:ann, :ligature, wraps: true), :joined(:zoe, :parted_accent, wraps: false)]
+  play([
+    :upload(Sent { paper: :moths, revision: :first, gaps }),
+    :upload_like(nth: 0, gaps: gaps.reversed()),
+    :confirm(:nature),
+    :lose_power,
+    :reject(:nature),
   ])
 }

@@ -45,6 +45,27 @@ test "nobody but a curator can tell whom a confirmed stamp names" {
   )
 }
 
+test "nobody but a curator can tell what a floating stamp says, or where it is" {
+  set_time_limit(5m)
+  two_worlds.run(
+    with_server,
+    worlds => {
+      (ann, bo, curator) = (sign_up("ann"), sign_up("bo"), admin())
+      _ = confirm(curator, scene.floating)
+      _ = worlds.secretly_either(
+        owner: curator,
+        outsiders: [bo, anonymous()],
+        () => send_copy(ann, "%PDF-Ann", ["Moths Downloaded by Ann\nLee on 3 May 2026 fly."]),
+        () => send_copy(ann, "%PDF-for Zoë", ["Moths fly. Downloaded by Zoë on 2026-06-01"]),
+      )
+
+      _ = send_copy(bo, "%PDF-clean", ["Moths fly."])
+      try_other_routes(edit worlds, bo)
+    },
+    except: [upload_route],
+  )
+}
+
 // The guess at this stamp keeps its reader's name, and stays among the proposals after a curator
 // has confirmed a better one. Bo's upload leads to the same guess in just one of the worlds.
 test "a contributor can't tell whether a name is among the proposals" {

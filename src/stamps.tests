@@ -44,3 +44,87 @@ test "any other difference is another version" {
   )
   expect examined([revised]).version != examined(["We caught\n12 moths."]).version
 }
+
+// ## A slow model of floating stamps, on a page as it's sent. It tries every start and end.
+
+table Floating | source: Str                  | to_start: Bool | to_end: Bool {
+  fixed        | "abcba"                      | false          | false
+  overlapping  | "baabc"                      | false          | false
+  between      | `abc{text}abc`               | false          | false
+  open_start   | `{numeric}abc{text}ba`       | true           | false
+  open_end     | `ba{text}abc{text}`          | false          | true
+  dated        | `ba{text}abc{date}`          | false          | false
+  date_first   | `{date}abc{text}ba{numeric}` | true           | true
+}
+
+table Piece  | text: Str {
+  word       | "abc"
+  look_alike | "a\u{ad}bc"
+  other      | "ba"
+  accented   | "e\u{301}"
+  digit      | "1"
+  date       | "3.5.2026"
+  space      | "\u{a0}"
+  line_break | "\n"
+}
+
+type Pieces = List<Piece> where it.size <= 12
+
+fn is_inside(inner: (Int, Int), outer: (Int, Int)) -> Bool {
+  outer.0 <= inner.0 and inner.1 <= outer.1 and inner != outer
+}
+
+fn slow_stamps(template: Floating, page: Str) -> List<(Int, Int)> {
+  pattern = samples.template(`{anywhere}` + template.source, :confirmed).pattern
+  edges = List.filled_by(page.size + 1, at => at).filter(at => page.is_boundary(at))
+  line_starts = edges.filter(at => at == 0 or page[at - 1] == '\n')
+  line_ends = edges.filter(at => at == page.size or page[at] == '\n')
+  matches = edges
+    .flat_map(start => edges.filter(end => start < end).map(end => (start, end)))
+    .filter(((start, end)) => pattern.matches(Line(page[start..end])))
+
+  whole_lines = matches.filter(((start, end)) => {
+    line_starts.has(start) and line_ends.has(end) and not page[start..end].has('\n')
+  })
+
+  shortest = matches.filter(outer => not matches.any(inner => is_inside(inner, outer)))
+  whole_lines + shortest.map(
+    ((start, end)) => (
+      line_starts.last_where(at => template.to_start and at <= start) else start,
+      line_ends.first_where(at => template.to_end and at >= end) else end,
+    )
+  )
+}
+
+test "a page's stamps, its version and what remains are as the model says" (pieces: Pieces) {
+  set_time_limit(120s)
+  page = pieces.map(piece => "{piece.text}").join("")
+  text = Transcript { pages: ["", page] }
+  for chosen in Floating.all.map(each => [each].list()) + [Floating.all.list()] {
+    stamps = Stamps {
+      edition: 1,
+      confirmed: chosen.map(each => {
+        ("{each.name}", samples.template(`{anywhere}` + each.source, :confirmed).pattern)
+      }),
+    }
+
+    all = chosen.flat_map(each => slow_stamps(each, page))
+    listed =
+      Set.of(all.filter(inner => not all.any(outer => is_inside(inner, outer)))).keys().sorted()
+    expect stamps.excerpts(Page(page, 1)).map(each => (Int(each.span.start), Int(each.span.end)))
+      == listed
+    expect stamps.first_in(text) == listed.first().map(((start, end)) => "{page[start..end]}")
+
+    var kept = List<u8>()
+    for at, byte in page.bytes {
+      if not all.any(((start, end)) => start <= at < end) { kept.push(byte) }
+    }
+
+    rest = kept.utf8_lossy()
+    finding = stamps.examine(text)
+    expect finding.is_stamped == not all.is_empty() and stamps.are_in(text) == finding.is_stamped
+    expect finding.version == codec.hex(sha256.sha256(rest.replace("\u{a0}", "").replace("\n", "")))
+    expect stamps.remaining_lines(text).map(line => line.text)
+      == Transcript { pages: [rest] }.lines().map(line => line.text)
+  }
+}
