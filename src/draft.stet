@@ -1,18 +1,19 @@
 // Guessing which parts of a line vary from reader to reader. The guesses know English wording, and
 // a wrong one only costs a curator a rejection.
 import diff
-import unicode
+import ./date
 import ./pattern { Pattern, Variable }
 import ./transcript
 
-type Token = word(Text) | variable(Variable)
+// A `date` has the punctuation before and after it.
+type Token = word(Text) | variable(Variable) | date(Text, Text)
 
 // `is_personal` says that the line seems to name someone, or to have a full date, a time or an
 // address.
 pub type Draft { tokens: List<Token> = [], pub readonly is_personal: Bool = false }
 
 pub fn Draft.new(line: Str) -> Draft {
-  words = unicode.split_where(line, transcript.is_spacing).filter(word => not word.is_empty())
+  words = transcript.words_of(line)
   var draft = Draft {}, is_in_name = false
   for at, word in words {
     if has_digit(word) or is_date_word(words, at) or words_after_names.has(plain(word)) {
@@ -33,6 +34,33 @@ pub fn Draft.new(line: Str) -> Draft {
   }
 
   draft
+}
+
+// The same guess, except that a date at the end is {date}, which won't swallow the text after it.
+pub fn Draft.of_run(run: Str) -> Draft {
+  (words, whole) = (transcript.words_of(run), Draft(run))
+  for at in reverse 0..words.size {
+    ending = as_date(words[at..].join("")) else continue
+    var draft = Draft(words[..at].join(" "))
+
+    // A weekday varies, but without its date it has no digit.
+    if at > 0 and is_date_word(words, at - 1) and draft.tokens.last() is some(:word(_)) {
+      _ = draft.tokens.pop()
+      draft.push(:variable(:text))
+    }
+
+    draft.push(ending)
+    draft.is_personal = whole.is_personal
+    return draft
+  }
+
+  whole
+}
+
+fn as_date(ink: Str) -> Token? {
+  start = ink.bytes.skip(0, punctuation)
+  end = try date.end_of(ink, start)
+  if ink.bytes.skip(end, punctuation) == ink.size { :date(ink[..start], ink[end..]) } else { none }
 }
 
 // Neighboring variables of one kind are a single variable.
@@ -61,13 +89,14 @@ pub fn Draft.merge(self, other: Draft) -> Draft? {
 pub fn Draft.word_count(self) -> Int { @tokens.count(token => token is :word(_)) }
 
 // Returns none if the line has no fixed wording.
-pub fn Draft.pattern(self) -> Pattern? {
+pub fn Draft.pattern(self, floats: Bool = false) -> Pattern? {
   written = @tokens.map(token => match token {
     :word(word) => pattern.escape(word)
     :variable(variable) => variable.written()
+    :date(before, after) => before + pattern.date_variable + after
   })
 
-  Pattern.read(written.join(" "))
+  Pattern.read((if floats { pattern.anywhere } else { "" }) + written.join(" "))
 }
 
 const digits = ascii_set("0123456789")

@@ -21,6 +21,21 @@ test "publishers' usual stamps are personal, and their readers' details become v
   }
 }
 
+test "a date that ends a run is written as one" {
+  for (run, source) in [
+    ("Downloaded by Ann on May 3, 2026", `Downloaded by {text} on {date}`),
+    ("Downloaded by Ann 3.5.2026", `Downloaded by {text} {date}`),
+    ("Saved at 04:12 03 May 2026", `Saved at {numeric} {date}`),
+    ("Saved on Sun, 3 May 2026", `Saved on {text} {date}`),
+    ("Saved on (2026-05-03).", `Saved on ({date}).`),
+    ("Saved on 3 May 2026 at 04:12", `Saved on {numeric} at {numeric}`),
+    ("Saved on 3/5/26", `Saved on {numeric}`),
+  ] {
+    expect Draft.of_run(run).is_personal
+    expect Draft.of_run(run).pattern(floats: true).map(found => "{found}") == `{anywhere}` + source
+  }
+}
+
 test "running heads aren't personal" {
   line = each(
     "Journal of Moths 12 (May 2026) 45-67",
@@ -69,6 +84,11 @@ fn sentence(words: [Word]) -> Text { words.map(word => vocabulary[word]).join(" 
 test "a line matches the pattern that's guessed from it" (words: List<Word>, rest: Text) {
   line = "Copy {sentence(words.first_items(50))} {rest.first_bytes(100)}"
   expect Draft(line).pattern() is some(guessed) and guessed.matches(Line(line))
+}
+
+test "a run matches the pattern that's guessed from it" (words: List<Word>) {
+  run = "Private {sentence(words.first_items(50))} {each("3 May 2026", "May 3, 2026.", "3/5/2026")}"
+  expect Draft.of_run(run).pattern(floats: true) is some(guessed) and guessed.matches(Line(run))
 }
 
 test "a guess also matches the line with another address and other numbers" (words: List<Word>) {

@@ -1,6 +1,7 @@
 // Finding the lines of a new copy that may be stamps. These are only ever suggestions for curators.
 import ./draft { Draft }
 import ./pattern { Pattern }
+import ./runs { Edge }
 import ./transcript { Line }
 
 // This many lines at the top and at the bottom of a page are its margins.
@@ -12,20 +13,29 @@ const max_suggestions = 20
 // or are far apart as revisions. A line's being in only one then says little.
 const max_differences = 20
 
-pub type Clue = repeated_margin | differs_between_copies
+pub type Clue = repeated_margin | differs_between_copies | repeated_run
 
-// A pattern, and a line that it was made from.
+// A pattern, and a line or a run that it was made from.
 pub data Suggestion { pattern: Pattern, clue: Clue, line: Text }
 
-// Looks at a new copy's margins, and compares it with `others` of the same paper. The lines leave
-// out the stamps that are already confirmed. A rejected pattern is passed over, or it would take
-// the place of a better one.
+// Looks at a new copy's repeated runs and margins, and compares it with `others` of the same paper.
+// The lines leave out the stamps that are already confirmed. A rejected pattern is passed over, or
+// it would take the place of a better one.
 pub fn suggest(
   lines: [Line],
+  page_count: Int,
   others: [List<Line>],
   is_rejected: fn(Pattern) -> Bool,
 ) -> List<Suggestion> {
   var found = List<Suggestion>()
+  for edge in Edge.all {
+    run = runs.repeated_run(lines, page_count, edge) else continue
+    guess = Draft.of_run(run)
+    if guess.is_personal {
+      add(edit found, guess, :repeated_run, Line(run), is_rejected)
+    }
+  }
+
   sheet = Sheet(lines)
   for other_lines in others {
     other = Sheet(other_lines)
@@ -83,7 +93,7 @@ fn add(
   is_rejected: fn(Pattern) -> Bool,
 ) {
   if found.size == max_suggestions or found.any(earlier => earlier.pattern.matches(line)) { return }
-  pattern = guess.pattern() else return
+  pattern = guess.pattern(floats: clue is :repeated_run) else return
   if not is_rejected(pattern) { found.push(Suggestion { pattern, clue, line: line.text }) }
 }
 

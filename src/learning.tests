@@ -15,19 +15,28 @@ fn paper(foot: Str, pages: Int = 3) -> List<Text> {
 fn suggested(pages: [Text], other: [Text] = []) -> List<Text> {
   var others = List<List<Line>>()
   if not other.is_empty() { others.push(Transcript { pages: other }.lines()) }
-  suggest(Transcript { pages }.lines(), others, _ => false).map(found => "{found.pattern}")
+  suggest(Transcript { pages }.lines(), pages.size, others, _ => false)
+    .map(found => "{found.pattern}")
 }
 
 const stamp = "Downloaded by Ann Lee on 3 May 2026"
 
 expect suggested(paper("")) == []
-expect suggested(paper(stamp)) == [`Downloaded by {text} on {numeric}`]
-expect suggested(paper("Page PAGE, licensed to Ann Lee")) == [`Page {numeric} licensed to {text}`]
+
+// Each page's last sentence ends alike, so a run takes in those words too.
+expect suggested(paper(stamp)) == [
+  `{anywhere}is about moths. Downloaded by {text} on {date}`,
+  `Downloaded by {text} on {numeric}`,
+]
+
+expect suggested(paper("Page PAGE, licensed to Ann Lee"))
+  == [`{anywhere}licensed to {text}`, `Page {numeric} licensed to {text}`]
 
 test "a line isn't a repeated margin if it's on one page, on few, or in their middles" {
   expect suggested(paper(stamp, pages: 1)) == []
   expect suggested(paper(stamp, pages: 2) + paper("", pages: 3)) == []
-  expect suggested(paper("{stamp}\nOne\nTwo\nThree")) == []
+  expect suggested(paper("{stamp}\nOne\nTwo\nThree"))
+    == [`{anywhere}is about moths. Downloaded by {text} on {numeric} One Two Three`]
 }
 
 // The paper without a foot, with one of its lines replaced.
@@ -66,7 +75,8 @@ test "any two readers' stamps lead to a pattern that matches a third's" (a: Name
 
 test "a comparison takes the place of a guess that would keep the reader's name" {
   (ann, bo) = (paper("Ann Lee, saved 2026-05-03"), paper("Bo Chan, saved 2026-06-01"))
-  expect suggested(ann, bo) == [`{text} saved {numeric}`]
+  expect suggested(ann, bo)
+    == [`{anywhere}is about moths. Ann Lee, saved {date}`, `{text} saved {numeric}`]
 }
 
 test "a stamp on one page is found by comparing" {
@@ -103,3 +113,14 @@ test "one upload makes at most 20 suggestions" {
     edited(middle_line, notes[15..].join("\n")),
   ).size == 20
 }
+
+test "a personal run at either edge is proposed to float, ahead of the other guesses" {
+  pages = ["Ants dig.", "Bees hum."].map(text => {
+    "Saved\n2026-05-03 {text}\nSent to bo@example.org\n{text} {stamp}"
+  })
+
+  expect suggested(pages)
+    == [`{anywhere}Downloaded by {text} on {date}`, `{anywhere}Saved {date}`, `Sent to {text}`]
+}
+
+expect suggested(["Ants dig. Journal of Moths", "Bees hum. Journal of Moths"]) == []

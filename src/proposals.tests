@@ -1,6 +1,13 @@
-import server/scenarios { anonymous }
+import server/scenarios { Reply, anonymous }
 import ./samples
 import ./scene { admin, downloaded, for_ann, for_bo, moths, send_copy, sign_up, with_server }
+
+const run_for_ann = `{anywhere}We caught {numeric} moths. Downloaded by {text} on {date}`
+const run_for_bo = `{anywhere}Downloaded by {text} on {numeric} We caught {numeric} moths.`
+
+fn patterns_in(listed: Reply) -> List<Text> {
+  List.filled_by(listed.int_at("templates.size"), at => listed.text_at("templates.{at}.pattern"))
+}
 
 test "a stamp is proposed once, gathers examples, and does nothing until it's confirmed"
     with scenarios {
@@ -8,15 +15,15 @@ test "a stamp is proposed once, gathers examples, and does nothing until it's co
     (ann, curator) = (sign_up("ann"), admin())
     for i, page in [for_ann, for_bo, for_ann, for_bo] { _ = send_copy(ann, "{i}", [page, page]) }
 
+    // Each text's pages are alike, so all of a page is also a run.
     waiting = curator.get("/templates")
-    expect waiting.int_at("templates.size") == 1
-      and waiting.text_at("templates.0.pattern") == downloaded
-    expect waiting.int_at("templates.0.sightings") == 4
-    expect waiting.int_at("templates.0.examples.size") == 3
-    expect waiting.text_at("templates.0.examples.0.line") == "Downloaded by Ann Lee on 3 May 2026"
+    expect patterns_in(waiting) == [run_for_ann, downloaded, run_for_bo]
+    expect waiting.int_at("templates.1.sightings") == 4
+    expect waiting.int_at("templates.1.examples.size") == 3
+    expect waiting.text_at("templates.1.examples.0.line") == "Downloaded by Ann Lee on 3 May 2026"
     expect anonymous().get(moths).int_at("versions.0.stamped_copies") == 0
 
-    _ = curator.post("/templates/{waiting.text_at("templates.0.id")}/confirm", "")
+    _ = curator.post("/templates/{waiting.text_at("templates.1.id")}/confirm", "")
     expect anonymous().get(moths).int_at("versions.0.stamped_copies") == 4
   })
 }
@@ -25,9 +32,15 @@ test "a rejected template isn't proposed again" with scenarios {
   with_server(() => {
     curator = admin()
     _ = send_copy(curator, "a", [for_ann, for_ann])
-    _ = curator.post("/templates/{curator.get("/templates").text_at("templates.0.id")}/reject", "")
+    waiting = curator.get("/templates")
+    expect patterns_in(waiting) == [run_for_ann, downloaded]
+    for at in 0..2 {
+      _ = curator.post("/templates/{waiting.text_at("templates.{at}.id")}/reject", "")
+    }
+
     expect send_copy(curator, "b", [for_bo, for_bo]).status() == 201
-    expect curator.get("/templates").int_at("templates.size") == 0
+    expect send_copy(curator, "c", [for_ann, for_ann]).status() == 201
+    expect patterns_in(curator.get("/templates")) == [run_for_bo]
   })
 }
 
@@ -112,5 +125,41 @@ test "a stamp is learned from two copies of one paper, and then applies to every
     _ = curator.post("/templates/{waiting.text_at("templates.0.id")}/confirm", "")
     expect anonymous().get(moths).int_at("versions.0.stamped_copies") == 2
     expect anonymous().get("/papers/bats").int_at("versions.0.stamped_copies") == 1
+  })
+}
+
+test "a stamp that's joined to each page is proposed to float" with scenarios {
+  with_server(() => {
+    curator = admin()
+    _ = send_copy(curator, "a", [
+      "Moths fly. Downloaded by Ann Lee on 3 May 2026",
+      "Bats hunt. Downloaded by Ann Lee on 3 May 2026",
+      "Owls sleep. Downloaded by Ann\nLee on 3 May 2026",
+    ])
+    waiting = curator.get("/templates")
+    expect waiting.int_at("templates.size") == 1
+    expect waiting.text_at("templates.0.pattern") == scene.floating
+    expect waiting.text_at("templates.0.examples.0.clue") == "repeated_run"
+    expect waiting.text_at("templates.0.examples.0.line") == "Downloaded by Ann Lee on 3 May 2026"
+    expect anonymous().get(scene.first_download()).body == "a"
+
+    _ = curator.post("/templates/{waiting.text_at("templates.0.id")}/confirm", "")
+    expect anonymous().get(scene.first_download()).text_at("error") == "no_clean_copy"
+
+    pages = ["Ants dig.", "Bees hum."].map(text => "{text} Downloaded by Bo on 4 May 2026")
+    _ = send_copy(curator, "b", pages, "/papers/ants")
+    expect anonymous().get("/papers/ants").json_at("versions.0.original") == "null"
+    expect curator.get("/templates").int_at("templates.size") == 0
+  })
+}
+
+test "a stamp that's a whole line on each page isn't proposed to float" with scenarios {
+  with_server(() => {
+    curator = admin()
+    pages = ["Ants dig.", "Bees hum."].map(text => "{text}\nDownloaded by Bo on 4 May 2026")
+    _ = send_copy(curator, "a", pages)
+    waiting = curator.get("/templates")
+    expect waiting.int_at("templates.size") == 1
+    expect waiting.text_at("templates.0.pattern") == downloaded
   })
 }

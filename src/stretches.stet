@@ -7,7 +7,7 @@ import ./span { Span }
 import ./transcript { ink_of }
 import ./wording { in_plain_form, ink_in }
 
-const max_chars = 500
+pub const max_chars = 500
 
 // A page's ink in both forms, and where the plain one came from.
 pub type Readings { page: Str, ink: Ink, origins: Origins }

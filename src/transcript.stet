@@ -106,6 +106,10 @@ pub fn ink_of(text: Str) -> Text {
   ink
 }
 
+pub fn words_of(text: Str) -> List<Str> {
+  unicode.split_where(text, is_spacing).filter(word => not word.is_empty())
+}
+
 // Unicode's white space, and its two spaces of no width.
 pub fn is_spacing(char: Char) -> Bool {
   claim result == is_blank(Int(char))

@@ -81,7 +81,7 @@ fn upload(
 fn study(state: State, paper: PaperId, kind: FileKind, text: Transcript) -> Arrival {
   stamps = state.stamps()
   others = copies_to_compare(state, paper).map(id => stamps.remaining_lines(state.text_of(id)))
-  suggestions = learning.suggest(stamps.remaining_lines(text), others, pattern => {
+  suggestions = learning.suggest(stamps.remaining_lines(text), text.pages.size, others, pattern => {
     proposals.is_rejected(state.templates, pattern)
   })
 
