@@ -1,85 +1,15 @@
 #!/usr/bin/env python3
 """Sends the largest uploads through the built server, with the most templates that it allows."""
 import hashlib
-import http.client
-import json
 import os
-import subprocess
-import time
+
+from client import (
+    MAX_TEXT, UnexpectedReply, call, confirm, download, log_in, pages_of, start, upload, versions,
+    wait_for_rechecks,
+)
 
 MAX_UPLOAD = 64 << 20
-MAX_TEXT = 4 << 20
 STAMP = "Downloaded by {text} on {numeric}"
-
-
-class UnexpectedReply(Exception):
-    @property
-    def status(self):
-        return self.args[0]
-
-
-def start():
-    settings = dict(os.environ, ADMIN_NAME="root", ADMIN_PASSWORD="a long secret")
-    server = subprocess.Popen(
-        [os.environ["PROGRAM"]], env=settings, stdout=subprocess.PIPE, stderr=open("server.log", "a")
-    )
-    assert server.stdout.readline(), "the server didn't start"
-    return server
-
-
-def call(method, path, status, body=b"", token=None, content_type="application/json"):
-    headers = {"content-type": content_type}
-    if token:
-        headers["authorization"] = f"Bearer {token}"
-    connection = http.client.HTTPConnection("127.0.0.1", int(os.environ["PORT"]), timeout=120)
-    began = time.monotonic()
-    connection.request(method, path, body, headers)
-    response = connection.getresponse()
-    reply = response.read()
-    connection.close()
-    seconds = time.monotonic() - began
-    if seconds > 0.3:
-        print(f"{seconds:.1f} s for {method} {path[:40]}")
-    if response.status != status:
-        raise UnexpectedReply(response.status, method, path, reply[:200])
-    return json.loads(reply) if "json" in response.getheader("content-type", "") else reply
-
-
-def upload(token, paper, file, pages, status=201):
-    part = b"--edge\r\ncontent-disposition: form-data; name="
-    body = b"".join([
-        part, b'"file"; filename="a.pdf"\r\n\r\n', file, b"\r\n",
-        part, b'"pages"\r\n\r\n', json.dumps(pages, ensure_ascii=False).encode(), b"\r\n--edge--\r\n",
-    ])
-    form = "multipart/form-data; boundary=edge"
-    return call("POST", f"/papers/{paper}/copies", status, body, token, form)
-
-
-def confirm(token, pattern):
-    made = call("POST", "/templates", 201, json.dumps({"pattern": pattern}), token)
-    call("POST", f"/templates/{made['id']}/confirm", 200, token=token)
-
-
-def versions(paper):
-    return call("GET", f"/papers/{paper}", 200)["versions"]
-
-
-def download(paper):
-    return call("GET", f"/papers/{paper}/versions/{versions(paper)[0]['id']}/file", 200)
-
-
-def wait_for_rechecks(token):
-    deadline = time.monotonic() + 300
-    while call("GET", "/rechecks", 200, token=token)["copies_left"] > 0:
-        assert time.monotonic() < deadline, "the rechecks didn't finish"
-        time.sleep(0.1)
-
-
-def pages_of(count, lines, width, foot=""):
-    return [
-        "\n".join(f"Moth {page} {line} ".ljust(width, "a") for line in range(lines)) + foot
-        for page in range(count)
-    ]
 
 
 def largest_copies(token):
@@ -89,8 +19,10 @@ def largest_copies(token):
     stored = upload(token, "large", clean, pages_of(4000, 49, 18))
     assert stored["sha256"] == hashlib.sha256(clean).hexdigest()
 
-    [proposal] = call("GET", "/templates", 200, token=token)["templates"]
+    [run, proposal] = call("GET", "/templates", 200, token=token)["templates"]
+    assert run["pattern"] == "{anywhere}{numeric} aaaaa Downloaded by {text} on {date}", run
     assert proposal["pattern"] == STAMP
+    call("POST", f"/templates/{run['id']}/reject", 200, token=token)
     call("POST", f"/templates/{proposal['id']}/confirm", 200, token=token)
     assert [version["copies"] for version in versions("large")] == [2]
     assert download("large") == clean
@@ -145,8 +77,7 @@ def confirm_presses(token, numbers):
 def main():
     server = start()
     try:
-        login = json.dumps({"name": "root", "password": "a long secret"})
-        token = call("POST", "/login", 200, login)["token"]
+        token = log_in()
         clean = largest_copies(token)
         most_copies(token)
         crowd_paper(token)
