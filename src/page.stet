@@ -99,3 +99,28 @@ fn Page.ink_offsets(self) -> List<u32> {
 
   offsets
 }
+
+// The lines that are left once these spans of the text are cut out. They're in order, and none is
+// inside another. Where one has a line break, what's on either side of it becomes one line.
+pub fn Page.lines_without(take self, spans: [Span]) -> List<Line> {
+  var left = List<Line>(), kept = "", next = 0, done = 0
+  for line in take @lines {
+    end = line.offset + line.text.size
+    if done <= line.offset and (spans.get(next)?.start else end) >= end {
+      left.push(line)
+      continue
+    }
+
+    done = max(done, line.offset)
+    while spans.get(next) is some(span) and span.start < end {
+      if done < span.start { kept += @text[done..span.start] }
+      done = span.end
+      next += 1
+    }
+
+    if done > end { continue }
+    transcript.add_lines(edit left, replace(edit kept, "") + @text[done..end], line.page)
+  }
+
+  left
+}

@@ -155,12 +155,7 @@ pub fn Stamps.remaining_lines(self, text: Transcript) -> List<Line> {
   for number, sent in text.pages {
     page = Page(sent, number)
     spans = @excerpts(page).map(excerpt => excerpt.span)
-    if spans.is_empty() {
-      lines += page.lines
-    } else {
-      rest = span.outside(sent, spans).into_text() else panic("a stamp has whole characters")
-      transcript.add_lines(edit lines, rest, number)
-    }
+    lines += page.lines_without(spans)
   }
 
   lines
