@@ -1,4 +1,6 @@
 // Finding the dates that {date} stands for.
+part proofs/date
+
 import ./wording { is_date }
 
 const small_letters = ascii_set("abcdefghijklmnopqrstuvwxyz")

@@ -5,6 +5,7 @@ part of state
 // These look at the table of templates itself, and not at its index or at any saved finding.
 
 pub spec fn is_stamp(templates: Templates, page: Str, stamp: Span) -> Bool {
+  opaque
   any id: Text {
     templates.row(id) is some(template)
       and template.status is :confirmed
@@ -19,16 +20,17 @@ pub spec fn is_stamped(templates: Templates, text: Transcript) -> Bool {
   }
 }
 
-// The page's ink that's in no stamp.
-pub spec fn left_on(templates: Templates, page: Str) -> [u8] {
-  ink = ink_on(page)
-  without(ink, range_list(0, ink.size)
-    .map(at => any stamp: Span { is_stamp(templates, page, stamp) and stamp.has(at) }))
+// Says of each byte of the page's ink whether it's in a stamp.
+spec fn covered(templates: Templates, page: Str) -> [Bool] {
+  opaque
+  range_list(0, ink_on(page).size)
+    .map(at => any stamp: Span { is_stamp(templates, page, stamp) and stamp.has(at) })
 }
 
+// The ink that's in no stamp.
 pub spec fn remaining_ink(templates: Templates, text: Transcript) -> [u8] {
   opaque
-  text.pages.flat_map(page => left_on(templates, page))
+  text.pages.flat_map(page => without(ink_on(page), covered(templates, page)))
 }
 
 pub spec fn version_of(templates: Templates, text: Transcript) -> Text {
@@ -125,6 +127,13 @@ proof fn change_keeps_valid(before: State, after: State) {
 pub proof fn only_confirmed_count(a: Templates, b: Templates, text: Transcript) {
   require confirm_the_same(a, b)
   claim is_stamped(a, text) == is_stamped(b, text) and version_of(a, text) == version_of(b, text)
+
+  prove every page in text.pages {
+    every stamp: Span { is_stamp(a, page, stamp) == is_stamp(b, page, stamp) }
+  }
+
+  prove every page in text.pages { covered(a, page) == covered(b, page) }
+  prove remaining_ink(a, text) == remaining_ink(b, text)
 }
 
 // ## Reading and saving findings
@@ -163,6 +172,16 @@ pub proof fn examining_is_right(templates: Templates, stamps: Stamps, text: Tran
   }
 
   claim is_stamped(templates, text) == stamps.mark(text)
+
+  prove every page in text.pages {
+    every stamp: Span {
+      stamps.describe(page, stamp) == is_stamp(templates, page, stamp)
+    }
+  }
+
+  prove every page in text.pages { stamps.cover(page) == covered(templates, page) }
+  prove stamps.leave(text.pages) == remaining_ink(templates, text)
+  prove is_stamped(templates, text) == stamps.mark(text)
 }
 
 pub fn State.stamps(self) -> Stamps {

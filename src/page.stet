@@ -9,6 +9,9 @@ pub type Page { pub readonly text: Str, pub readonly lines: List<Line>, edges: L
   claim inks_of(@lines) == inks_on(@text)
   claim @edges.size == @lines.size + 1
   claim every count, edge in @edges { edge == line_edge(@text, count) }
+  claim every j in 0..@edges.size {
+    every i in 0..j { @edges[i] <= @edges[j] }
+  }
 
 pub fn Page.new(text: Str, number: Size) -> Page {
   claim result.text == text
@@ -23,8 +26,12 @@ pub fn Page.new(text: Str, number: Size) -> Page {
 pub fn Page.ink(self) -> Text {
   claim result == ink_on(@text)
 
-  @lines.map(line => line.ink.written).join("")
+  inks = @lines.map(line => line.ink.written)
+  proof joins_end_to_end(inks_of(@lines))
+  inks.join("")
 }
+
+proof fn joins_end_to_end(inks: [[u8]]) { claim inks.join("") == inks.flat_map(ink => ink) }
 
 pub fn Page.span_of_line(self, index: Size) -> Span {
   proved require index < @lines.size
@@ -44,6 +51,7 @@ fn Page.last_line(self, span: Span) -> Int { @edges.partition_point(edge => edge
 pub data Reach { to_start: Bool, to_end: Bool }
 
 pub spec fn is_extended(page: [u8], stretch: Span, reach: Reach, stamp: Span) -> Bool {
+  opaque
   starts_right = if reach.to_start {
     any line in 0..inks_on(page).size {
       stamp.start == line_edge(page, line)
@@ -64,6 +72,7 @@ pub spec fn is_extended(page: [u8], stretch: Span, reach: Reach, stamp: Span) ->
 }
 
 pub fn Page.extend(self, stretch: Span, reach: Reach) -> Span {
+  require stretch.start < stretch.end <= @edges[@lines.size]
   claim every stamp: Span {
     is_extended(@text, stretch, reach, stamp) == (stamp == result)
   }

@@ -1,5 +1,5 @@
 // The wording of a stamp, such as "Downloaded by {text} on {numeric}", and the lines that match it.
-part shortest, proofs/pattern
+part shortest, proofs/pattern, proofs/shortest
 
 import unicode
 import ./ink { Form, Ink }
@@ -113,6 +113,7 @@ fn take_marker(edit rest: Str) -> Bool {
 
   var ahead = rest
   if not take_fixed(edit ahead).is_empty() { return false }
+  proof marker_moves(ahead)
   rest = ahead.strip_prefix(anywhere) else return false
   true
 }
@@ -127,8 +128,11 @@ fn take_phrase(edit rest: Str) -> Phrase {
     invariant shown(old rest) == spelled(phrase) + shown(rest)
     invariant rest.size == 0 or rest[0] == '{'
 
+    proof date_moves(rest)
     rest = rest.strip_prefix(date_variable) else return phrase
+    spec before = phrase
     phrase.dated.push(Ink(take_fixed(edit rest)))
+    prove spelled(phrase) == spelled(before) + spelled_date(phrase.dated[before.dated.size])
   }
 }
 
@@ -174,6 +178,10 @@ spec fn Pattern.describes_in(self, form: Form, ink: [u8]) -> Bool { @spans(form,
 // Whether ink that's in this form can be cut, in some way, from `start` to `stop`, into the opening
 // and then each variable and its phrase, with nothing left over.
 pub spec fn Pattern.spans(self, form: Form, ink: [u8], start: Int, stop: Int) -> Bool {
+  opaque
+
+  claim if result { 0 <= start <= stop <= ink.size }
+
   any next in start..=ink.size {
     @opening.spans(form, ink, start, next) and fits(@parts, form, 0, ink, next, stop)
   }
@@ -182,6 +190,7 @@ pub spec fn Pattern.spans(self, form: Form, ink: [u8], start: Int, stop: Int) ->
 // Whether the parts from `index` on fit the ink from `start` to `stop`.
 spec fn fits(parts: [Part], form: Form, index: Int, ink: [u8], start: Int, stop: Int) -> Bool {
   decreases parts.size - index
+  claim if result and start <= ink.size { start <= stop <= ink.size }
 
   part = parts.get(index) else return start == stop
   any end in start..=ink.size {
@@ -203,7 +212,7 @@ pub inline fn Pattern.matches(self, line: Line) -> Bool {
 
   if @matches_in(:written, line.ink.written) { return true }
   if @is_plain and line.ink.is_plain() {
-    proof plain_patterns_match_alike(self, line.ink.written)
+    proof plain_pattern_spans_alike(self, line.ink.written, 0, line.ink.written.size)
     return false
   }
 

@@ -1,4 +1,6 @@
 // A part of a pattern that can only match in one way from where it begins, such as " on {date}.".
+part proofs/phrase
+
 import ./date
 import ./ink { Form, Ink }
 import ./wording { is_date }
@@ -14,6 +16,8 @@ pub fn Phrase.is_plain(self) -> Bool { @fixed.is_plain() and @dated.all(ink => i
 
 // Whether ink that's in this form has the phrase from `start` to `end`.
 pub spec fn Phrase.spans(self, form: Form, ink: [u8], start: Int, end: Int) -> Bool {
+  opaque
+
   claim if result { 0 <= start <= end <= ink.size }
 
   fixed = form.applied_to(@fixed.written)
@@ -74,18 +78,36 @@ pub fn Phrase.find(self, form: Form, ink: [u8], from: Size) -> (Size, Size)? {
   claim every start in from..=ink.size {
     every end in start..=ink.size {
       if @spans(form, ink, start, end) {
-        result is some(first) and first.0 <= start and first.1 <= end
+        result is some(first)
+          and first.0 <= start
+          and first.1 <= end
+          and (first.0 < start or first.1 == end)
       }
     }
   }
 
   // A phrase that begins with a date is tried at every byte, so look for its wording first.
-  if not @dated.all(after => ink[from..].contains(after.in_form(form))) { return none }
+  for index, after in @dated {
+    if find_from(ink, after.in_form(form), from) is none {
+      proof needs_its_wording(self, form, ink, from, index)
+      return none
+    }
+  }
 
   var at = from
   while at <= ink.size {
+    invariant from <= at and every start in from..at {
+      every end in start..=ink.size { not @spans(form, ink, start, end) }
+    }
+
+    decreases ink.size + 1 - at
+
     start = try find_from(ink, @fixed.in_form(form), at)
-    if @end_of(form, ink, start) is some(end) { return (start, end) }
+    if @end_of(form, ink, start) is some(end) {
+      proof phrases_keep_order(self, form, ink, start, end)
+      return (start, end)
+    }
+
     at = start + 1
   }
 
@@ -97,10 +119,14 @@ pub inline fn Phrase.closes(self, form: Form, ink: [u8], from: Size) -> Bool {
   proved require from <= ink.size
   claim result == any start in from..=ink.size { @spans(form, ink, start, ink.size) }
 
+  proof if @dated.is_empty() { fixed_text_closes(self, form, ink, from) }
   if @dated.is_empty() { return ends_with(ink[from..], @fixed.in_form(form)) }
 
   var at = from
   while at <= ink.size and @find(form, ink, at) is some((start, end)) {
+    invariant from <= at and every earlier in from..at { not @spans(form, ink, earlier, ink.size) }
+    decreases ink.size + 1 - at
+
     if end == ink.size { return true }
     at = start + 1
   }

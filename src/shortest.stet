@@ -18,6 +18,12 @@ pub spec fn Pattern.occurs(self, form: Form, ink: [u8], from: Int, to: Int) -> B
 }
 
 pub spec fn Pattern.is_shortest(self, form: Form, ink: [u8], found: Span) -> Bool {
+  opaque
+
+  claim if result {
+    found.end <= ink.size and @occurs(form, ink, found.start, found.end)
+  }
+
   @spans(form, ink, found.start, found.end)
     and not @occurs(form, ink, found.start + 1, found.end)
     and not @occurs(form, ink, found.start, found.end - 1)
@@ -30,9 +36,20 @@ pub fn Pattern.shortest_matches(self, form: Form, ink: [u8]) -> List<Span> {
 
   var matches = List<Span>(), from = 0
   while from <= ink.size and @first_end(form, ink, from) is some(end) {
+    invariant every found: Span {
+      matches.has(found) == (@is_shortest(form, ink, found) and found.start < from)
+    }
+
     start = @last_start(form, ink, from, end)
+    proof next_is_shortest(self, form, ink, from, Span { start, end })
     matches.push(Span { start, end })
     from = start + 1
+  }
+
+  prove every found: Span {
+    if @is_shortest(form, ink, found) and from <= found.start {
+      @occurs(form, ink, from, found.end)
+    }
   }
 
   matches
@@ -46,12 +63,44 @@ fn Pattern.first_end(self, form: Form, ink: [u8], from: Size) -> Size? {
     @occurs(form, ink, from, to) == (result is some(end) and end <= to)
   }
 
-  var at = (try @opening.find(form, ink, from)).1
-  for Part { variable, phrase } in @parts {
-    at = (try phrase.find(form, ink, try variable.earliest_end(ink, at))).1
+  opening_end = (try @opening.find(form, ink, from)).1
+  prove every to: Int {
+    @occurs(form, ink, from, to) == ends_by(@parts, form, 0, ink, opening_end, to)
+  } by {
+    first_opening_will_do(self, form, ink, from, opening_end, to)
+  }
+
+  var at = opening_end
+  for index in 0..@parts.size {
+    invariant opening_end <= at <= ink.size
+    invariant every to: Int {
+      ends_by(@parts, form, index, ink, at, to) == ends_by(@parts, form, 0, ink, opening_end, to)
+    }
+
+    at = try find_part(@parts, form, index, ink, at)
   }
 
   at
+}
+
+// Whether the parts from `index` on fit the ink from `start` on, and are over by `to`.
+spec fn ends_by(parts: [Part], form: Form, index: Int, ink: [u8], start: Int, to: Int) -> Bool {
+  any stop in start..=to { fits(parts, form, index, ink, start, stop) }
+}
+
+// Returns the soonest that the part which begins at `start` can end.
+fn find_part(parts: [Part], form: Form, index: Size, ink: [u8], start: Size) -> Size? {
+  proved require index < parts.size and start <= ink.size
+  claim if result is some(next) { start <= next <= ink.size }
+  claim every to: Int {
+    ends_by(parts, form, index, ink, start, to)
+      == (result is some(next) and ends_by(parts, form, index + 1, ink, next, to))
+  }
+
+  Part { variable, phrase } = parts[index]
+  (_, next) = try phrase.find(form, ink, try variable.earliest_end(ink, start))
+  proof sooner_is_no_worse(parts, form, index + 1, ink, next)
+  next
 }
 
 // The latest that a match begins, of those that are over by `end`. It's a binary search.
@@ -66,6 +115,7 @@ fn Pattern.last_start(self, form: Form, ink: [u8], from: Size, end: Size) -> Siz
     invariant @occurs(form, ink, low, end) and not @occurs(form, ink, high, end)
 
     middle = (low + high) / 2
+    proof matches_are_local(self, form, ink, middle, end)
     if @first_end(form, ink[..end], middle) is none { high = middle } else { low = middle }
   }
 

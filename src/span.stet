@@ -1,5 +1,7 @@
-// The bytes of some text from `start` up to `end`.
-pub data Span { start: Size, end: Size }
+// Runs of bytes, which may overlap.
+part proofs/span
+
+pub data Span { start: Size, end: Size } where start <= end
 
 pub spec fn Span.has(self, at: Int) -> Bool { @start <= at < @end }
 
@@ -13,27 +15,38 @@ pub fn innermost(spans: [Span]) -> List<Span> {
     result.has(span) == (spans.has(span) and not any other in spans { span.surrounds(other) })
   }
 
-  var kept = List<Span>()
-  for span in spans.sorted_by(span => (span.end, -span.start)) {
-    if (kept.last()?.start else -1) < span.start { kept.push(span) }
+  sorted = spans.sorted_by(span => (span.end, -span.start))
+  prove every j in 0..sorted.size {
+    every i in 0..j {
+      not sorted[i].surrounds(sorted[j]) and sorted[i].end <= sorted[j].end
+    }
+  }
+
+  prove every span: Span { sorted.has(span) == spans.has(span) }
+  var kept = List<Span>(), last_start = -1
+  for at, span in sorted {
+    invariant every i in 0..at { sorted[i].start <= last_start }
+    invariant last_start == -1 or any i in 0..at { sorted[i].start == last_start }
+    invariant every each in kept {
+      sorted.has(each) and every other in sorted { not each.surrounds(other) }
+    }
+
+    invariant every i in 0..at {
+      kept.has(sorted[i]) or any other in sorted { sorted[i].surrounds(other) }
+    }
+
+    if last_start < span.start {
+      kept.push(span)
+      last_start = span.start
+    }
   }
 
   kept
 }
 
-// Returns the bytes that are in none of the spans, which may overlap and come in any order.
-pub fn outside(bytes: [u8], spans: [Span]) -> List<u8> {
-  claim result
-    == without(bytes, range_list(0, bytes.size).map(at => spans.any(span => span.has(at))))
-
-  var kept = List<u8>(), done = 0
-  for span in spans.sorted_by(span => span.start) {
-    if done < span.start { kept.extend(bytes[done..span.start]) }
-    done = max(done, span.end)
-  }
-
-  kept.extend(bytes[done..])
-  kept
+// Says of each of `size` bytes whether it's in a span.
+pub spec fn coverage(size: Int, spans: [Span]) -> [Bool] {
+  range_list(0, size).map(at => any span in spans { span.has(at) })
 }
 
 pub spec fn without(bytes: [u8], is_left_out: [Bool]) -> [u8] {
@@ -41,4 +54,36 @@ pub spec fn without(bytes: [u8], is_left_out: [Bool]) -> [u8] {
   last = bytes.size - 1
   without(bytes[..last], is_left_out)
     + if is_left_out.get(last) == true { [] } else { [bytes[last]] }
+}
+
+// Returns the bytes that are in none of the spans, which may come in any order.
+pub fn outside(bytes: [u8], spans: [Span]) -> List<u8> {
+  require every span in spans { span.end <= bytes.size }
+  claim result == without(bytes, coverage(bytes.size, spans))
+
+  sorted = spans.sorted_by(span => span.start)
+  spec covered = coverage(bytes.size, spans)
+  prove every span: Span { sorted.has(span) == spans.has(span) }
+  prove every at in 0..bytes.size {
+    covered[at] == any span in sorted { span.has(at) }
+  }
+
+  var kept = List<u8>(), done = 0
+  for index, span in sorted {
+    invariant 0 <= done <= bytes.size and every i in 0..index { sorted[i].end <= done }
+    invariant kept == without(bytes[..done], covered)
+
+    if done < span.start {
+      proof run_is_kept(bytes, covered, done, span.start)
+      kept.extend(bytes[done..span.start])
+      done = span.start
+    }
+
+    proof if done < span.end { run_is_left_out(bytes, covered, done, span.end) }
+    done = max(done, span.end)
+  }
+
+  proof run_is_kept(bytes, covered, done, bytes.size)
+  kept.extend(bytes[done..])
+  kept
 }

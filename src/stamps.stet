@@ -1,11 +1,14 @@
 // What the confirmed templates make of a copy's text.
+part proofs/stamps
+
 import codec
 import sha256
 import server/store
 import ./page { is_extended, Page, Reach }
 import ./pattern { Pattern }
-import ./span { Span, without }
-import ./stretches { is_stretch, Readings }
+import ./readings { Readings }
+import ./span { coverage, Span, without }
+import ./stretches { is_stretch }
 import ./transcript { Line, Transcript }
 import ./wording { ink_on, inks_on, line_edge }
 
@@ -28,33 +31,46 @@ pub Finding is store.Row
 // Whether this span of a page's ink is one of the pattern's stamps.
 pub spec fn is_stamp_of(pattern: Pattern, page: Str, stamp: Span) -> Bool {
   opaque
-  is_whole_line = any line in 0..inks_on(page).size {
-    pattern.describes(inks_on(page)[line])
-      and stamp.start == line_edge(page, line)
-      and stamp.end == line_edge(page, line + 1)
-  }
+  (any line in 0..inks_on(page).size {
+    pattern.describes(inks_on(page)[line]) and is_line(page, line, stamp)
+  }) or is_floating_stamp(pattern, page, stamp)
+}
 
-  is_whole_line
-    or (pattern.floats and any stretch: Span {
-      is_stretch(pattern, page, stretch) and is_extended(page, stretch, pattern.reach(), stamp)
-    })
+pub spec fn is_line(page: [u8], line: Int, stamp: Span) -> Bool {
+  stamp.start == line_edge(page, line) and stamp.end == line_edge(page, line + 1)
+}
+
+spec fn is_floating_stamp(pattern: Pattern, page: Str, stamp: Span) -> Bool {
+  opaque
+  pattern.floats and any stretch: Span {
+    is_stretch(pattern, ink_on(page), stretch)
+      and is_extended(page, stretch, pattern.reach(), stamp)
+  }
 }
 
 pub spec fn Stamps.describe(self, page: Str, stamp: Span) -> Bool {
+  opaque
   any entry in @confirmed { is_stamp_of(entry.1, page, stamp) }
 }
 
 pub spec fn Stamps.mark(self, text: Transcript) -> Bool {
+  opaque
   any page in text.pages {
     any stamp: Span { @describe(page, stamp) }
   }
 }
 
-// The page's ink that's in no stamp.
-pub spec fn Stamps.leave(self, page: Str) -> [u8] {
-  ink = ink_on(page)
-  without(ink, range_list(0, ink.size)
-    .map(at => any stamp: Span { @describe(page, stamp) and stamp.has(at) }))
+// Says of each byte of the page's ink whether it's in a stamp.
+pub spec fn Stamps.cover(self, page: Str) -> [Bool] {
+  opaque
+  range_list(0, ink_on(page).size)
+    .map(at => any stamp: Span { @describe(page, stamp) and stamp.has(at) })
+}
+
+// The ink that's in no stamp.
+pub spec fn Stamps.leave(self, pages: [Text]) -> [u8] {
+  opaque
+  pages.flat_map(page => without(ink_on(page), @cover(page)))
 }
 
 // The id of the version that has this ink.
@@ -64,7 +80,7 @@ pub spec fn version_id(ink: [u8]) -> Text { codec.hex_of(sha256.sha256_of(ink)) 
 pub spec fn Stamps.find(self, text: Transcript, finding: Finding) -> Bool {
   finding.edition == @edition
     and finding.is_stamped == @mark(text)
-    and finding.version == version_id(text.pages.flat_map(page => @leave(page)))
+    and finding.version == version_id(@leave(text.pages))
 }
 
 // A span of a page's ink, and the index in `confirmed` of a template that finds it.
@@ -72,29 +88,86 @@ data Stamp { span: Span, reach: Reach, template: Size }
 
 const whole_line = Reach { to_start: true, to_end: true }
 
+spec fn includes(found: [Stamp], span: Span) -> Bool {
+  any stamp in found { stamp.span == span }
+}
+
 // They come in no order, and may overlap or repeat.
 fn Stamps.on_page(self, page: Page) -> List<Stamp> {
+  claim every span: Span { includes(result, span) == @describe(page.text, span) }
+  claim result.is_empty() == not any span: Span { @describe(page.text, span) }
+
+  found = @whole_lines(page) + @floating(page)
+  prove every span: Span { includes(found, span) == @describe(page.text, span) }
+  prove if found.size > 0 { @describe(page.text, found[0].span) }
+  found
+}
+
+spec fn Stamps.match_line(self, ink: [u8]) -> Bool {
+  any entry in @confirmed { entry.1.describes(ink) }
+}
+
+fn Stamps.whole_lines(self, page: Page) -> List<Stamp> {
   claim every span: Span {
-    (any stamp in result { stamp.span == span }) == @describe(page.text, span)
+    includes(result, span) == any line in 0..inks_on(page.text).size {
+      @match_line(inks_on(page.text)[line]) and is_line(page.text, line, span)
+    }
   }
 
   var found = List<Stamp>()
   for index, line in page.lines {
-    template = @confirmed.find_where(((_, pattern)) => pattern.matches(line)) else continue
+    invariant every span: Span {
+      includes(found, span) == any done in 0..index {
+        @match_line(inks_on(page.text)[done]) and is_line(page.text, done, span)
+      }
+    }
+
+    prove line.ink.written == inks_on(page.text)[index]
+    template = @template_of(line) else continue
     found.push(Stamp { span: page.span_of_line(index), reach: whole_line, template })
   }
 
+  found
+}
+
+// Returns the index of the first template that the line matches.
+fn Stamps.template_of(self, line: Line) -> Size? {
+  claim (result is not none) == @match_line(line.ink.written)
+
+  @confirmed.find_where(((_, pattern)) => pattern.matches(line))
+}
+
+fn Stamps.floating(self, page: Page) -> List<Stamp> {
+  claim every span: Span {
+    includes(result, span)
+      == any entry in @confirmed { is_floating_stamp(entry.1, page.text, span) }
+  }
+
+  var found = List<Stamp>()
   if not @confirmed.any(((_, pattern)) => pattern.floats) { return found }
-  readings = Readings(page.text)
+
+  readings = Readings(page.ink())
   for template, (_, pattern) in @confirmed {
-    if not pattern.floats { continue }
-    for stretch in readings.search(pattern) {
-      reach = pattern.reach()
-      found.push(Stamp { span: page.extend(stretch, reach), reach, template })
+    invariant every span: Span {
+      includes(found, span)
+        == any done in 0..template { is_floating_stamp(@confirmed[done].1, page.text, span) }
     }
+
+    if pattern.floats { found += search(page, readings, pattern, template) }
   }
 
   found
+}
+
+fn search(page: Page, readings: Readings, pattern: Pattern, template: Size) -> List<Stamp> {
+  proved require pattern.floats and readings.ink.written == ink_on(page.text)
+  claim every span: Span {
+    includes(result, span) == is_floating_stamp(pattern, page.text, span)
+  }
+
+  reach = pattern.reach()
+  stretches.search(readings, pattern)
+    .map(stretch => Stamp { span: page.extend(stretch, reach), reach, template })
 }
 
 pub fn Stamps.examine(self, text: Transcript) -> Finding {
@@ -102,10 +175,18 @@ pub fn Stamps.examine(self, text: Transcript) -> Finding {
 
   var remaining = List<u8>(), is_stamped = false
   for number, sent in text.pages {
+    invariant remaining == @leave(text.pages[..number])
+    invariant is_stamped == any done in 0..number {
+      any stamp: Span { @describe(text.pages[done], stamp) }
+    }
+
     page = Page(sent, number)
     found = @on_page(page)
+    spans = found.map(stamp => stamp.span)
+    proof spans_cover(self, sent, found, spans)
+    proof page_is_left(self, text.pages, number)
     if not found.is_empty() { is_stamped = true }
-    remaining += span.outside(page.ink(), found.map(stamp => stamp.span))
+    remaining += span.outside(page.ink(), spans)
   }
 
   Finding { edition: @edition, is_stamped, version: codec.hex(sha256.sha256(remaining)) }
@@ -114,7 +195,15 @@ pub fn Stamps.examine(self, text: Transcript) -> Finding {
 pub fn Stamps.are_in(self, text: Transcript) -> Bool {
   claim result == @mark(text)
 
-  text.pages.any(sent => not @on_page(Page(sent, 0)).is_empty())
+  for number, sent in text.pages {
+    invariant every done in 0..number {
+      not any stamp: Span { @describe(text.pages[done], stamp) }
+    }
+
+    if not @on_page(Page(sent, number)).is_empty() { return true }
+  }
+
+  false
 }
 
 // A span of a page's text as it was sent, and the id of the first template that finds it.
@@ -122,16 +211,19 @@ pub data Excerpt { span: Span, template: Text }
 
 // The page's stamps in order, leaving out repeats and any that's inside another.
 pub fn Stamps.excerpts(self, page: Page) -> List<Excerpt> {
+  claim result.is_empty() == not any stamp: Span { @describe(page.text, stamp) }
+
   found = @on_page(page)
   spans = page.as_sent(found.map(stamp => (stamp.span, stamp.reach)))
   var sent = List.filled_by(found.size, at => (spans[at], found[at].template))
   sent.sort_by(((span, template)) => (span.start, -span.end, template))
 
   var kept = List<Excerpt>()
-  for (span, template) in sent {
-    if (kept.last()?.span.end else 0) < span.end {
-      kept.push(Excerpt { span, template: @confirmed[template].0 })
-    }
+  for at, (span, template) in sent {
+    invariant kept.is_empty() == (at == 0)
+
+    if kept.last() is some(last) and span.end <= last.span.end { continue }
+    kept.push(Excerpt { span, template: @confirmed[template].0 })
   }
 
   kept
@@ -142,6 +234,10 @@ pub fn Stamps.first_in(self, text: Transcript) -> Text? {
   claim (result is not none) == @mark(text)
 
   for number, sent in text.pages {
+    invariant every done in 0..number {
+      not any stamp: Span { @describe(text.pages[done], stamp) }
+    }
+
     first = @excerpts(Page(sent, number)).first() else continue
     return sent[first.span.start..first.span.end]
   }

@@ -1,38 +1,27 @@
 // Searching a page for the stretches that match a floating template. A stretch is a span of the
 // page's ink, so it takes no notice of line breaks.
-import ./ink { Form, Ink }
-import ./origins { Origins }
-import ./pattern { Pattern }
+import ./pattern { Pattern, plain_pattern_is_shortest_alike }
+import ./readings { is_source, Readings }
 import ./span { Span }
-import ./transcript { ink_of }
-import ./wording { in_plain_form, ink_in }
+import ./wording { in_plain_form }
 
 pub const max_chars = 500
 
-// A page's ink in both forms, and where the plain one came from.
-pub type Readings { page: Str, ink: Ink, origins: Origins }
-
-pub fn Readings.new(page: Str) -> Readings {
-  claim result.ink.written == ink_in(utf8_chars(page))
-
-  both = Ink(ink_of(page))
-  Readings { page, origins: Origins(both), ink: both }
-}
-
 // Whether it's a match that has no shorter one inside it, in either form, and isn't too long.
-pub spec fn is_stretch(pattern: Pattern, page: Str, stretch: Span) -> Bool {
-  is_candidate(pattern, page, stretch)
+pub spec fn is_stretch(pattern: Pattern, written: [u8], stretch: Span) -> Bool {
+  opaque
+  is_candidate(pattern, written, stretch)
     and (every other: Span {
-      not (is_candidate(pattern, page, other) and stretch.surrounds(other))
+      not (is_candidate(pattern, written, other) and stretch.surrounds(other))
     })
-    and is_short(ink_in(utf8_chars(page)), stretch.start, stretch.end)
+    and is_short(written, stretch.start, stretch.end)
 }
 
-spec fn is_candidate(pattern: Pattern, page: Str, stretch: Span) -> Bool {
-  written = ink_in(utf8_chars(page))
+pub spec fn is_candidate(pattern: Pattern, written: [u8], stretch: Span) -> Bool {
+  opaque
   pattern.is_shortest(:written, written, stretch) or any found: Span {
     pattern.is_shortest(:plain, in_plain_form(written), found)
-      and Readings(page).origins.lead_from(found, stretch)
+      and is_source(written, stretch, found)
   }
 }
 
@@ -42,15 +31,38 @@ pub spec fn is_short(written: [u8], start: Int, end: Int) -> Bool {
     and written[start..end].count(byte => byte is not 0x80..=0xbf) <= 500
 }
 
-pub fn Readings.search(self, pattern: Pattern) -> List<Span> {
-  var found = pattern.shortest_matches(:written, @ink.written)
-  if not (pattern.is_plain and @ink.is_plain()) {
-    plain = pattern.shortest_matches(:plain, @ink.in_form(:plain))
-    found += plain.map(each => @origins.of(each))
+pub fn search(readings: Readings, pattern: Pattern) -> List<Span> {
+  claim every stretch: Span {
+    result.has(stretch) == is_stretch(pattern, readings.ink.written, stretch)
   }
 
-  if found.is_empty() { return found }
-  span.innermost(found).filter(stretch => {
-    @ink.written[stretch.start..stretch.end].char_count() <= max_chars
-  })
+  span.innermost(candidates(readings, pattern))
+    .filter(stretch => fits_limit(readings.ink.written, stretch))
+}
+
+fn candidates(readings: Readings, pattern: Pattern) -> List<Span> {
+  claim every stretch: Span {
+    result.has(stretch) == is_candidate(pattern, readings.ink.written, stretch)
+  }
+
+  found = pattern.shortest_matches(:written, readings.ink.written)
+  if pattern.is_plain and readings.ink.is_plain() {
+    prove every each: Span {
+      pattern.is_shortest(:plain, readings.ink.written, each)
+        == pattern.is_shortest(:written, readings.ink.written, each)
+    } by {
+      plain_pattern_is_shortest_alike(pattern, readings.ink.written, each)
+    }
+
+    return found
+  }
+
+  found + pattern.shortest_matches(:plain, readings.ink.in_form(:plain))
+    .map(each => readings.source_of(each))
+}
+
+fn fits_limit(written: [u8], stretch: Span) -> Bool {
+  claim result == is_short(written, stretch.start, stretch.end)
+
+  written[stretch.start..stretch.end].count(byte => byte is not 0x80..=0xbf) <= max_chars
 }

@@ -1,4 +1,4 @@
-import ./transcript { Line }
+import ./transcript { ink_of, Line }
 
 fn floating(source: Str) -> Pattern {
   Pattern.read(pattern.anywhere + source) else panic("it isn't a pattern")
@@ -7,7 +7,7 @@ fn floating(source: Str) -> Pattern {
 // The ink of each stretch that's found.
 fn found_in(source: Str, page: Str) -> List<Text> {
   written = ink_of(page)
-  Readings(page).search(floating(source)).map(each => "{written[each.start..each.end]}")
+  search(Readings(written), floating(source)).map(each => "{written[each.start..each.end]}")
 }
 
 const downloaded = `Downloaded by {text} on {date}`
@@ -107,7 +107,7 @@ test "the stretches are those that trying every start and end finds" (pieces: Pi
       }
     }
 
-    expect Readings(page).search(template) == matches.filter(outer => {
+    expect search(Readings(written), template) == matches.filter(outer => {
       matches.count(inner => outer.start <= inner.start and inner.end <= outer.end) == 1
     })
   }

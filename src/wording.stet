@@ -1,6 +1,7 @@
 // What the claims mean by spacing, a line and plain form, in terms of code points. None of this is
 // built, and it shares nothing with the code that's proved to agree with it.
 import unicode
+import unicode/forms
 
 // Unicode's white space, U+200B and U+FEFF.
 pub spec fn is_blank(code: Int) -> Bool {
@@ -48,6 +49,28 @@ pub spec fn spelled_out(code: Int) -> [Int] {
 pub spec fn in_plain_form(text: [u8]) -> [u8] {
   opaque
   unicode.nfc_spec(unicode.utf8_of_chars(utf8_chars(text).flat_map(spelled_out)))
+}
+
+// How many letters and accents a character stands for in plain form.
+pub spec fn count_pieces(code: Int) -> Int {
+  opaque
+
+  claim result >= 0
+
+  forms.normalize_spec(:nfd, spelled_out(code)).size
+}
+
+// How many pieces the characters have that begin before the byte `at`.
+pub spec fn pieces_before(text: [u8], at: Int) -> Int {
+  if at <= 0 or at > text.size { return 0 }
+  last = at - 1
+  pieces_before(text, last)
+    + if utf8_whole(text, last) { count_pieces(utf8_point(text, last)) } else { 0 }
+}
+
+// Whether the character that begins at `at` has the piece with this index.
+pub spec fn holds_piece(text: [u8], at: Int, piece: Int) -> Bool {
+  0 <= at < text.size and pieces_before(text, at) <= piece < pieces_before(text, at + 1)
 }
 
 // Whether the ink from `start` to `end` is written like one of 3May2026, May3,2026, 3/5/2026,

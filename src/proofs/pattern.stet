@@ -50,7 +50,63 @@ proof fn variable_is_spelled(rest: [u8], variable: Variable, name: [u8], tail: [
   prove shown(`{numeric}`) == Variable.numeric.spelled()
 }
 
-proof fn plain_patterns_match_alike(pattern: Pattern, ink: [u8]) {
+proof fn marker_moves(rest: Str) {
+  claim if rest.starts_with(anywhere) {
+    shown(rest) == spelled_marker(true) + shown(rest.bytes[10..])
+  }
+
+  prove shown(anywhere) == spelled_marker(true)
+
+  if rest.starts_with(anywhere) {
+    prove rest.bytes == anywhere.bytes + rest.bytes[10..]
+    shown_joins(anywhere, rest.bytes[10..])
+  }
+}
+
+proof fn date_moves(rest: Str) {
+  claim if rest.starts_with(date_variable) {
+    shown(rest) == ['{', 'd', 'a', 't', 'e', '}'] + shown(rest.bytes[6..])
+  }
+
+  prove shown(date_variable) == ['{', 'd', 'a', 't', 'e', '}']
+
+  if rest.starts_with(date_variable) {
+    prove rest.bytes == date_variable.bytes + rest.bytes[6..]
+    shown_joins(date_variable, rest.bytes[6..])
+  }
+}
+
+proof fn plain_parts_fit_alike(parts: [Part], index: Int, ink: [u8], start: Int, stop: Int) {
+  require every part in parts { part.phrase.is_plain() }
+  claim fits(parts, :plain, index, ink, start, stop)
+    == fits(parts, :written, index, ink, start, stop)
+  decreases parts.size - index
+
+  if parts.get(index) is some(part) {
+    prove every end in start..=ink.size {
+      every next in end..=ink.size {
+        part.phrase.spans(:plain, ink, end, next) == part.phrase.spans(:written, ink, end, next)
+          and fits(parts, :plain, index + 1, ink, next, stop)
+            == fits(parts, :written, index + 1, ink, next, stop)
+      }
+    } by {
+      phrase.plain_phrase_spans_alike(part.phrase, ink, end, next)
+      plain_parts_fit_alike(parts, index + 1, ink, next, stop)
+    }
+  }
+}
+
+proof fn plain_pattern_spans_alike(pattern: Pattern, ink: [u8], start: Int, stop: Int) {
   require pattern.is_plain
-  claim pattern.describes_in(:plain, ink) == pattern.describes_in(:written, ink)
+  claim pattern.spans(:plain, ink, start, stop) == pattern.spans(:written, ink, start, stop)
+
+  prove every next in start..=ink.size {
+    pattern.opening.spans(:plain, ink, start, next)
+        == pattern.opening.spans(:written, ink, start, next)
+      and fits(pattern.parts, :plain, 0, ink, next, stop)
+        == fits(pattern.parts, :written, 0, ink, next, stop)
+  } by {
+    phrase.plain_phrase_spans_alike(pattern.opening, ink, start, next)
+    plain_parts_fit_alike(pattern.parts, 0, ink, next, stop)
+  }
 }
