@@ -47,7 +47,9 @@ spec fn is_original(state: State, id: Text, paper: Str, version: Str) -> Bool {
 pub fn clean_original(state: State, paper: PaperId, version_id: Str) -> PaperCopy {
   // No confirmed template finds a stamp in the copy's text, even if its saved finding is wrong.
   claim if succeeds {
-    any id: Text { state.copies.row(id) == some(result) and state.is_clean(id) }
+    any id: Text {
+      state.copies.row(id) == some(result) and state.is_clean(id) and state.shows_no_match(id)
+    }
   }
 
   // It's the oldest clean copy of that paper and version.
@@ -76,6 +78,7 @@ pub fn clean_original(state: State, paper: PaperId, version_id: Str) -> PaperCop
   text = state.text_of(copy_id)
   proof examining_is_right(state.templates, stamps, text)
   if stamps.are_in(text) { stop_stamped_copy() }
+  prove state.shows_no_match(copy_id)
 
   state.copy_at(copy_id)
 }

@@ -55,6 +55,16 @@ pub spec fn State.is_clean(self, id: Text) -> Bool {
   @texts.row(id) is some(text) and not is_stamped(@templates, text)
 }
 
+// Whether no confirmed template matches a line of that copy, or a stretch of it if it floats.
+pub spec fn State.shows_no_match(self, id: Text) -> Bool {
+  opaque
+  @texts.row(id) is some(text) and every template_id: Text {
+    if confirmed_at(@templates, template_id) is some(pattern) {
+      every page in text.pages { not shows(page, pattern) }
+    }
+  }
+}
+
 // ## What's true of the saved findings
 
 // A finding is either right, or from an earlier edition and so ignored.

@@ -8,7 +8,7 @@ import ./page { is_extended, Page, Reach }
 import ./pattern { Pattern }
 import ./readings { Readings }
 import ./span { coverage, Span, without }
-import ./stretches { is_stretch }
+import ./stretches { has_match, is_stretch }
 import ./transcript { Line, Transcript }
 import ./wording { ink_on, inks_on, line_edge }
 
@@ -46,6 +46,14 @@ spec fn is_floating_stamp(pattern: Pattern, page: Str, stamp: Span) -> Bool {
     is_stretch(pattern, ink_on(page), stretch)
       and is_extended(page, stretch, pattern.reach(), stamp)
   }
+}
+
+// Whether the pattern matches anything on the page. It says nothing of where a stamp begins or
+// ends, so no mistake about that can let a stamped copy through.
+pub spec fn shows(page: Str, pattern: Pattern) -> Bool {
+  opaque
+  (any ink in inks_on(page) { pattern.describes(ink) })
+    or (pattern.floats and has_match(pattern, ink_on(page)))
 }
 
 pub spec fn Stamps.describe(self, page: Str, stamp: Span) -> Bool {
@@ -96,6 +104,9 @@ spec fn includes(found: [Stamp], span: Span) -> Bool {
 fn Stamps.on_page(self, page: Page) -> List<Stamp> {
   claim every span: Span { includes(result, span) == @describe(page.text, span) }
   claim result.is_empty() == not any span: Span { @describe(page.text, span) }
+  claim if result.is_empty() {
+    every entry in @confirmed { not shows(page.text, entry.1) }
+  }
 
   found = @whole_lines(page) + @floating(page)
   prove every span: Span { includes(found, span) == @describe(page.text, span) }
@@ -114,8 +125,16 @@ fn Stamps.whole_lines(self, page: Page) -> List<Stamp> {
     }
   }
 
+  claim if result.is_empty() {
+    every ink in inks_on(page.text) { not @match_line(ink) }
+  }
+
   var found = List<Stamp>()
   for index, line in page.lines {
+    invariant if found.is_empty() {
+      every done in 0..index { not @match_line(inks_on(page.text)[done]) }
+    }
+
     invariant every span: Span {
       includes(found, span) == any done in 0..index {
         @match_line(inks_on(page.text)[done]) and is_line(page.text, done, span)
@@ -143,11 +162,23 @@ fn Stamps.floating(self, page: Page) -> List<Stamp> {
       == any entry in @confirmed { is_floating_stamp(entry.1, page.text, span) }
   }
 
+  claim if result.is_empty() {
+    every entry in @confirmed {
+      not (entry.1.floats and has_match(entry.1, ink_on(page.text)))
+    }
+  }
+
   var found = List<Stamp>()
   if not @confirmed.any(((_, pattern)) => pattern.floats) { return found }
 
   readings = Readings(page.ink())
   for template, (_, pattern) in @confirmed {
+    invariant if found.is_empty() {
+      every done in 0..template {
+        not (@confirmed[done].1.floats and has_match(@confirmed[done].1, ink_on(page.text)))
+      }
+    }
+
     invariant every span: Span {
       includes(found, span)
         == any done in 0..template { is_floating_stamp(@confirmed[done].1, page.text, span) }
@@ -164,6 +195,8 @@ fn search(page: Page, readings: Readings, pattern: Pattern, template: Size) -> L
   claim every span: Span {
     includes(result, span) == is_floating_stamp(pattern, page.text, span)
   }
+
+  claim if has_match(pattern, ink_on(page.text)) { not result.is_empty() }
 
   reach = pattern.reach()
   stretches.search(readings, pattern)
@@ -194,8 +227,15 @@ pub fn Stamps.examine(self, text: Transcript) -> Finding {
 
 pub fn Stamps.are_in(self, text: Transcript) -> Bool {
   claim result == @mark(text)
+  claim result or every page in text.pages {
+    every entry in @confirmed { not shows(page, entry.1) }
+  }
 
   for number, sent in text.pages {
+    invariant every done in 0..number {
+      every entry in @confirmed { not shows(text.pages[done], entry.1) }
+    }
+
     invariant every done in 0..number {
       not any stamp: Span { @describe(text.pages[done], stamp) }
     }

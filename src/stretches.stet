@@ -1,5 +1,7 @@
 // Searching a page for the stretches that match a floating template. A stretch is a span of the
 // page's ink, so it takes no notice of line breaks.
+part proofs/stretches
+
 import ./pattern { Pattern, plain_pattern_is_shortest_alike }
 import ./readings { is_source, Readings }
 import ./span { Span }
@@ -17,7 +19,7 @@ pub spec fn is_stretch(pattern: Pattern, written: [u8], stretch: Span) -> Bool {
     and is_short(written, stretch.start, stretch.end)
 }
 
-pub spec fn is_candidate(pattern: Pattern, written: [u8], stretch: Span) -> Bool {
+spec fn is_candidate(pattern: Pattern, written: [u8], stretch: Span) -> Bool {
   opaque
   pattern.is_shortest(:written, written, stretch) or any found: Span {
     pattern.is_shortest(:plain, in_plain_form(written), found)
@@ -25,8 +27,18 @@ pub spec fn is_candidate(pattern: Pattern, written: [u8], stretch: Span) -> Bool
   }
 }
 
+// Whether anything that's short enough matches as written, or is a shortest match in plain form.
+pub spec fn has_match(pattern: Pattern, written: [u8]) -> Bool {
+  opaque
+  any source: Span {
+    is_short(written, source.start, source.end)
+      and (pattern.spans(:written, written, source.start, source.end)
+        or is_candidate(pattern, written, source))
+  }
+}
+
 // Every code point has one byte that isn't from 0x80 to 0xbf.
-pub spec fn is_short(written: [u8], start: Int, end: Int) -> Bool {
+spec fn is_short(written: [u8], start: Int, end: Int) -> Bool {
   0 <= start <= end <= written.size
     and written[start..end].count(byte => byte is not 0x80..=0xbf) <= 500
 }
@@ -36,6 +48,10 @@ pub fn search(readings: Readings, pattern: Pattern) -> List<Span> {
     result.has(stretch) == is_stretch(pattern, readings.ink.written, stretch)
   }
 
+  // No match is lost, whatever is beside it or inside it.
+  claim if has_match(pattern, readings.ink.written) { result.size > 0 }
+
+  proof match_has_a_stretch(pattern, readings.ink.written)
   span.innermost(candidates(readings, pattern))
     .filter(stretch => fits_limit(readings.ink.written, stretch))
 }
