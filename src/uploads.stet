@@ -81,11 +81,12 @@ fn upload(
 fn study(state: State, paper: PaperId, kind: FileKind, text: Transcript) -> Arrival {
   stamps = state.stamps()
   others = copies_to_compare(state, paper).map(id => stamps.remaining_lines(state.text_of(id)))
-  suggestions = learning.suggest(stamps.remaining_lines(text), text.pages.size, others, pattern => {
+  finding = stamps.examine(text)
+  lines = if finding.is_stamped { stamps.remaining_lines(text) } else { text.lines() }
+  suggestions = learning.suggest(lines, text.pages.size, others, pattern => {
     proposals.is_rejected(state.templates, pattern)
   })
 
-  finding = stamps.examine(text)
   Arrival { paper, kind, text, text_bytes: text.footprint(), stamps, finding, suggestions }
 }
 
