@@ -114,6 +114,36 @@ pub fn Phrase.find(self, form: Form, ink: [u8], from: Size) -> (Size, Size)? {
   none
 }
 
+// Returns where the phrase last begins, of those that are over by `to`.
+pub fn Phrase.find_last(self, form: Form, ink: [u8], to: Size) -> Size? {
+  proved require to <= ink.size
+  claim if result is some(start) {
+    any end in start..=to { @spans(form, ink, start, end) }
+  }
+
+  claim every start in 0..=to {
+    every end in start..=to {
+      if @spans(form, ink, start, end) { result is some(last) and start <= last }
+    }
+  }
+
+  fixed = @fixed.in_form(form)
+  var limit: Int = to
+  while limit >= 0 {
+    invariant limit <= to and every start in 0..=to {
+      every end in start..=to {
+        if @spans(form, ink, start, end) { start + fixed.size <= limit }
+      }
+    }
+
+    start = try find_before(ink, fixed, limit)
+    if @end_of(form, ink, start) is some(end) and end <= to { return start }
+    limit = start + fixed.size - 1
+  }
+
+  none
+}
+
 // Whether the ink ends with the phrase, which begins at `from` or later.
 pub inline fn Phrase.closes(self, form: Form, ink: [u8], from: Size) -> Bool {
   proved require from <= ink.size
@@ -142,6 +172,16 @@ fn find_from(ink: [u8], fixed: [u8], from: Size) -> Size? {
   }
 
   from + (try ink[from..].find_bytes(fixed))
+}
+
+fn find_before(ink: [u8], fixed: [u8], to: Size) -> Size? {
+  proved require to <= ink.size
+  claim if result is some(last) { last + fixed.size <= to }
+  claim every at in 0..=to - fixed.size {
+    if appears_at(ink, fixed, at) { result is some(last) and at <= last }
+  }
+
+  ink[..to].find_last_bytes(fixed)
 }
 
 // Every line is tried against every template, and one byte settles most of those tries.

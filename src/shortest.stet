@@ -40,7 +40,7 @@ pub fn Pattern.shortest_matches(self, form: Form, ink: [u8]) -> List<Span> {
       matches.has(found) == (@is_shortest(form, ink, found) and found.start < from)
     }
 
-    start = @last_start(form, ink, from, end)
+    start = @last_start(form, ink, end)
     proof next_is_shortest(self, form, ink, from, Span { start, end })
     matches.push(Span { start, end })
     from = start + 1
@@ -103,21 +103,46 @@ fn find_part(parts: [Part], form: Form, index: Size, ink: [u8], start: Size) -> 
   next
 }
 
-// The latest that a match begins, of those that are over by `end`. It's a binary search.
-fn Pattern.last_start(self, form: Form, ink: [u8], from: Size, end: Size) -> Size {
-  proved require from <= end <= ink.size and @occurs(form, ink, from, end)
-  claim from <= result <= end
-  claim @occurs(form, ink, result, end) and not @occurs(form, ink, result + 1, end)
+// The latest that a match begins, of those that are over by `to`.
+fn Pattern.last_start(self, form: Form, ink: [u8], to: Size) -> Size {
+  proved require to <= ink.size
+  claim result <= to
+  claim every from: Int { @occurs(form, ink, from, to) == (from <= result) }
 
-  var low = from, high = end + 1
-  while high - low > 1 {
-    invariant from <= low < high <= end + 1
-    invariant @occurs(form, ink, low, end) and not @occurs(form, ink, high, end)
+  var bound = to
+  for index in reverse 0..@parts.size {
+    invariant bound <= to
+      and every at in 0..=ink.size { ends_by(@parts, form, index, ink, at, to) == (at <= bound) }
 
-    middle = (low + high) / 2
-    proof matches_are_local(self, form, ink, middle, end)
-    if @first_end(form, ink[..end], middle) is none { high = middle } else { low = middle }
+    spec before = bound
+    bound = @parts[index].last_start(form, ink, bound) else panic("a match ends there")
+    proof part_moves_bound(@parts, form, index, ink, before, bound, to)
   }
 
-  low
+  start = @opening.find_last(form, ink, bound) else panic("a match ends there")
+  prove every from: Int { @occurs(form, ink, from, to) == (from <= start) } by {
+    last_opening_will_do(self, form, ink, from, bound, to)
+  }
+
+  start
+}
+
+spec fn Part.is_between(self, form: Form, ink: [u8], start: Int, to: Int) -> Bool {
+  any end in start..=to {
+    @variable.stands_for(ink, start, end)
+      and any next in end..=to { @phrase.spans(form, ink, end, next) }
+  }
+}
+
+fn Part.last_start(self, form: Form, ink: [u8], to: Size) -> Size? {
+  proved require to <= ink.size
+  claim if result is some(start) {
+    start <= to and every at in 0..=ink.size { @is_between(form, ink, at, to) == (at <= start) }
+  }
+
+  end = try @phrase.find_last(form, ink, to)
+  match @variable {
+    :text => end
+    :numeric => ink[..end].find_last_where(byte => byte.is_digit())
+  }
 }

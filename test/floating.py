@@ -2,6 +2,7 @@
 """Sends the longest texts through the built server, under 100 floating templates."""
 import itertools
 import random
+import timeit
 
 from client import MAX_TEXT, call, confirm, download, log_in, start, upload, versions
 
@@ -64,6 +65,21 @@ def awkward_texts(token):
     assert len(call("GET", "/reports", 200, token=token)["reports"]) == 1
 
 
+def far_apart(token):
+    """Sends matches that are megabytes long, with a false ending at every other byte."""
+    endings = "".join(f"on 3/5/2026 from press {number}." for number in range(0, 99, len(SHAPES)))
+    page = "x" * (MAX_TEXT // 4 - 9) + "Downloaded by " + "on" * (MAX_TEXT // 3) + endings
+    upload(token, "far", b"far", [page])
+    assert download("far") == b"far"
+
+
+def within_a_second(token):
+    """Takes the best of three, so that a busy machine doesn't fail it."""
+    pages, files = paged(prose(60_000), 50), (b"timed %d" % number for number in range(3))
+    for action in [lambda: upload(token, "short", next(files), pages), lambda: download("short")]:
+        assert min(timeit.repeat(action, number=1, repeat=3)) < 1
+
+
 def main():
     server = start()
     try:
@@ -74,10 +90,12 @@ def main():
 
         longest = MAX_TEXT * 98 // 100
         stamped_and_clean(token, "short", prose(60_000), 50)
+        within_a_second(token)
         stamped_and_clean(token, "long", prose(longest), 50)
         unplain = prose(longest, WORDS + ["\ufb01nd", "cafe\u0301"])
         stamped_and_clean(token, "one-page", unplain, len(unplain))
         awkward_texts(token)
+        far_apart(token)
     finally:
         server.kill()
 

@@ -1,4 +1,4 @@
-// Why a date that begins later never ends sooner, and why what follows a date makes no difference.
+// Why a date that begins later never ends sooner.
 part of date
 
 proof fn month_has_letters(ink: [u8], start: Int, end: Int) {
@@ -49,16 +49,4 @@ pub proof fn dates_keep_order(ink: [u8], start: Int, end: Int, later_start: Int,
 
   has_one_year(ink, start, end)
   has_one_year(ink, later_start, later_end)
-}
-
-pub proof fn date_is_local(ink: [u8], to: Int, start: Int, end: Int) {
-  require 0 <= end <= to <= ink.size
-  claim is_date(ink[..to], start, end) == is_date(ink, start, end)
-
-  prove every a in start..=end {
-    every b in a..=end {
-      wording.is_month(ink[..to], a, b) == wording.is_month(ink, a, b)
-        and wording.are_digits(ink[..to], a, b) == wording.are_digits(ink, a, b)
-    }
-  }
 }

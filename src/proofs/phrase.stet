@@ -1,4 +1,4 @@
-// What the searches rely on: where a phrase can end, and which bytes and forms decide that.
+// What the searches rely on: where a phrase can end, what it needs, and when its form matters.
 part of phrase
 
 proof fn dates_keep_order(
@@ -94,44 +94,6 @@ proof fn needs_its_wording(phrase: Phrase, form: Form, ink: [u8], from: Int, wan
     if phrase.spans(form, ink, start, end) {
       wording_appears(phrase.dated, form, 0, ink, start + size, end, wanted)
     }
-  }
-}
-
-proof fn dates_are_local(
-  dated: [Ink],
-  form: Form,
-  index: Int,
-  ink: [u8],
-  to: Int,
-  start: Int,
-  end: Int,
-) {
-  require 0 <= start <= ink.size, 0 <= end <= to <= ink.size
-  claim dates_span(dated, form, index, ink[..to], start, end)
-    == dates_span(dated, form, index, ink, start, end)
-  decreases dated.size - index
-
-  if dated.get(index) is some(after) {
-    fixed = form.applied_to(after.written)
-    prove every cut in start..=to - fixed.size {
-      is_date(ink[..to], start, cut) == is_date(ink, start, cut)
-        and appears_at(ink[..to], fixed, cut) == appears_at(ink, fixed, cut)
-        and dates_span(dated, form, index + 1, ink[..to], cut + fixed.size, end)
-          == dates_span(dated, form, index + 1, ink, cut + fixed.size, end)
-    } by {
-      date.date_is_local(ink, to, start, cut)
-      dates_are_local(dated, form, index + 1, ink, to, cut + fixed.size, end)
-    }
-  }
-}
-
-pub proof fn phrase_is_local(phrase: Phrase, form: Form, ink: [u8], to: Int, start: Int, end: Int) {
-  require 0 <= end <= to <= ink.size
-  claim phrase.spans(form, ink[..to], start, end) == phrase.spans(form, ink, start, end)
-
-  size = form.applied_to(phrase.fixed.written).size
-  if 0 <= start and start + size <= ink.size {
-    dates_are_local(phrase.dated, form, 0, ink, to, start + size, end)
   }
 }
 

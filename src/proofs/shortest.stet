@@ -56,63 +56,57 @@ proof fn first_opening_will_do(
   }
 }
 
-proof fn parts_are_local(
+proof fn part_moves_bound(
   parts: [Part],
   form: Form,
   index: Int,
   ink: [u8],
+  before: Int,
+  after: Int,
   to: Int,
-  start: Int,
-  stop: Int,
 ) {
-  require 0 <= start <= to, 0 <= stop <= to <= ink.size
-  claim fits(parts, form, index, ink[..to], start, stop)
-    == fits(parts, form, index, ink, start, stop)
-  decreases parts.size - index
+  require 0 <= index < parts.size, before <= to <= ink.size
+  require every at in 0..=ink.size {
+    ends_by(parts, form, index + 1, ink, at, to) == (at <= before)
+  }
 
-  if parts.get(index) is some(part) {
-    prove every end in start..=to {
-      part.variable.stands_for(ink[..to], start, end) == part.variable.stands_for(ink, start, end)
-    }
+  require every at in 0..=ink.size {
+    parts[index].is_between(form, ink, at, before) == (at <= after)
+  }
 
-    prove every end in start..=to {
-      every next in end..=to {
-        part.phrase.spans(form, ink[..to], end, next) == part.phrase.spans(form, ink, end, next)
-          and fits(parts, form, index + 1, ink[..to], next, stop)
-            == fits(parts, form, index + 1, ink, next, stop)
-      }
-    } by {
-      phrase.phrase_is_local(part.phrase, form, ink, to, end, next)
-      parts_are_local(parts, form, index + 1, ink, to, next, stop)
-    }
+  claim every at in 0..=ink.size { ends_by(parts, form, index, ink, at, to) == (at <= after) }
+
+  prove every at in 0..=ink.size {
+    ends_by(parts, form, index, ink, at, to) == parts[index].is_between(form, ink, at, before)
   }
 }
 
-proof fn match_is_local(pattern: Pattern, form: Form, ink: [u8], to: Int, start: Int, stop: Int) {
-  require 0 <= start <= stop <= to <= ink.size
-  claim pattern.spans(form, ink[..to], start, stop) == pattern.spans(form, ink, start, stop)
-
-  prove every next in start..=to {
-    pattern.opening.spans(form, ink[..to], start, next)
-        == pattern.opening.spans(form, ink, start, next)
-      and fits(pattern.parts, form, 0, ink[..to], next, stop)
-        == fits(pattern.parts, form, 0, ink, next, stop)
-  } by {
-    phrase.phrase_is_local(pattern.opening, form, ink, to, start, next)
-    parts_are_local(pattern.parts, form, 0, ink, to, next, stop)
+proof fn last_opening_will_do(
+  pattern: Pattern,
+  form: Form,
+  ink: [u8],
+  from: Int,
+  bound: Int,
+  to: Int,
+) {
+  require to <= ink.size
+  require every at in 0..=ink.size {
+    ends_by(pattern.parts, form, 0, ink, at, to) == (at <= bound)
   }
-}
 
-proof fn matches_are_local(pattern: Pattern, form: Form, ink: [u8], from: Int, to: Int) {
-  require 0 <= from <= to <= ink.size
-  claim pattern.occurs(form, ink[..to], from, to) == pattern.occurs(form, ink, from, to)
+  claim pattern.occurs(form, ink, from, to) == any start in from..=ink.size {
+    any end in start..=bound { pattern.opening.spans(form, ink, start, end) }
+  }
 
-  prove every start in from..=to {
-    every stop in start..=to {
-      pattern.spans(form, ink[..to], start, stop) == pattern.spans(form, ink, start, stop)
+  prove every start in from..=ink.size {
+    every end in start..=bound {
+      if pattern.opening.spans(form, ink, start, end) { pattern.occurs(form, ink, from, to) }
     }
   } by {
-    match_is_local(pattern, form, ink, to, start, stop)
+    prove ends_by(pattern.parts, form, 0, ink, end, to)
+    prove every stop in end..=to {
+      if fits(pattern.parts, form, 0, ink, end, stop) { pattern.spans(form, ink, start, stop) }
+    }
   }
 }
 
