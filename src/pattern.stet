@@ -101,7 +101,7 @@ pub Pattern is FromText {
     // With no wording of its own, it would match lines of every paper.
     wording = opening.wording() + parts.flat_map(part => part.phrase.wording())
     if not wording.any(has_letter) { return none }
-    if floats and wording.sum(count_plain_letters) < min_floating_letters { return none }
+    if floats and count_plain_letters(wording) < min_floating_letters { return none }
     is_plain = opening.is_plain() and parts.all(part => part.phrase.is_plain())
     Pattern { source, floats, opening, parts, is_plain }
   }
@@ -157,7 +157,9 @@ fn take_fixed(edit rest: Str) -> Text {
 
 fn has_letter(ink: Ink) -> Bool { ink.written.chars.any(unicode.is_letter) }
 
-fn count_plain_letters(ink: Ink) -> Int { ink.in_form(:plain).char_list().count(unicode.is_letter) }
+fn count_plain_letters(wording: [Ink]) -> Int {
+  wording.flat_map(ink => ink.in_form(:plain).char_list()).count(unicode.is_letter)
+}
 
 // How fixed text and variables are written in a pattern.
 pub fn escape(fixed: Str) -> Text { fixed.replace(`{`, `{{`) }
