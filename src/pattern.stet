@@ -90,6 +90,7 @@ pub Pattern is FromText {
           + spelled(opening)
           + parts.flat_map(part => part.spelled())
           + shown(rest)
+      decreases rest.size
 
       (name, after) = rest[1..].cut('}')
       variable = try Variable.from_name(name)
@@ -122,11 +123,13 @@ fn take_marker(edit rest: Str) -> Bool {
 fn take_phrase(edit rest: Str) -> Phrase {
   claim shown(old rest) == spelled(result) + shown(rest)
   claim rest.size == 0 or rest[0] == '{'
+  claim rest.size <= old rest.size
 
   var phrase = Phrase { fixed: Ink(take_fixed(edit rest)), dated: [] }
   loop {
     invariant shown(old rest) == spelled(phrase) + shown(rest)
     invariant rest.size == 0 or rest[0] == '{'
+    decreases rest.size
 
     proof date_moves(rest)
     rest = rest.strip_prefix(date_variable) else return phrase
@@ -140,6 +143,7 @@ fn take_phrase(edit rest: Str) -> Phrase {
 fn take_fixed(edit rest: Str) -> Text {
   claim shown(old rest) == escaped(utf8_chars(result)) + shown(rest)
   claim rest.size == 0 or rest[0] == '{'
+  claim rest.size <= old rest.size
 
   var fixed = ""
   loop {
