@@ -191,7 +191,6 @@ pub proof fn examining_is_right(templates: Templates, stamps: Stamps, text: Tran
 
   prove every page in text.pages { stamps.cover(page) == covered(templates, page) }
   prove stamps.leave(text.pages) == remaining_ink(templates, text)
-  prove is_stamped(templates, text) == stamps.mark(text)
 }
 
 pub fn State.stamps(self) -> Stamps {

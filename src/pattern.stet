@@ -128,14 +128,11 @@ fn take_phrase(edit rest: Str) -> Phrase {
   var phrase = Phrase { fixed: Ink(take_fixed(edit rest)), dated: [] }
   loop {
     invariant shown(old rest) == spelled(phrase) + shown(rest)
-    invariant rest.size == 0 or rest[0] == '{'
     decreases rest.size
 
     proof date_moves(rest)
     rest = rest.strip_prefix(date_variable) else return phrase
-    spec before = phrase
     phrase.dated.push(Ink(take_fixed(edit rest)))
-    prove spelled(phrase) == spelled(before) + spelled_date(phrase.dated[before.dated.size])
   }
 }
 

@@ -96,10 +96,6 @@ pub fn Phrase.find(self, form: Form, ink: [u8], from: Size) -> (Size, Size)? {
 
   var at = from
   while at <= ink.size {
-    invariant from <= at and every start in from..at {
-      every end in start..=ink.size { not @spans(form, ink, start, end) }
-    }
-
     decreases ink.size + 1 - at
 
     start = try find_from(ink, @fixed.in_form(form), at)
@@ -154,7 +150,6 @@ pub inline fn Phrase.closes(self, form: Form, ink: [u8], from: Size) -> Bool {
 
   var at = from
   while at <= ink.size and @find(form, ink, at) is some((start, end)) {
-    invariant from <= at and every earlier in from..at { not @spans(form, ink, earlier, ink.size) }
     decreases ink.size + 1 - at
 
     if end == ink.size { return true }

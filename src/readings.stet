@@ -38,17 +38,12 @@ fn running_counts(text: [u8]) -> List<u32> {
   var counts: List<u32> = [0], total = 0
   for at in 0..text.size {
     invariant counts.size == at + 1 and total == counts[at]
-    invariant every done, count in counts { count == pieces_before(text, done) }
-    invariant every j in 0..counts.size {
-      every i in 0..j { counts[i] <= counts[j] }
-    }
 
     if text.decode_char(at) is some((char, _)) {
       prove Int(char) == utf8_point(text, at)
       total += pieces_of(char)
     }
 
-    prove total == pieces_before(text, at + 1)
     counts.push(u32(total))
   }
 
@@ -72,9 +67,6 @@ fn pieces_of(char: Char) -> Size {
 proof fn ascii_is_one_piece(byte: u8) {
   require byte is '!'..='~'
   claim count_pieces(byte) == 1
-
-  prove wording.spelled_out(byte) == [Int(byte)]
-  prove utf8_chars([byte]) == [Int(byte)]
 
   forms.form_matches_spec(:nfd, [byte])
 }

@@ -46,12 +46,6 @@ pub fn Pattern.shortest_matches(self, form: Form, ink: [u8]) -> List<Span> {
     from = start + 1
   }
 
-  prove every found: Span {
-    if @is_shortest(form, ink, found) and from <= found.start {
-      @occurs(form, ink, from, found.end)
-    }
-  }
-
   matches
 }
 
@@ -66,13 +60,10 @@ fn Pattern.first_end(self, form: Form, ink: [u8], from: Size) -> Size? {
   opening_end = (try @opening.find(form, ink, from)).1
   prove every to: Int {
     @occurs(form, ink, from, to) == ends_by(@parts, form, 0, ink, opening_end, to)
-  } by {
-    first_opening_will_do(self, form, ink, from, opening_end, to)
   }
 
   var at = opening_end
   for index in 0..@parts.size {
-    invariant opening_end <= at <= ink.size
     invariant every to: Int {
       ends_by(@parts, form, index, ink, at, to) == ends_by(@parts, form, 0, ink, opening_end, to)
     }
@@ -99,7 +90,6 @@ fn find_part(parts: [Part], form: Form, index: Size, ink: [u8], start: Size) -> 
 
   Part { variable, phrase } = parts[index]
   (_, next) = try phrase.find(form, ink, try variable.earliest_end(ink, start))
-  proof sooner_is_no_worse(parts, form, index + 1, ink, next)
   next
 }
 
@@ -111,6 +101,7 @@ fn Pattern.last_start(self, form: Form, ink: [u8], to: Size) -> Size {
 
   var bound = to
   for index in reverse 0..@parts.size {
+    // The parts that are done fit from just the places up to `bound`.
     invariant bound <= to
       and every at in 0..=ink.size { ends_by(@parts, form, index, ink, at, to) == (at <= bound) }
 
@@ -119,12 +110,7 @@ fn Pattern.last_start(self, form: Form, ink: [u8], to: Size) -> Size {
     proof part_moves_bound(@parts, form, index, ink, before, bound, to)
   }
 
-  start = @opening.find_last(form, ink, bound) else panic("a match ends there")
-  prove every from: Int { @occurs(form, ink, from, to) == (from <= start) } by {
-    last_opening_will_do(self, form, ink, from, bound, to)
-  }
-
-  start
+  @opening.find_last(form, ink, bound) else panic("a match ends there")
 }
 
 spec fn Part.is_between(self, form: Form, ink: [u8], start: Int, to: Int) -> Bool {

@@ -16,12 +16,6 @@ pub fn innermost(spans: [Span]) -> List<Span> {
   }
 
   sorted = spans.sorted_by(span => (span.end, -span.start))
-  prove every j in 0..sorted.size {
-    every i in 0..j {
-      not sorted[i].surrounds(sorted[j]) and sorted[i].end <= sorted[j].end
-    }
-  }
-
   prove every span: Span { sorted.has(span) == spans.has(span) }
   var kept = List<Span>(), last_start = -1
   for at, span in sorted {
@@ -63,14 +57,12 @@ pub fn outside(bytes: [u8], spans: [Span]) -> List<u8> {
 
   sorted = spans.sorted_by(span => span.start)
   spec covered = coverage(bytes.size, spans)
-  prove every span: Span { sorted.has(span) == spans.has(span) }
   prove every at in 0..bytes.size {
     covered[at] == any span in sorted { span.has(at) }
   }
 
   var kept = List<u8>(), done = 0
-  for index, span in sorted {
-    invariant 0 <= done <= bytes.size and every i in 0..index { sorted[i].end <= done }
+  for span in sorted {
     invariant kept == without(bytes[..done], covered)
 
     if done < span.start {

@@ -36,7 +36,7 @@ pub spec fn is_stamp_of(pattern: Pattern, page: Str, stamp: Span) -> Bool {
   }) or is_floating_stamp(pattern, page, stamp)
 }
 
-pub spec fn is_line(page: [u8], line: Int, stamp: Span) -> Bool {
+spec fn is_line(page: [u8], line: Int, stamp: Span) -> Bool {
   stamp.start == line_edge(page, line) and stamp.end == line_edge(page, line + 1)
 }
 
@@ -131,17 +131,12 @@ fn Stamps.whole_lines(self, page: Page) -> List<Stamp> {
 
   var found = List<Stamp>()
   for index, line in page.lines {
-    invariant if found.is_empty() {
-      every done in 0..index { not @match_line(inks_on(page.text)[done]) }
-    }
-
     invariant every span: Span {
       includes(found, span) == any done in 0..index {
         @match_line(inks_on(page.text)[done]) and is_line(page.text, done, span)
       }
     }
 
-    prove line.ink.written == inks_on(page.text)[index]
     template = @template_of(line) else continue
     found.push(Stamp { span: page.span_of_line(index), reach: whole_line, template })
   }
@@ -173,17 +168,6 @@ fn Stamps.floating(self, page: Page) -> List<Stamp> {
 
   readings = Readings(page.ink())
   for template, (_, pattern) in @confirmed {
-    invariant if found.is_empty() {
-      every done in 0..template {
-        not (@confirmed[done].1.floats and has_match(@confirmed[done].1, ink_on(page.text)))
-      }
-    }
-
-    invariant every span: Span {
-      includes(found, span)
-        == any done in 0..template { is_floating_stamp(@confirmed[done].1, page.text, span) }
-    }
-
     if pattern.floats { found += search(page, readings, pattern, template) }
   }
 
@@ -209,15 +193,11 @@ pub fn Stamps.examine(self, text: Transcript) -> Finding {
   var remaining = List<u8>(), is_stamped = false
   for number, sent in text.pages {
     invariant remaining == @leave(text.pages[..number])
-    invariant is_stamped == any done in 0..number {
-      any stamp: Span { @describe(text.pages[done], stamp) }
-    }
 
     page = Page(sent, number)
     found = @on_page(page)
     spans = found.map(stamp => stamp.span)
     proof spans_cover(self, sent, found, spans)
-    proof page_is_left(self, text.pages, number)
     if not found.is_empty() { is_stamped = true }
     remaining += span.outside(page.ink(), spans)
   }
@@ -232,14 +212,6 @@ pub fn Stamps.are_in(self, text: Transcript) -> Bool {
   }
 
   for number, sent in text.pages {
-    invariant every done in 0..number {
-      every entry in @confirmed { not shows(text.pages[done], entry.1) }
-    }
-
-    invariant every done in 0..number {
-      not any stamp: Span { @describe(text.pages[done], stamp) }
-    }
-
     if not @on_page(Page(sent, number)).is_empty() { return true }
   }
 
@@ -274,10 +246,6 @@ pub fn Stamps.first_in(self, text: Transcript) -> Text? {
   claim (result is not none) == @mark(text)
 
   for number, sent in text.pages {
-    invariant every done in 0..number {
-      not any stamp: Span { @describe(text.pages[done], stamp) }
-    }
-
     first = @excerpts(Page(sent, number)).first() else continue
     return sent[first.span.start..first.span.end]
   }

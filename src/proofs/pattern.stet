@@ -57,10 +57,7 @@ proof fn marker_moves(rest: Str) {
 
   prove shown(anywhere) == spelled_marker(true)
 
-  if rest.starts_with(anywhere) {
-    prove rest.bytes == anywhere.bytes + rest.bytes[10..]
-    shown_joins(anywhere, rest.bytes[10..])
-  }
+  if rest.starts_with(anywhere) { prove rest.bytes == anywhere.bytes + rest.bytes[10..] }
 }
 
 proof fn date_moves(rest: Str) {
@@ -70,10 +67,7 @@ proof fn date_moves(rest: Str) {
 
   prove shown(date_variable) == ['{', 'd', 'a', 't', 'e', '}']
 
-  if rest.starts_with(date_variable) {
-    prove rest.bytes == date_variable.bytes + rest.bytes[6..]
-    shown_joins(date_variable, rest.bytes[6..])
-  }
+  if rest.starts_with(date_variable) { prove rest.bytes == date_variable.bytes + rest.bytes[6..] }
 }
 
 proof fn plain_parts_fit_alike(parts: [Part], index: Int, ink: [u8], start: Int, stop: Int) {

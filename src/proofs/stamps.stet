@@ -8,9 +8,3 @@ proof fn spans_cover(stamps: Stamps, page: Str, found: [Stamp], spans: [Span]) {
 
   prove every span: Span { spans.has(span) == stamps.describe(page, span) }
 }
-
-proof fn page_is_left(stamps: Stamps, pages: [Text], at: Int) {
-  require 0 <= at < pages.size
-  claim stamps.leave(pages[..at + 1])
-    == stamps.leave(pages[..at]) + without(ink_on(pages[at]), stamps.cover(pages[at]))
-}

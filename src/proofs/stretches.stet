@@ -1,17 +1,6 @@
 // Why a match can't be lost by looking for a shorter one.
 part of stretches
 
-proof fn inner_is_short(written: [u8], outer: Span, inner: Span) {
-  require is_short(written, outer.start, outer.end)
-  require outer.start <= inner.start and inner.end <= outer.end
-  claim is_short(written, inner.start, inner.end)
-
-  prove written[outer.start..outer.end]
-    == written[outer.start..inner.start]
-      + written[inner.start..inner.end]
-      + written[inner.end..outer.end]
-}
-
 proof fn candidate_has_a_stretch(pattern: Pattern, written: [u8], outer: Span) {
   require is_candidate(pattern, written, outer), is_short(written, outer.start, outer.end)
   claim any stretch: Span { is_stretch(pattern, written, stretch) }
@@ -22,12 +11,8 @@ proof fn candidate_has_a_stretch(pattern: Pattern, written: [u8], outer: Span) {
       any stretch: Span { is_stretch(pattern, written, stretch) }
     }
   } by {
-    inner_is_short(written, outer, inner)
     candidate_has_a_stretch(pattern, written, inner)
   }
-
-  prove is_stretch(pattern, written, outer)
-    or any stretch: Span { is_stretch(pattern, written, stretch) }
 }
 
 proof fn written_match_has_a_stretch(pattern: Pattern, written: [u8], outer: Span) {
@@ -38,14 +23,11 @@ proof fn written_match_has_a_stretch(pattern: Pattern, written: [u8], outer: Spa
 
   if pattern.occurs(:written, written, outer.start + 1, outer.end) {
     inner = Span { start: outer.start + 1, end: outer.end }
-    inner_is_short(written, outer, inner)
     written_match_has_a_stretch(pattern, written, inner)
   } else if pattern.occurs(:written, written, outer.start, outer.end - 1) {
     inner = Span { start: outer.start, end: outer.end - 1 }
-    inner_is_short(written, outer, inner)
     written_match_has_a_stretch(pattern, written, inner)
   } else {
-    prove pattern.is_shortest(:written, written, outer)
     candidate_has_a_stretch(pattern, written, outer)
   }
 }
