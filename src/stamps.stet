@@ -12,8 +12,8 @@ import ./stretches { has_match, is_stretch }
 import ./transcript { Line, Transcript }
 import ./wording { ink_on, inks_on, line_edge }
 
-// Add 1 whenever a release changes what `examine` finds in any text, so that it rechecks the stored
-// copies. Method 0 only matched lines as they were written.
+// Add 1 whenever a release changes what `examine` finds with templates that may be stored, so that
+// it rechecks the stored copies. Method 0 only matched lines as they were written.
 pub const current_method = 1
 
 // The confirmed templates' ids and patterns. Each change to that set has a new `edition`.
