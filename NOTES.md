@@ -1,13 +1,18 @@
 # Notes
 
 ## Open questions
-None.
+- **Should marking a stamped copy be refused?** The ticket says that a preferred copy's file is sent,
+  but rules 1 and 4 outrank it. So marking one is 204 and takes the mark off the version's other
+  copies, and readers get the oldest clean copy for as long as it's stamped.
+- **Which mark wins when a decision joins two versions that each have one?** Both stay, until a
+  curator marks one of that version's copies. Readers get the last uploaded of the clean marked ones,
+  since "a preferred copy comes ahead of older ones". The one that was marked last is another choice.
 
 ## Rules that must always hold
 1. A reader is never given a copy that has a line matching a confirmed template, as written or in
    plain form, from the moment that the template is confirmed, and whenever the copy was stored.
    The same goes for a stretch that matches a floating one, wherever its lines break and whatever
-   is beside it.
+   is beside it, and even if the copy is marked as preferred.
 2. Two copies are one version only when their text is identical, apart from confirmed stamps and
    spacing. Text outside a stamp counts, even on the stamp's own line. A real revision is never
    hidden behind another.
@@ -19,6 +24,10 @@ None.
 7. An upload that was acknowledged isn't lost, and sending it again doesn't store it twice.
 8. A report changes no answer to anyone but a curator. Once saved, it stays as it is until a curator
    dismisses it or removes its copy.
+9. Only a curator marks a copy as preferred, or unmarks it. Either survives a crash once it's
+   acknowledged.
+10. A mark never changes which copies are one version, or what readers get for any other version or
+    paper.
 
 ## Other rules
 
@@ -71,6 +80,8 @@ None.
   put in plain form by itself, so no accent is composed across a variable.
 - Copies whose only text is stamps form one version, which has no original.
 - A version's id changes only when a decision changes which of its text is in stamps.
+- A mark belongs to its copy, and follows it into another version. No decision on a template adds or
+  removes one. Marking goes by the versions as they are at that moment, even before a recheck.
 - A download that was asked for before a confirmation isn't cut off by it. It's named paper.pdf, or
   paper if it isn't a PDF, and never by its contributor's name for it.
 - Removing a copy leaves the example lines that it gave to templates, and it can be uploaded again.
