@@ -24,12 +24,13 @@ data CopyView is Json {
   uploaded_at: Moment,
   version: Text,
   is_stamped: Bool,
+  is_preferred: Bool,
 }
 
 data CopyPage { copies: List<CopyView>, next: Text? }
 CopyPage is Json { writes_null = true }
 
-fn view(id: Str, row: PaperCopy, finding: Finding) -> CopyView {
+fn view(id: Str, row: PaperCopy, finding: Finding, is_preferred: Bool) -> CopyView {
   CopyView {
     id,
     paper: row.paper,
@@ -39,6 +40,7 @@ fn view(id: Str, row: PaperCopy, finding: Finding) -> CopyView {
     uploaded_at: row.uploaded_at,
     version: finding.version,
     is_stamped: finding.is_stamped,
+    is_preferred,
   }
 }
 
@@ -47,8 +49,10 @@ fn list(_: Staff<Text>, request: Request, paper: http.WithSlashes, wanted: Pagin
   database.read(request, state => {
     stamps = state.stamps()
     rows = state.copies.all_with_key(it => it.paper, of_paper)
-    page =
-      rows.page(wanted.from, wanted.limit, (id, row) => view(id, row, state.finding_of(id, stamps)))
+    page = rows.page(wanted.from, wanted.limit, (id, row) => {
+      view(id, row, state.finding_of(id, stamps), is_preferred: state.marks.has(id))
+    })
+
     CopyPage { copies: page.items, next: page.next }
   })
 }
@@ -70,14 +74,15 @@ fn show_text(_: Staff<Text>, request: Request, id: Str) -> TextView {
   })
 }
 
-// This is for a file that isn't the paper, or whose text leaves out a stamp. It would otherwise
-// stay its version's original for good.
+// This is for a file that isn't the paper, or whose text leaves out a stamp. Marking another
+// would leave it to be served again if that one went.
 fn remove(caller: Staff<Text>, request: Request, id: Str) -> Response {
   database.write(request, caller, (state, _) => {
     if not state.copies.has(id) { fail error.not_found() }
     state.copies.remove(id)
     state.texts.remove(id)
     state.findings.remove(id)
+    state.marks.remove(id)
     for report_id in state.reports.all_with_key(it => it.copy_id, id).keys() {
       state.reports.remove(report_id)
     }

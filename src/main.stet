@@ -13,6 +13,7 @@ import server/saved_state_disk
 import ./accounts
 import ./copies
 import ./downloads
+import ./marks
 import ./papers
 import ./privacy
 import ./rechecks
@@ -32,6 +33,7 @@ fn add_routes(edit router: http.Router<Text>) {
   papers.add_routes(edit router)
   downloads.add_routes(edit router)
   copies.add_routes(edit router)
+  marks.add_routes(edit router)
   templates.add_routes(edit router)
   reports.add_routes(edit router)
   rechecks.add_routes(edit router)

@@ -51,6 +51,9 @@ pub FindingIndexes is store.Indexes<Text, Finding> {
   fn add_keys(edit self, _id: Text, finding: Finding) { @edition.add(finding.edition) }
 }
 
+// A curator prefers this copy to the others of its version.
+pub data Mark {}
+
 // A rejected template is kept, so that it isn't proposed again.
 pub type Status = proposed | confirmed | rejected
 
@@ -108,6 +111,9 @@ pub type State {
   // Each copy's text, and what was last found in it, under the same id.
   pub texts: store.Table<Text, Transcript, store.OnDisk> = store.Table(),
   pub findings: store.Table<Text, Finding, store.InMemory, FindingIndexes> = store.Table(),
+  // The preferred copies, by id. A version has several only if a decision has brought them
+  // together.
+  pub marks: store.Table<Text, Mark> = store.Table(),
   pub templates: Templates = store.Table(),
   // Ids sort from oldest to newest.
   pub reports: store.Table<Text, Report, store.OnDisk, ReportIndexes> = store.Table(),
@@ -149,6 +155,7 @@ pub State is saved_state.Stored {
       copies: _,
       texts: _,
       findings: _,
+      marks: _,
       templates: _,
       reports: _,
       reports_made: _,
@@ -170,6 +177,7 @@ pub State is saved_state.Stored {
     proved require kept_wording
 
     guard_decisions(before, after, edit tx)
+    guard_marks(before, after, edit tx)
     guard_reports(before, after, edit tx)
 
     // No saved finding is ever wrong (findings.stet). These are proved, and never run.
@@ -232,6 +240,19 @@ fn guard_decisions(before: State, after: State, edit tx: Tx) {
     after.templates.count_by(it => it.floating_status, Status.confirmed.name) <= 100,
     message: "100 floating templates are confirmed already.",
   )
+}
+
+fn guard_marks(before: State, after: State, edit tx: Tx) {
+  by_curator = after.marks.all_changes(before.marks, (_, _, _) => tx.role >= roles.curator)
+  tx.guard_rule("only a curator marks or unmarks a copy", by_curator)
+
+  copies_exist =
+    after.marks.all_changes(before.marks, (id, _, now) => now is none or after.copies.has(id))
+  none_left = after.copies.all_changes(
+    before.copies,
+    (id, _, now) => now is not none or not after.marks.has(id),
+  )
+  tx.guard_rule("a mark is on a stored copy", copies_exist and none_left)
 }
 
 fn guard_reports(before: State, after: State, edit tx: Tx) {

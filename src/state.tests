@@ -9,11 +9,12 @@ import ./main
 import ./samples { add_copy, template }
 import ./scene { moths }
 
-// Returns whether someone in this role may make this edit of a State that has the copies "b" and
-// "c", the report "r" on "b", and the confirmed template "t".
+// Returns whether someone in this role may make this edit of a State that has the copies "a", "b"
+// and "c", a mark on "a", the report "r" on "b", and the confirmed template "t".
 fn is_allowed(role: Int, make_edit: fn(edit State)) -> Bool {
   var before = State {}
-  for id in ["b", "c"] { add_copy(edit before, id) }
+  for id in ["a", "b", "c"] { add_copy(edit before, id) }
+  before.marks.insert("a", Mark {})
   before.reports.insert("r", report_on("b"))
   before.templates.insert("t", template("Licensed", :confirmed))
   var after = copy before, tx = saved_state.fake_tx("ann", Moment.epoch(), role)
@@ -48,6 +49,25 @@ test "only a curator removes a copy" {
   })
 
   expect is_saved == (role > 0)
+}
+
+test "only a curator marks or unmarks a copy" {
+  role = each(0..=2)
+  expect is_allowed(role, state => state.marks.insert("c", Mark {})) == (role > 0)
+  expect is_allowed(role, state => state.marks.remove("a")) == (role > 0)
+}
+
+test "a mark is on a stored copy" {
+  expect not is_allowed(1, state => state.marks.insert("d", Mark {}))
+  removes_mark = each(false, true)
+  is_saved = is_allowed(1, state => {
+    state.copies.remove("a")
+    state.texts.remove("a")
+    state.findings.remove("a")
+    if removes_mark { state.marks.remove("a") }
+  })
+
+  expect is_saved == removes_mark
 }
 
 test "a report is never edited, and only a curator removes one" {
