@@ -40,7 +40,9 @@ pub fn send_original(
 
 spec fn is_original(state: State, id: Text, paper: Str, version: Str) -> Bool {
   state.is_copy_of(id, paper, version) and state.is_clean(id) and every other: Text {
-    if state.is_copy_of(other, paper, version) and state.is_clean(other) { id <= other }
+    if state.is_copy_of(other, paper, version) and state.is_clean(other) {
+      versions.goes_first(state.marks, id, other)
+    }
   }
 }
 
@@ -52,7 +54,7 @@ pub fn clean_original(state: State, paper: PaperId, version_id: Str) -> PaperCop
     }
   }
 
-  // It's the oldest clean copy of that paper and version.
+  // It's a preferred clean copy of that paper and version, or failing that the oldest clean one.
   claim if state.is_valid() and succeeds {
     any id: Text {
       state.copies.row(id) == some(result) and is_original(state, id, paper, version_id)
@@ -70,7 +72,7 @@ pub fn clean_original(state: State, paper: PaperId, version_id: Str) -> PaperCop
 
   all = versions.of_paper(state, paper)
   version = all.first_where(version => version.id == version_id) else fail error.not_found()
-  copy_id = version.original()
+  copy_id = version.original(state.marks)
     else fail error.new(404, "every copy of this version is stamped", code: "no_clean_copy")
 
   // The choice may rest on a saved finding. A reader's privacy doesn't, so look at the text again.

@@ -1,12 +1,14 @@
+import codec
+import sha256
 import tasks
-import server/scenarios { TestClient, anonymous }
-import ./scene { admin, moths, send_copy, sign_up, with_server }
+import server/scenarios { TestClient, anonymous, kill, power_loss, start }
+import ./scene { admin, confirm, downloaded, moths, send_copy, sign_up, with_server }
 
 with scenarios
 
 // Sends three files of one version, and returns the copies' paths.
 fn send_three(curator: TestClient) -> List<Text> {
-  [("A", "Moths fly."), ("B", "Moths  fly."), ("C", "Moths\nfly.")].map(
+  [("A", "Moths fly."), ("B", "Moths  fly."), ("C, the best", "Moths\nfly.")].map(
     ((file, text)) => send(curator, file, text)
   )
 }
@@ -32,15 +34,43 @@ fn marked(curator: TestClient, paper: Str = moths) -> List<Text> {
     })
 }
 
+// The file that readers get for each of the paper's versions, which the listing has to describe.
+fn served(paper: Str = moths) -> List<Text> {
+  listing = anonymous().get(paper)
+  List.filled_by(listing.int_at("versions.size"), i => "versions.{i}").map(at => {
+    file = anonymous().get("{paper}/versions/{listing.text_at("{at}.id")}/file").body
+    expect listing.text_at("{at}.original.sha256") == codec.hex(sha256.sha256(file))
+    expect listing.int_at("{at}.original.bytes") == file.size
+    file
+  })
+}
+
+test "readers get the preferred copy, and the rest of the listing stays as it was" {
+  with_server(() => {
+    curator = admin()
+    c = send_three(curator)[2]
+    before = anonymous().get(moths)
+    expect served() == ["A"]
+
+    expect prefer(curator, c) == 204 and served() == ["C, the best"] and marked(curator) == [c]
+    after = anonymous().get(moths)
+    expect after.int_at("versions.0.copies") == 3
+    for field in ["id", "first_seen", "stamped_copies"] {
+      expect after.json_at("versions.0.{field}") == before.json_at("versions.0.{field}")
+    }
+  })
+}
+
 test "a mark replaces the last one, which doesn't come back" {
   with_server(() => {
     curator = admin()
     [_, b, c] = send_three(curator) else panic("there are three")
     expect marked(curator).is_empty()
     expect prefer(curator, c) == 204 and marked(curator) == [c]
-    expect prefer(curator, b) == 204 and marked(curator) == [b]
+    expect prefer(curator, b) == 204 and marked(curator) == [b] and served() == ["B"]
     expect prefer(curator, b) == 204 and unprefer(curator, c) == 204 and marked(curator) == [b]
-    expect unprefer(curator, b) == 204 and marked(curator).is_empty()
+    expect served() == ["B"]
+    expect unprefer(curator, b) == 204 and marked(curator).is_empty() and served() == ["A"]
   })
 }
 
@@ -52,12 +82,12 @@ test "uploads don't move a mark, and it goes when its copy is removed" {
     _ = send(curator, "fourth", "Moths fly.")
     expect send_copy(curator, "A", ["Moths fly."]).status() == 200
     expect send_copy(curator, "B", ["Moths  fly."]).status() == 200
-    expect marked(curator) == [b]
+    expect marked(curator) == [b] and served() == ["B"]
 
-    expect curator.delete(b).status() == 204
+    expect curator.delete(b).status() == 204 and served() == ["A"]
     expect prefer(curator, b) == 404 and unprefer(curator, b) == 404
     _ = send(curator, "B", "Moths  fly.")
-    expect marked(curator).is_empty()
+    expect marked(curator).is_empty() and served() == ["A"]
   })
 }
 
@@ -69,9 +99,11 @@ test "each version of each paper has its own mark" {
     h = ["G", "H"].map(file => send(curator, file, "Moths fly.", bats))[1]
     expect prefer(curator, e) == 204 and prefer(curator, b) == 204
     expect marked(curator) == [b, e] and marked(curator, bats).is_empty()
+    expect served() == ["B", "E"] and served(bats) == ["G"]
 
     expect prefer(curator, h) == 204
     expect marked(curator) == [b, e] and marked(curator, bats) == [h]
+    expect served() == ["B", "E"] and served(bats) == ["H"]
   })
 }
 
@@ -85,10 +117,10 @@ test "only a curator marks or unmarks a copy" {
     }
 
     expect prefer(curator, "/copies/none") == 404 and unprefer(curator, "/copies/none") == 404
-    expect marked(curator) == [b]
+    expect marked(curator) == [b] and served() == ["B"]
 
     expect curator.put("/curators/{scene.member_id("cy")}", "").status() == 204
-    expect prefer(cy, c) == 204 and marked(curator) == [c]
+    expect prefer(cy, c) == 204 and marked(curator) == [c] and served() == ["C, the best"]
   })
 }
 
@@ -107,5 +139,64 @@ test "curators who mark and remove copies at once leave one mark" {
       expect statuses == [204, 204, 204]
       expect marked(curator) is [only] and (only == b or only == c)
     })
+  })
+}
+
+test "a mark survives a crash, and so does taking it off" {
+  loses_power = each(false, true)
+  with_server(() => {
+    curator = admin()
+    b = send_three(curator)[1]
+    expect prefer(curator, b) == 204
+    if loses_power { power_loss() } else { kill() }
+    start([])
+    expect marked(curator) == [b] and served() == ["B"]
+
+    expect unprefer(curator, b) == 204
+    if loses_power { power_loss() } else { kill() }
+    start([])
+    expect marked(curator).is_empty() and served() == ["A"]
+  })
+}
+
+test "a marked copy isn't served while it's stamped, and the oldest clean one is" {
+  with_server(() => {
+    curator = admin()
+    b = send_three(curator)[1]
+    _ = send(curator, "first for Ann", "Moths fly.\nDownloaded by Ann on 3 May")
+    stamped = send(curator, "for Ann", "Moths fly.\nDownloaded by Ann on 3 May")
+    expect prefer(curator, b) == 204 and prefer(curator, stamped) == 204
+    expect served() == ["B", "for Ann"]
+
+    template = confirm(curator, downloaded)
+    expect marked(curator) == [b, stamped] and served() == ["B"]
+    expect prefer(curator, stamped) == 204 and marked(curator) == [stamped] and served() == ["A"]
+
+    expect curator.post("{template}/reject", "").status() == 200
+    expect marked(curator) == [stamped] and served() == ["A", "for Ann"]
+  })
+}
+
+test "a version whose only copy is marked and stamped has no original" {
+  with_server(() => {
+    curator = admin()
+    _ = confirm(curator, downloaded)
+    expect prefer(curator, send(curator, "for Ann", scene.for_ann)) == 204
+    expect anonymous().get(moths).json_at("versions.0.original") == "null"
+    expect anonymous().get(scene.first_download()).text_at("error") == "no_clean_copy"
+  })
+}
+
+test "when a decision joins two clean marked copies, the newer is served until the next mark" {
+  with_server(() => {
+    curator = admin()
+    template = confirm(curator, downloaded)
+    older = send(curator, "own line", "Moths fly.\nDownloaded by Ann on 3 May")
+    newer = send(curator, "same line", "Moths fly. Downloaded by Ann on 3 May")
+    expect prefer(curator, newer) == 204 and prefer(curator, older) == 204
+
+    expect curator.post("{template}/reject", "").status() == 200
+    expect marked(curator) == [older, newer] and served() == ["same line"]
+    expect prefer(curator, older) == 204 and marked(curator) == [older] and served() == ["own line"]
   })
 }

@@ -41,7 +41,7 @@ pub fn view(state: State, version: Version) -> VersionView {
     first_seen: first.uploaded_at,
     copies: version.members.size,
     stamped_copies: version.members.count(member => member.finding.is_stamped),
-    original: version.original().map(copy_id => {
+    original: version.original(state.marks).map(copy_id => {
       file = state.copy_at(copy_id).file
       OriginalView { sha256: file.sha256, bytes: file.blob.size }
     }),

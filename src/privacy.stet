@@ -24,12 +24,13 @@ spec fn differ_only_in_stamps(a: State, b: State) -> Bool {
 }
 
 // A stamped copy may have other stamps, and any number of them, in another file from someone else.
+// It may also be marked in just one of the stores.
 spec fn copy_differs_only_in_stamps(a: State, b: State, id: Text) -> Bool {
   ours = a.copies.row(id) else return b.copies.row(id) is none
   b.copies.row(id) is some(theirs)
     and ours.paper == theirs.paper
     and ours.uploaded_at == theirs.uploaded_at
-    and (identical(ours, theirs) or not a.is_clean(id))
+    and ((identical(ours, theirs) and a.marks.row(id) == b.marks.row(id)) or not a.is_clean(id))
     and a.texts.row(id) is some(our_text)
     and b.texts.row(id) is some(their_text)
     and is_stamped(a.templates, our_text) == is_stamped(a.templates, their_text)

@@ -54,6 +54,8 @@ pub FindingIndexes is store.Indexes<Text, Finding> {
 // A curator prefers this copy to the others of its version.
 pub data Mark {}
 
+pub type Marks = store.Table<Text, Mark>
+
 // A rejected template is kept, so that it isn't proposed again.
 pub type Status = proposed | confirmed | rejected
 
@@ -113,7 +115,7 @@ pub type State {
   pub findings: store.Table<Text, Finding, store.InMemory, FindingIndexes> = store.Table(),
   // The preferred copies, by id. A version has several only if a decision has brought them
   // together.
-  pub marks: store.Table<Text, Mark> = store.Table(),
+  pub marks: Marks = store.Table(),
   pub templates: Templates = store.Table(),
   // Ids sort from oldest to newest.
   pub reports: store.Table<Text, Report, store.OnDisk, ReportIndexes> = store.Table(),

@@ -3,7 +3,7 @@ part proofs/versions
 
 import ./paper_id { PaperId }
 import ./stamps { Finding }
-import ./state { is_right, State }
+import ./state { is_right, Marks, State }
 
 pub data Member { copy_id: Text, finding: Finding }
 
@@ -117,17 +117,31 @@ pub fn group(members: [Member]) -> List<Version> {
     .map((id, same) => Version { id, members: same })
 }
 
-// The copy that readers get. It's the oldest clean one, so that nobody can displace it by sending
-// another file with the same text.
-pub fn Version.original(self) -> Text? {
+// The copy that readers get, which is always a clean one. Unless a curator prefers another, it's
+// the oldest, so that nobody can displace it by sending another file with the same text.
+pub fn Version.original(self, marks: Marks) -> Text? {
   claim (result is none) == every member in @members { member.finding.is_stamped }
   claim if result is some(id) {
     any member in @members { member.copy_id == id and not member.finding.is_stamped }
   }
 
   claim if is_oldest_first(@members) and result is some(id) {
-    every member in @members { member.finding.is_stamped or id <= member.copy_id }
+    every member in @members {
+      member.finding.is_stamped or goes_first(marks, id, member.copy_id)
+    }
   }
 
-  @members.first_where(member => not member.finding.is_stamped)?.copy_id
+  preferred =
+    @members.last_where(member => not member.finding.is_stamped and marks.has(member.copy_id))
+  preferred?.copy_id else @members.first_where(member => not member.finding.is_stamped)?.copy_id
+}
+
+// The order in which a version's clean copies are chosen. A preferred copy comes ahead of every
+// older one, and of any that isn't preferred.
+pub spec fn goes_first(marks: Marks, id: Text, other: Text) -> Bool {
+  if marks.row(other) is none {
+    marks.row(id) is not none or id <= other
+  } else {
+    marks.row(id) is not none and id >= other
+  }
 }
