@@ -200,3 +200,47 @@ test "when a decision joins two clean marked copies, the newer is served until t
     expect prefer(curator, older) == 204 and marked(curator) == [older] and served() == ["own line"]
   })
 }
+
+// Another paper's copies are ahead of these in the queue, and the marks are asked for at once.
+test "marking goes by the versions of that moment, though their rechecks haven't come yet" {
+  set_time_limit(2m)
+  with_server(() => {
+    curator = admin()
+    for i in 0..400 { _ = send(curator, "bat {i}", "Bats fly.", "/papers/bats") }
+    [_, b, c] = send_three(curator) else panic("there are three")
+    stamped = send(curator, "for Ann", "Moths fly.\nDownloaded by Ann on 3 May")
+    expect prefer(curator, stamped) == 204
+
+    template = confirm(curator, downloaded)
+    expect prefer(curator, b) == 204 and marked(curator) == [b]
+
+    expect prefer(curator, stamped) == 204
+    expect curator.post("{template}/reject", "").status() == 200
+    expect prefer(curator.with_header("idempotency-key", "k"), c) == 204
+    expect marked(curator) == [c, stamped]
+  })
+}
+
+test "a mark that overlaps a decision is made before it or after it" {
+  with_server(() => {
+    curator = admin()
+    b = send_three(curator)[1]
+    stamped = send(curator, "for Ann", "Moths fly.\nDownloaded by Ann on 3 May")
+    expect prefer(curator, stamped) == 204
+    template = scene.propose(curator, downloaded).text_at("id")
+    simulate(only: [], () => {
+      was_confirmed = tasks.map_index(2, i => {
+        if i == 0 {
+          return curator.post("/templates/{template}/confirm", "").status() == 200
+        }
+
+        is_joined = anonymous().get(moths).int_at("versions.size") == 1
+        expect prefer(curator, b) == 204
+        is_joined
+      })
+
+      expect was_confirmed[0] and served() == ["B"]
+      expect marked(curator) == [b] or (not was_confirmed[1] and marked(curator) == [b, stamped])
+    })
+  })
+}

@@ -27,7 +27,7 @@ pub fn add_routes(edit router: http.Router<Text>) {
     Rechecks {}.run(
       database,
       :exact,
-      _ => store.read_state(database.state(), examine_batch),
+      _ => store.read_state(database.state(), examine_next),
       save,
       options,
     )
@@ -60,6 +60,13 @@ pub fn outdate_other_methods() {
   })
 }
 
+// Rechecks a batch of the copies that `choose` picks, ahead of their turn.
+pub fn hurry(caller: Staff<Text>, request: Request, choose: pure fn(State) -> List<Text>) {
+  batch =
+    database.read(request, state => examine_batch(state, choose(state).first_items(batch_copies)))
+  database.change(caller, (state, _) => save_findings(edit state, batch))
+}
+
 fn outdated(state: State, limit: Int) -> List<Text> {
   state.findings.all_by(it => it.edition).before(state.edition).limit(limit).keys()
 }
@@ -69,10 +76,12 @@ data Recheck { copy_id: Text, text: Transcript, finding: Finding }
 type Batch { stamps: Stamps, done: List<Recheck> }
   claim every recheck in @done { @stamps.find(recheck.text, recheck.finding) }
 
-fn examine_batch(state: State) -> Batch {
+fn examine_next(state: State) -> Batch { examine_batch(state, outdated(state, batch_copies)) }
+
+fn examine_batch(state: State, copy_ids: [Text]) -> Batch {
   stamps = state.stamps()
   var done = List<Recheck>(), text_bytes = 0
-  for copy_id in outdated(state, batch_copies) {
+  for copy_id in copy_ids {
     text = state.text_of(copy_id)
     finding = stamps.examine(text)
     text_bytes += text.footprint()
@@ -84,6 +93,11 @@ fn examine_batch(state: State) -> Batch {
 }
 
 fn save(edit state: State, edit tx: Tx, _job: Text, batch: Batch) {
+  save_findings(edit state, batch)
+  if not outdated(state, 1).is_empty() { Rechecks {}.add(edit tx, job_owner, "") }
+}
+
+fn save_findings(edit state: State, batch: Batch) {
   state.check_stamps(batch.stamps)
   spec before = state
   for Recheck { copy_id, text, finding } in batch.done {
@@ -100,6 +114,4 @@ fn save(edit state: State, edit tx: Tx, _job: Text, batch: Batch) {
       state.findings.put(copy_id, finding)
     }
   }
-
-  if not outdated(state, 1).is_empty() { Rechecks {}.add(edit tx, job_owner, "") }
 }

@@ -53,5 +53,5 @@ test "a text of 200,000 blank pages fills a batch" {
     state.findings.put(id, Stamps { edition: -1, confirmed: [] }.examine(Transcript { pages: [] }))
   }
 
-  expect examine_batch(state).done.size == 1
+  expect examine_next(state).done.size == 1
 }
