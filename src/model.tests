@@ -149,6 +149,7 @@ type Model {
   senders: List<Account>,
   copies: List<Stored> = [],
   confirmed: List<Template> = [],
+  marked: Set<Text> = Set(),
   reports: List<Report> = [],
   seen_ids: List<Text> = [],
 }
@@ -183,6 +184,18 @@ fn Model.copies_of(self, paper: Paper) -> List<Stored> {
   @copies.filter(stored => stored.sent.paper == paper)
 }
 
+// A preferred copy comes ahead of older ones, but a stamped one is never served.
+fn Model.original(self, group: [Stored]) -> Stored? {
+  var chosen: Stored? = none
+  for stored in group {
+    if not @is_stamped(stored.sent) and (chosen is none or @marked.has(stored.id)) {
+      chosen = stored
+    }
+  }
+
+  chosen
+}
+
 fn Model.expect_listing(self, paper: Paper) {
   listing = anonymous().get(paper.path)
   groups = @copies_of(paper).group_by(stored => @version_id(stored.sent))
@@ -197,8 +210,8 @@ fn Model.expect_listing(self, paper: Paper) {
     expect listing.text_at("versions.{i}.id") == id
     expect listing.int_at("versions.{i}.copies") == group.size
     expect listing.int_at("versions.{i}.stamped_copies") == group.size - clean.size
-    match clean.first() {
-      some(oldest) => expect listing.text_at("versions.{i}.original.sha256") == hash(oldest.file)
+    match @original(group) {
+      some(chosen) => expect listing.text_at("versions.{i}.original.sha256") == hash(chosen.file)
       none => expect listing.json_at("versions.{i}.original") == "null"
     }
   }
@@ -209,12 +222,19 @@ fn Model.expect_downloads(self, paper: Paper) {
   for id in @seen_ids {
     download = anonymous().get("{paper.path}/versions/{id}/file")
     group = @copies_of(paper).filter(stored => @version_id(stored.sent) == id)
-    if group.first_where(stored => not @is_stamped(stored.sent)) is some(oldest) {
-      expect download.body == oldest.file
+    if @original(group) is some(chosen) {
+      expect download.body == chosen.file
     } else {
       expect download.text_at("error")
         == if group.is_empty() { "not_found" } else { "no_clean_copy" }
     }
+  }
+}
+
+fn Model.expect_marks(self, curator: TestClient, paper: Paper) {
+  listed = curator.get("{paper.path}/copies?limit=200")
+  for i, stored in @copies_of(paper) {
+    expect listed.json_at("copies.{i}.is_preferred") == "{@marked.has(stored.id)}"
   }
 }
 
@@ -236,6 +256,7 @@ fn Model.expect_same_as_server(edit self, curator: TestClient) {
   for paper in Paper.all {
     @expect_listing(paper)
     @expect_downloads(paper)
+    @expect_marks(curator, paper)
   }
 }
 
@@ -246,6 +267,8 @@ type Step =
   | resend(Resent)
   | dismiss(nth: u8)
   | remove(nth: u8)
+  | mark(nth: u8)
+  | unmark(nth: u8)
   | propose(Template)
   | confirm(Template)
   | reject(Template)
@@ -306,6 +329,20 @@ fn Model.take_step(edit self, curator: TestClient, file: Text, step: Step) {
       @reports.retain(report => report.stored.id != removed.id)
       expect curator.delete("/copies/{removed.id}").status() == 204
     }
+    :mark(nth) => {
+      stored = @copies[@position(nth) else return]
+      expect curator.put("/copies/{stored.id}/preferred", "").status() == 204
+      for other in @copies_of(stored.sent.paper) {
+        if @version_id(other.sent) == @version_id(stored.sent) { _ = @marked.swap_remove(other.id) }
+      }
+
+      @marked.add(stored.id)
+    }
+    :unmark(nth) => {
+      stored = @copies[@position(nth) else return]
+      expect curator.delete("/copies/{stored.id}/preferred").status() == 204
+      _ = @marked.swap_remove(stored.id)
+    }
     :propose(template) => _ = scene.propose(curator, template.pattern)
     :confirm(template) => {
       _ = scene.confirm(curator, template.pattern)
@@ -364,6 +401,25 @@ test "after every step, curators see the reports that the model says" (
   uploads = [Sent { ..sent, gaps: [] }, sent].map(each => Step.upload(each))
   confirmations = [Template.wiley, :ieee_for_ann, :sage, :nature].map(each => Step.confirm(each))
   play(uploads + confirmations + resent.map(each => Step.resend(each)) + steps[..])
+}
+
+// Here each run begins with marks on copies that decisions can join and part.
+test "after every step, the marks and originals are as the model says" (
+  stamps: [Stamp; 2],
+  marked: [u8; 3],
+  confirmed: [Template; 2],
+  steps: [Step; 4],
+) with scenarios {
+  set_time_limit(5m)
+  clean = Sent { paper: :moths, revision: :first, gaps: [] }
+  stamped = stamps.map(stamp => Sent { ..clean, gaps: [:stamp(stamp, :unix, :space)] })
+  play(
+    ([clean].list() + stamped + [clean]).map(each => Step.upload(each))
+      + marked.map(nth => Step.mark(nth))
+      + confirmed.map(each => Step.confirm(each))
+      + [Step.mark(marked[0]), :reject(confirmed[0])]
+      + steps[..]
+  )
 }
 
 test "a stamp that two templates match is held back until both are rejected" with scenarios {
