@@ -38,7 +38,7 @@ pub fn send_original(
   send(request, row, edit out)
 }
 
-spec fn is_original(state: State, id: Text, paper: Str, version: Str) -> Bool {
+pub spec fn is_original(state: State, id: Text, paper: Str, version: Str) -> Bool {
   state.is_copy_of(id, paper, version) and state.is_clean(id) and every other: Text {
     if state.is_copy_of(other, paper, version) and state.is_clean(other) {
       versions.goes_first(state.marks, id, other)

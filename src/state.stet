@@ -144,6 +144,10 @@ pub spec fn State.differs_only_in_reports(self, other: State) -> Bool {
   identical(self, State { ..other, reports: @reports, reports_made: @reports_made })
 }
 
+pub spec fn State.differs_only_in_marks(self, other: State) -> Bool {
+  identical(self, State { ..other, marks: @marks })
+}
+
 pub State is saved_state.Stored {
   keeps_members = true
   keeps_files = true
