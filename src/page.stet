@@ -1,5 +1,6 @@
 // One page of a text. A place on it is an offset into its ink, which is its lines' inks end to end.
 import unicode
+import ./cuts { Cuts }
 import ./span { Span }
 import ./transcript { inks_of, Line }
 import ./wording { ink_on, inks_on, line_edge }
@@ -109,26 +110,24 @@ fn Page.ink_offsets(self) -> List<u32> {
   offsets
 }
 
-// The lines that are left once these spans of the text are cut out. They're in order, and none is
-// inside another. Where one has a line break, what's on either side of it becomes one line.
-pub fn Page.lines_without(take self, spans: [Span]) -> List<Line> {
-  var left = List<Line>(), kept = "", next = 0, done = 0
-  for line in take @lines {
-    end = line.offset + line.text.size
-    if done <= line.offset and (spans.get(next)?.start else end) >= end {
+// The lines that are left once these spans of the ink are cut out, with the spacing that `as_sent`
+// gives them. Where one has a line break, what's on either side of it becomes one line.
+pub fn Page.lines_without(take self, spans: [(Span, Reach)]) -> List<Line> {
+  if spans.is_empty() { return @lines }
+
+  cuts = Cuts(spans, @edges[@lines.size])
+  var left = List<Line>(), kept = ""
+  for index, line in take @lines {
+    (start, end) = (@edges[index], @edges[index + 1])
+    if kept.is_empty() and not cuts.touch(start, end) {
       left.push(line)
       continue
     }
 
-    done = max(done, line.offset)
-    while spans.get(next) is some(span) and span.start < end {
-      if done < span.start { kept += @text[done..span.start] }
-      done = span.end
-      next += 1
-    }
-
-    if done > end { continue }
-    transcript.add_lines(edit left, replace(edit kept, "") + @text[done..end], line.page)
+    cuts.add_rest(edit kept, line, start)
+    if cuts.run_across(end) { continue }
+    joined = Line(replace(edit kept, ""), line.page)
+    if not joined.ink.written.is_empty() { left.push(joined) }
   }
 
   left

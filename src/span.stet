@@ -43,6 +43,19 @@ pub spec fn coverage(size: Int, spans: [Span]) -> [Bool] {
   range_list(0, size).map(at => any span in spans { span.has(at) })
 }
 
+// Takes linear time after its sort, however much the spans overlap.
+pub fn mask(size: Size, spans: [Span]) -> List<Bool> {
+  var is_covered = List<Bool>()
+  is_covered.reserve(size)
+  for span in spans.sorted_by(span => span.start) {
+    is_covered.grow_to(span.start, false)
+    is_covered.grow_to(span.end, true)
+  }
+
+  is_covered.grow_to(size, false)
+  is_covered
+}
+
 pub spec fn without(bytes: [u8], is_left_out: [Bool]) -> [u8] {
   if bytes.size == 0 { return [] }
   last = bytes.size - 1

@@ -258,8 +258,8 @@ pub fn Stamps.remaining_lines(self, text: Transcript) -> List<Line> {
   var lines = List<Line>()
   for number, sent in text.pages {
     page = Page(sent, number)
-    spans = @excerpts(page).map(excerpt => excerpt.span)
-    lines += page.lines_without(spans)
+    found = @on_page(page)
+    lines += page.lines_without(found.map(stamp => (stamp.span, stamp.reach)))
   }
 
   lines

@@ -1,0 +1,50 @@
+// What a page's stamps take from its lines. A place is an offset into the page's ink.
+import ./page { Reach }
+import ./span { Span }
+import ./transcript { Line }
+
+// `is_cut` says of each byte whether it's in a stamp. The others only say which spacing goes too,
+// and have an item for each place.
+pub type Cuts {
+  pub readonly is_cut: List<Bool>,
+  is_inside: List<Bool>,  // whether one stamp has the bytes on both sides
+  reaches: List<Reach>,   // whether a stamp reaches to a line's start or end there
+}
+
+pub fn Cuts.new(stamps: [(Span, Reach)], ink_size: Size) -> Cuts {
+  var reaches = List.filled(ink_size + 1, Reach { to_start: false, to_end: false })
+  for (stamp, reach) in stamps {
+    if reach.to_start { reaches[stamp.start].to_start = true }
+    if reach.to_end { reaches[stamp.end].to_end = true }
+  }
+
+  spans = stamps.map(stamp => stamp.0)
+  insides = spans.map(each => Span { start: each.start + 1, end: each.end })
+  Cuts { is_cut: span.mask(ink_size, spans), is_inside: span.mask(ink_size + 1, insides), reaches }
+}
+
+pub fn Cuts.touch(self, start: Size, end: Size) -> Bool { @is_cut[start..end].has(true) }
+
+pub fn Cuts.run_across(self, at: Size) -> Bool { @is_inside[at] }
+
+// Adds what's left of the line that begins at `start`.
+pub fn Cuts.add_rest(self, edit kept: Text, line: Line, start: Size) {
+  end = start + line.ink.written.size
+  var at = start
+  for char in line.text.chars {
+    if transcript.is_spacing(char) {
+      is_at_edge = (at == start and @reaches[at].to_start) or (at == end and @reaches[at].to_end)
+      if not (is_at_edge or @is_inside[at]) { kept.push_char(char) }
+      continue
+    }
+
+    next = at + char.utf8_size()
+    if not @is_cut[at..next].has(true) {
+      kept.push_char(char)
+    } else if @is_cut[at..next].has(false) {
+      panic("a stamp has whole characters")
+    }
+
+    at = next
+  }
+}
