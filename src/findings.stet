@@ -182,6 +182,7 @@ pub proof fn examining_is_right(templates: Templates, stamps: Stamps, text: Tran
   }
 
   claim is_stamped(templates, text) == stamps.mark(text)
+  claim remaining_ink(templates, text) == stamps.leave(text.pages)
 
   prove every page in text.pages {
     every stamp: Span {
@@ -190,7 +191,6 @@ pub proof fn examining_is_right(templates: Templates, stamps: Stamps, text: Tran
   }
 
   prove every page in text.pages { stamps.cover(page) == covered(templates, page) }
-  prove stamps.leave(text.pages) == remaining_ink(templates, text)
 }
 
 pub fn State.stamps(self) -> Stamps {

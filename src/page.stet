@@ -1,9 +1,11 @@
 // One page of a text. A place on it is an offset into its ink, which is its lines' inks end to end.
+part proofs/page
+
 import unicode
 import ./cuts { Cuts }
-import ./span { Span }
-import ./transcript { inks_of, Line }
-import ./wording { ink_on, inks_on, line_edge }
+import ./span { coverage, Span, without }
+import ./transcript { all_ink, inks_of, Line }
+import ./wording { ink_in, ink_on, inks_on, line_edge }
 
 // `edges` has where each line's ink begins, and then where the last one's ends.
 pub type Page { pub readonly text: Str, pub readonly lines: List<Line>, edges: List<Size> }
@@ -113,20 +115,39 @@ fn Page.ink_offsets(self) -> List<u32> {
 // The lines that are left once these spans of the ink are cut out, with the spacing that `as_sent`
 // gives them. Where one has a line break, what's on either side of it becomes one line.
 pub fn Page.lines_without(take self, spans: [(Span, Reach)]) -> List<Line> {
-  if spans.is_empty() { return @lines }
+  claim all_ink(result)
+    == without(ink_on(old @text), coverage(ink_on(old @text).size, spans.map(each => each.0)))
 
+  spec ink = ink_on(@text)
+  if spans.is_empty() {
+    proof span.run_is_kept(ink, coverage(ink.size, spans.map(each => each.0)), 0, ink.size)
+    return @lines
+  }
+
+  proof last_edge_ends_ink(@text)
   cuts = Cuts(spans, @edges[@lines.size])
+  Page { text, lines, edges } = take self
   var left = List<Line>(), kept = ""
-  for index, line in take @lines {
-    (start, end) = (@edges[index], @edges[index + 1])
+  for index, line in take lines {
+    invariant all_ink(left) + ink_in(utf8_chars(kept)) == without(ink[..edges[index]], cuts.is_cut)
+    invariant kept.is_empty() or edges[index] < ink.size
+
+    (start, end) = (edges[index], edges[index + 1])
+    proof line_is_in_ink(text, index)
+    prove ink[..end] == ink[..start] + line.ink.written.bytes
     if kept.is_empty() and not cuts.touch(start, end) {
+      proof span.run_is_kept(ink, cuts.is_cut, start, end)
+      proof line_adds_ink(left, line)
       left.push(line)
       continue
     }
 
+    proof span.without_joins(ink[..start], line.ink.written, cuts.is_cut)
     cuts.add_rest(edit kept, line, start)
+    prove all_ink(left) + ink_in(utf8_chars(kept)) == without(ink[..end], cuts.is_cut)
     if cuts.run_across(end) { continue }
     joined = Line(replace(edit kept, ""), line.page)
+    proof line_adds_ink(left, joined)
     if not joined.ink.written.is_empty() { left.push(joined) }
   }
 

@@ -45,9 +45,19 @@ pub spec fn coverage(size: Int, spans: [Span]) -> [Bool] {
 
 // Takes linear time after its sort, however much the spans overlap.
 pub fn mask(size: Size, spans: [Span]) -> List<Bool> {
+  require every span in spans { span.end <= size }
+  claim result == coverage(size, spans)
+
+  sorted = spans.sorted_by(span => span.start)
   var is_covered = List<Bool>()
   is_covered.reserve(size)
-  for span in spans.sorted_by(span => span.start) {
+  for done, span in sorted {
+    invariant is_covered.size <= size
+    invariant every i in 0..done { sorted[i].end <= is_covered.size }
+    invariant every at in 0..is_covered.size {
+      is_covered[at] == any each in sorted { each.has(at) }
+    }
+
     is_covered.grow_to(span.start, false)
     is_covered.grow_to(span.end, true)
   }

@@ -9,7 +9,7 @@ import ./pattern { Pattern }
 import ./readings { Readings }
 import ./span { coverage, Span, without }
 import ./stretches { has_match, is_stretch }
-import ./transcript { Line, Transcript }
+import ./transcript { all_ink, Line, Transcript }
 import ./wording { ink_on, inks_on, line_edge }
 
 // Add 1 whenever a release changes what `examine` finds with templates that may be stored, so that
@@ -255,11 +255,17 @@ pub fn Stamps.first_in(self, text: Transcript) -> Text? {
 
 // The lines that are left once the stamps are cut out, along with any line breaks inside them.
 pub fn Stamps.remaining_lines(self, text: Transcript) -> List<Line> {
+  claim all_ink(result) == @leave(text.pages)
+
   var lines = List<Line>()
   for number, sent in text.pages {
+    invariant all_ink(lines) == @leave(text.pages[..number])
+
     page = Page(sent, number)
     found = @on_page(page)
-    lines += page.lines_without(found.map(stamp => (stamp.span, stamp.reach)))
+    spans = found.map(stamp => (stamp.span, stamp.reach))
+    proof spans_cover(self, sent, found, spans.map(each => each.0))
+    lines += page.lines_without(spans)
   }
 
   lines

@@ -14,8 +14,16 @@ pub type Line {
   pub readonly text: Text,
   pub readonly ink: Ink,
 }
+  claim is_ink_of(@ink.written, @text)
+
+pub spec fn is_ink_of(ink: [u8], text: [u8]) -> Bool {
+  opaque
+  ink == ink_in(utf8_chars(text))
+}
 
 pub fn Line.new(text: Str, page: Size = 0, offset: Size = 0) -> Line {
+  claim result.ink.written == ink_in(utf8_chars(text))
+
   Line { page, offset, text, ink: Ink(ink_of(text)) }
 }
 
@@ -31,6 +39,9 @@ pub fn Transcript.footprint(self) -> Size {
 pub spec fn Transcript.inks(self) -> [[u8]] { @pages.flat_map(page => inks_on(page)) }
 
 pub spec fn inks_of(lines: [Line]) -> [[u8]] { lines.map(line => line.ink.written.bytes) }
+
+// The lines' ink, end to end.
+pub spec fn all_ink(lines: [Line]) -> [u8] { inks_of(lines).flat_map(ink => ink) }
 
 pub fn Transcript.lines(self) -> List<Line> {
   claim inks_of(result) == @inks()

@@ -11,9 +11,9 @@ import ./paper_id { PaperId }
 import ./proposals
 import ./rechecks
 import ./reports
-import ./stamps { Finding, Stamps }
-import ./state { database, FileKind, PaperCopy, State }
-import ./transcript { Transcript }
+import ./stamps { clean_text_is_left, Finding, Stamps }
+import ./state { database, examining_is_right, FileKind, PaperCopy, remaining_ink, State }
+import ./transcript { all_ink, Line, Transcript }
 
 const max_upload_bytes = 64 << 20
 const max_text_bytes = 4 << 20
@@ -79,15 +79,55 @@ fn upload(
 }
 
 fn study(state: State, paper: PaperId, kind: FileKind, text: Transcript) -> Arrival {
+  // Proposals are drawn from all the text that confirmed templates leave, and from no other, in
+  // this copy and in those that it's compared with.
+  claim before learning.suggest(ours, _, theirs, _) {
+    all_ink(ours) == remaining_ink(state.templates, text) and every other in theirs {
+      any id: Text { is_left_of(state, paper, id, other) }
+    }
+  }
+
+  claim any learning.suggest(_, _, _, _) returned suggested {
+    identical(suggested, result.suggestions)
+  }
+
   stamps = state.stamps()
-  others = copies_to_compare(state, paper).map(id => stamps.remaining_lines(state.text_of(id)))
+  others = lines_to_compare(state, stamps, paper)
   finding = stamps.examine(text)
+  proof examining_is_right(state.templates, stamps, text)
+  proof if not finding.is_stamped { clean_text_is_left(stamps, text) }
   lines = if finding.is_stamped { stamps.remaining_lines(text) } else { text.lines() }
   suggestions = learning.suggest(lines, text.pages.size, others, pattern => {
     proposals.is_rejected(state.templates, pattern)
   })
 
   Arrival { paper, kind, text, text_bytes: text.footprint(), stamps, finding, suggestions }
+}
+
+// Whether these lines have just the text that confirmed templates leave of that copy of the paper.
+spec fn is_left_of(state: State, paper: Str, id: Text, lines: [Line]) -> Bool {
+  state.copies.row(id) is some(row)
+    and row.paper == paper
+    and state.texts.row(id) is some(text)
+    and all_ink(lines) == remaining_ink(state.templates, text)
+}
+
+fn lines_to_compare(state: State, stamps: Stamps, paper: PaperId) -> List<List<Line>> {
+  proved require state.has_stamps(stamps)
+  claim every lines in result {
+    any id: Text { is_left_of(state, paper, id, lines) }
+  }
+
+  var found = List<List<Line>>()
+  for id in copies_to_compare(state, paper) {
+    text = state.text_of(id)
+    proof examining_is_right(state.templates, stamps, text)
+    lines = stamps.remaining_lines(text)
+    prove is_left_of(state, paper, id, lines)
+    found.push(lines)
+  }
+
+  found
 }
 
 // The oldest copy and the two newest, so that an upload's cost doesn't grow with their number.
@@ -102,6 +142,9 @@ fn save(edit state: State, edit tx: Tx, arrival: Arrival, file: attachments.File
   claim if succeeds {
     result.status == if admit returned none { 201 } else { 200 }
   }
+
+  // It proposes only what `study` suggested.
+  claim before proposals.record(_, _, _, proposed) { identical(proposed, arrival.suggestions) }
 
   Arrival { paper, kind, text, text_bytes, stamps, finding, suggestions } = arrival
   row = PaperCopy { paper, file, kind, text_bytes, contributor: tx.user_id, uploaded_at: tx.now }

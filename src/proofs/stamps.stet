@@ -8,3 +8,22 @@ proof fn spans_cover(stamps: Stamps, page: Str, found: [Stamp], spans: [Span]) {
 
   prove every span: Span { spans.has(span) == stamps.describe(page, span) }
 }
+
+pub proof fn clean_text_is_left(stamps: Stamps, text: Transcript) {
+  require not stamps.mark(text)
+  claim stamps.leave(text.pages) == text.inks().flat_map(ink => ink)
+
+  prove every page in text.pages { without(ink_on(page), stamps.cover(page)) == ink_on(page) } by {
+    span.run_is_kept(ink_on(page), stamps.cover(page), 0, ink_on(page).size)
+  }
+
+  inks_join(text.pages)
+}
+
+proof fn inks_join(pages: [Text]) {
+  claim pages.flat_map(page => inks_on(page)).flat_map(ink => ink)
+    == pages.flat_map(page => ink_on(page))
+  decreases pages.size
+
+  if pages.size > 0 { inks_join(pages[..pages.size - 1]) }
+}
