@@ -25,7 +25,5 @@ proof fn pass_char(ink: [u8], at: Int, codes: [Int], char: Char) {
   spec size = if is_blank(Int(char)) { 0 } else { Int(char.utf8_size()) }
   claim ends_with_ink(ink, at + size, codes[1..]) and ink[at..at + size] == ink_in([Int(char)])
 
-  prove codes == [Int(char)] + codes[1..]
   ink_joins([Int(char)], codes[1..])
-  prove ink_in([Int(char)]).size == size
 }

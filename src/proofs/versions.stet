@@ -11,9 +11,10 @@ proof fn members_are_unique(state: State, paper: Str, a: [Member], b: [Member]) 
   require are_members(state, paper, a), are_members(state, paper, b)
   claim a == b
 
-  // Each has all of the other's members, and both are in the same order.
+  // Each has all of the other's members.
   prove every member in a { b.has(member) } by { is_among(state, paper, b, member) }
   prove every member in b { a.has(member) } by { is_among(state, paper, a, member) }
 
+  // And both are in the same order.
   same_members_sorted(a, b, (x, y) => x.copy_id < y.copy_id)
 }
