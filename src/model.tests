@@ -232,9 +232,14 @@ fn Model.expect_downloads(self, paper: Paper) {
 }
 
 fn Model.expect_marks(self, curator: TestClient, paper: Paper) {
-  listed = curator.get("{paper.path}/copies?limit=200")
-  for i, stored in @copies_of(paper) {
-    expect listed.json_at("copies.{i}.is_preferred") == "{@marked.has(stored.id)}"
+  var from = ""
+  for page in @copies_of(paper).chunks(200) {
+    listed = curator.get("{paper.path}/copies?limit=200&from={from}")
+    for i, stored in page {
+      expect listed.json_at("copies.{i}.is_preferred") == "{@marked.has(stored.id)}"
+    }
+
+    if listed.json_at("next") != "null" { from = listed.text_at("next") }
   }
 }
 
