@@ -67,3 +67,58 @@ Each was seen. The first five are named in README.md or NOTES.md, but could hurt
   and has an original for readers. An empty text is refused to prevent that.
 - **Sending a file again doesn't mend it.** With a stored file cut short on disk, its download is 503.
   Sending the same file is 200, and the download is still 503.
+
+## 2027-01-08, a second review, at 8c18694
+
+The code is the same as above, so those findings stand. This looked elsewhere, again on the built
+server and four cores. It found one bug. Nothing was wrong with these:
+
+- Data from four earlier releases, opened after a crash and after a clean stop. Going back to one
+  once a copy is marked is refused, and loses nothing.
+- A second server on the same data, data behind a link, a journal that's cut short or missing, a
+  stored file that's altered or swapped for a stamped one, and SIGTERM during uploads and rechecks.
+- 26 paper ids, some of them awkward DOIs, 25 odd forms, a mark under an idempotency key, paging
+  while rows go, attempts on the admin's role, and README.md's first paper.
+- Proposals for 15 styles of stamp, and 13 kinds of junk aimed at the search for them.
+- 32 uploads of 40 MB at once, 40 listings at once after a decision, and 64 downloads of junk at once
+  from one address, which didn't slow readers at another.
+
+### Bugs
+
+**1. One junk copy stops the rechecks of every paper, and curators can't find it.** It takes hundreds
+of templates, confirmed after the junk is stored. None of them has to float.
+- Input: a new member sends the paper `junk` one file with this text, in Python:
+  `["Downloaded by \ufb01" + "on" * 2_000_000 + "".join(f"from press {n}" for n in range(600))]`.
+  It's 201 in 0.2 s. Another sends the paper `moths` 1,000 ordinary copies of 60 KB. Confirm
+  `Downloaded by {text} on {date} from press N` for N from 0 to 599. Two minutes later, confirm
+  `Licensed to {text}`.
+- Right: the other copies are rechecked, and a curator can list the junk to remove it. README.md says
+  that rechecks finish, and that answers are only slower meanwhile. This is within every limit.
+- Seen: `GET /rechecks` stayed at 1,001 for all seven minutes that it was watched, through a restart.
+  Every listing of `moths` took 2.5 to 5 s, where it had taken under 0.01 s. The log had eight failed
+  tries, which name no copy or paper. The junk's own listing and the curators' list of its copies were
+  504 after 30 s, even with `limit=1`, so they don't give the id that removing it needs. Once it was
+  removed by the id on its sender's receipt, the rechecks finished in 91 s.
+
+### Gaps for the owner to decide
+Each was seen, and follows from a rule in README.md or NOTES.md.
+
+- **Junk proposals can fill the server's memory, and can't be removed.** With `STET_MEMORY=512M`, 15
+  new accounts made 144,080 proposals in 45 s, from texts of one shared line and 20 lines of 30 random
+  words and `a@b`. Another member's upload was then 507, and still was after a curator removed all
+  7,264 junk copies. A restart made room for only about 350 more. A rejected template is kept too. At
+  that rate, one address's 600 accounts an hour would take about 14 GB.
+- **A stamp with no wording of its own can't be held back.** That's a line such as `ann@x.org`,
+  `Ann Lee ann@x.org` or `Ann Lee - 3 May 2026`. `{text}@{text}` and `{text} - {date}` get 400, since
+  they have no letter. The service proposes nothing, or one template for each reader, so the next
+  reader's copy is served with their name.
+- **A stranger can keep a clean file from readers, and no report is made.** They send it first, with a
+  confirmed stamp added to its text, or under another paper. The honest upload is then 409
+  `other_text` or `other_paper`, and `GET /reports` is empty.
+- **The first proposal can take in the journal's own footer.** Take pages that end in `Journal of
+  Moths, volume 12`, and a copy with `Downloaded by Ann Lee on 3 May 2026` on a line below that. The
+  first proposal floats, and has both lines, though the clean copy has the footer too. While it's
+  confirmed the two copies are two versions, even if the right proposal is confirmed as well.
+- **A floating stamp can begin late, as well as end early.** Under `{anywhere}For {text} on {date}`,
+  the stamp in `Moths fly. For Ann Ford on 3 May 2026` begins at `Ford`. The copy is held back, but is
+  a version of its own, whose id is the SHA-256 of `Mothsfly.ForAnn`.
