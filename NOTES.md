@@ -51,6 +51,8 @@
   be used, and one that ends in `/copies` is only listed if it's asked for with `/COPIES`.
 - An upload may have 64 MiB, of which `pages` may be 4 MiB and 200,000 lines. Past that it gets 413.
 - An empty file is refused. So is a copy with no text, since it would pass for clean.
+- `pages` with half of a surrogate pair gets 400, even if its file is stored already. A copy that
+  an earlier release stored keeps U+FFFD in the half's place.
 - A file belongs to one paper and has one text. Sending it with another of either gets 409.
 - Once a paper has 1,000 copies, a contributor who has 10 or more of them gets 409.
 - 1,000 templates may be confirmed, of which 100 may float. Past either it's 409.

@@ -167,6 +167,12 @@ fn read_text(pages_json: Str) -> Transcript {
   if pages_json.size > max_text_bytes { fail error.new(413, "\"pages\" is over 4 MiB") }
   pages = json.try_decode<List<Text>>(pages_json)
   text = Transcript { pages: error.check_field("pages", pages, "must be a JSON array of strings") }
+
+  // Only the strict reader refuses these. Reading them as U+FFFD would make different texts alike.
+  _ = json.decode_strict<List<Text>>(pages_json) catch _ {
+    fail error.bad_request("\"pages\" has half of a surrogate pair")
+  }
+
   if text.line_count() > max_lines { fail error.new(413, "the text has over 200,000 lines") }
 
   // A copy with no text would pass for clean, whatever is stamped on it.
