@@ -159,6 +159,47 @@ test "a mark survives a crash, and so does taking it off" {
   })
 }
 
+const licensed = `Licensed to {text}`
+
+// Sends two clean files and one that's licensed to Ann, and returns the last two's paths.
+fn send_with_licensed(curator: TestClient) -> (Text, Text) {
+  _ = send(curator, "A", "Moths fly.")
+  (send(curator, "B", "Moths  fly."), send(curator, "C", "Moths fly.\nLicensed to Ann"))
+}
+
+fn expect_refused_as_stamped(curator: TestClient, path: Str) {
+  refusal = curator.put("{path}/preferred", "")
+  expect refusal.status() == 409 and refusal.text_at("error") == "stamped"
+  expect not refusal.contains("x-partly-done")
+}
+
+test "a stamped copy can't be marked, so it doesn't undo a good mark" {
+  with_server(() => {
+    curator = admin()
+    _ = confirm(curator, licensed)
+    (b, c) = send_with_licensed(curator)
+    expect prefer(curator, b) == 204
+    expect_refused_as_stamped(curator, c)
+    expect marked(curator) == [b] and served() == ["B"]
+  })
+}
+
+test "a copy that becomes stamped keeps its mark, and can be unmarked but not marked again" {
+  set_time_limit(2m)
+  copies_ahead_in_queue = each(0, 400)
+  with_server(() => {
+    curator = admin()
+    for i in 0..copies_ahead_in_queue { _ = send(curator, "bat {i}", "Bats fly.", "/papers/bats") }
+    (_, c) = send_with_licensed(curator)
+    expect prefer(curator, c) == 204
+
+    _ = confirm(curator, licensed)
+    expect_refused_as_stamped(curator, c)
+    expect marked(curator) == [c] and served() == ["A"]
+    expect unprefer(curator, c) == 204 and marked(curator).is_empty()
+  })
+}
+
 test "a marked copy isn't served while it's stamped, and the oldest clean one is" {
   with_server(() => {
     curator = admin()
