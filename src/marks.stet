@@ -72,7 +72,7 @@ fn move_mark(edit state: State, id: Str) {
   claim if (old state).is_valid() { spares_other_versions(old state, state, id) }
 
   // It marks this copy, and unmarks just the others of its version.
-  claim if (old state).is_valid() {
+  claim if (old state).is_valid() and succeeds {
     every other: Text {
       (state.marks.row(other) is not none)
         == (other == id
@@ -81,14 +81,18 @@ fn move_mark(edit state: State, id: Str) {
     }
   }
 
-  // Readers then get it, unless it's stamped.
-  claim if (old state).is_valid() and state.is_clean(id) {
+  // Readers then get it, so no mark is ever given up for one that does nothing.
+  claim if (old state).is_valid() and succeeds {
     every paper: Text {
       every version: Text {
         if state.is_copy_of(id, paper, version) { is_original(state, id, paper, version) }
       }
     }
   }
+
+  // Only a stamped copy is refused, and then nothing changes.
+  claim if (old state).is_valid() and fails { not (old state).is_clean(id) }
+  claim if fails { identical(state, old state) }
 
   replaced = marked_in_version(state, id)
   spec before = state

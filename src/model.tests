@@ -336,7 +336,13 @@ fn Model.take_step(edit self, curator: TestClient, file: Text, step: Step) {
     }
     :mark(nth) => {
       stored = @copies[@position(nth) else return]
-      expect curator.put("/copies/{stored.id}/preferred", "").status() == 204
+      reply = curator.put("/copies/{stored.id}/preferred", "")
+      if @is_stamped(stored.sent) {
+        expect reply.status() == 409 and reply.text_at("error") == "stamped"
+        return
+      }
+
+      expect reply.status() == 204
       for other in @copies_of(stored.sent.paper) {
         if @version_id(other.sent) == @version_id(stored.sent) { _ = @marked.swap_remove(other.id) }
       }
