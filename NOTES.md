@@ -1,12 +1,7 @@
 # Notes
 
 ## Open questions
-- **Should marking a stamped copy be refused?** The ticket says that a preferred copy's file is sent,
-  but rules 1 and 4 outrank it. So marking one is 204 and takes the mark off the version's other
-  copies, and readers get the oldest clean copy for as long as it's stamped.
-- **Which mark wins when a decision joins two versions that each have one?** Both stay, until a
-  curator marks one of that version's copies. Readers get the last uploaded of the clean marked ones,
-  since "a preferred copy comes ahead of older ones". The one that was marked last is another choice.
+None.
 
 ## Rules that must always hold
 1. A reader is never given a copy that has a line matching a confirmed template, as written or in
@@ -43,6 +38,9 @@
 - A contributor may have caused 10,000 proposals that are still waiting. Past that, an upload is
   stored, its new proposals are dropped, and the log names the copy.
 - Someone who sends a file's very bytes may learn that it's stored, and whether with their text.
+- Marking a stamped copy gets 409 `stamped` and changes nothing, even if it has a mark already. A
+  copy that becomes stamped after it's marked keeps its mark, and can be unmarked.
+- When a decision joins marked copies, the marks stay, and readers get the last uploaded clean one.
 
 ### The rest
 - A paper's id has 1 to 300 ASCII characters and no spaces, and its case is ignored. Copies of

@@ -26,7 +26,12 @@ fn mark(caller: Staff<Text>, request: Request, id: Str) -> Response {
       http.empty(204)
     }) catch refusal {
       if refusal.client_code() is not "awaiting_recheck" { fail refusal }
-      rechecks.hurry(caller, request, state => awaiting_recheck(state, id))
+      rechecks.hurry(caller, request, state => {
+        // A refusal has to come before any recheck is saved, or it gets the header x-partly-done.
+        if state.copies.has(id) { refuse_if_stamped(state, id) }
+        awaiting_recheck(state, id)
+      })
+
       continue
     }
   }
@@ -94,6 +99,7 @@ fn move_mark(edit state: State, id: Str) {
   claim if (old state).is_valid() and fails { not (old state).is_clean(id) }
   claim if fails { identical(state, old state) }
 
+  refuse_if_stamped(state, id)
   replaced = marked_in_version(state, id)
   spec before = state
   for done, other in replaced {
@@ -107,6 +113,14 @@ fn move_mark(edit state: State, id: Str) {
   }
 
   state.marks.put(id, Mark {})
+}
+
+fn refuse_if_stamped(state: State, id: Str) {
+  claim if state.is_valid() { succeeds == state.is_clean(id) }
+
+  if state.finding_of(id, state.stamps()).is_stamped {
+    fail error.conflict("a stamped copy can't be preferred", code: "stamped")
+  }
 }
 
 // The marked copies of this copy's version.
@@ -136,11 +150,11 @@ fn marked_in_version(state: State, id: Str) -> List<Text> {
   found
 }
 
-// The copies whose text `move_mark` would have to examine.
+// The copies whose text `move_mark` would have to examine, beginning with this one.
 fn awaiting_recheck(state: State, id: Str) -> List<Text> {
   row = state.copies.get(id) else return []
-  var compared = marked_copies(state, row.paper)
-  _ = compared.push_unique(id)
+  var compared = marked_copies(state, row.paper).filter(other => other != id)
+  compared.insert(0, id)
   compared.filter(other => state.findings.get(other)?.edition != state.edition)
 }
 

@@ -211,7 +211,7 @@ test "a marked copy isn't served while it's stamped, and the oldest clean one is
 
     template = confirm(curator, downloaded)
     expect marked(curator) == [b, stamped] and served() == ["B"]
-    expect prefer(curator, stamped) == 204 and marked(curator) == [stamped] and served() == ["A"]
+    expect unprefer(curator, b) == 204 and marked(curator) == [stamped] and served() == ["A"]
 
     expect curator.post("{template}/reject", "").status() == 200
     expect marked(curator) == [stamped] and served() == ["A", "for Ann"]
@@ -221,8 +221,8 @@ test "a marked copy isn't served while it's stamped, and the oldest clean one is
 test "a version whose only copy is marked and stamped has no original" {
   with_server(() => {
     curator = admin()
-    _ = confirm(curator, downloaded)
     expect prefer(curator, send(curator, "for Ann", scene.for_ann)) == 204
+    _ = confirm(curator, downloaded)
     expect anonymous().get(moths).json_at("versions.0.original") == "null"
     expect anonymous().get(scene.first_download()).text_at("error") == "no_clean_copy"
   })
@@ -231,10 +231,11 @@ test "a version whose only copy is marked and stamped has no original" {
 test "when a decision joins two clean marked copies, the newer is served until the next mark" {
   with_server(() => {
     curator = admin()
-    template = confirm(curator, downloaded)
     older = send(curator, "own line", "Moths fly.\nDownloaded by Ann on 3 May")
     newer = send(curator, "same line", "Moths fly. Downloaded by Ann on 3 May")
-    expect prefer(curator, newer) == 204 and prefer(curator, older) == 204
+    expect prefer(curator, older) == 204
+    template = confirm(curator, downloaded)
+    expect prefer(curator, newer) == 204
 
     expect curator.post("{template}/reject", "").status() == 200
     expect marked(curator) == [older, newer] and served() == ["same line"]
@@ -255,7 +256,10 @@ test "marking goes by the versions of that moment, though their rechecks haven't
     template = confirm(curator, downloaded)
     expect prefer(curator, b) == 204 and marked(curator) == [b]
 
-    expect prefer(curator, stamped) == 204
+    expect curator.post("{template}/reject", "").status() == 200
+    expect prefer(curator, stamped) == 204 and marked(curator) == [b, stamped]
+
+    expect curator.post("{template}/confirm", "").status() == 200
     expect curator.post("{template}/reject", "").status() == 200
     expect prefer(curator.with_header("idempotency-key", "k"), c) == 204
     expect marked(curator) == [c, stamped]

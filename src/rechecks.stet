@@ -1,5 +1,6 @@
 // After a new edition begins, this brings the saved findings up to date, a batch at a time. That
 // only saves work: until a copy's turn comes, `State.finding_of` examines it on each read.
+import error
 import json { Json }
 import tasks
 import server/http { Request, Staff }
@@ -61,7 +62,7 @@ pub fn outdate_other_methods() {
 }
 
 // Rechecks a batch of the copies that `choose` picks, ahead of their turn.
-pub fn hurry(caller: Staff<Text>, request: Request, choose: pure fn(State) -> List<Text>) {
+pub fn hurry(caller: Staff<Text>, request: Request, choose: fn(State) -> List<Text> fails error.Error) {
   batch =
     database.read(request, state => examine_batch(state, choose(state).first_items(batch_copies)))
   database.change(caller, (state, _) => save_findings(edit state, batch))
