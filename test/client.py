@@ -14,8 +14,8 @@ class UnexpectedReply(Exception):
         return self.args[0]
 
 
-def start():
-    settings = dict(os.environ, ADMIN_NAME="root", ADMIN_PASSWORD="a long secret")
+def start(**more_settings):
+    settings = dict(os.environ, ADMIN_NAME="root", ADMIN_PASSWORD="a long secret", **more_settings)
     server = subprocess.Popen(
         [os.environ["PROGRAM"]], env=settings, stdout=subprocess.PIPE, stderr=open("server.log", "a")
     )
@@ -26,6 +26,12 @@ def start():
 def log_in():
     login = json.dumps({"name": "root", "password": "a long secret"})
     return call("POST", "/login", 200, login)["token"]
+
+
+def join(name):
+    """Returns the new member's id and token."""
+    member = call("POST", "/join", 200, json.dumps({"name": name, "password": "a long password"}))
+    return member["id"], member["token"]
 
 
 def call(method, path, status, body=b"", token=None, content_type="application/json"):
