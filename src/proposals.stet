@@ -2,13 +2,17 @@
 import server/saved_state { Tx }
 import ./learning { Suggestion }
 import ./pattern { Pattern }
-import ./state { Example, Template, Templates }
+import ./state { Example, Status, Template, Templates }
 
 const max_examples = 3
 const max_waiting_per_contributor = 10_000
 
 pub fn is_rejected(templates: Templates, pattern: Pattern) -> Bool {
   templates.find(it => it.pattern, pattern.key()) is some((_, known)) and known.status is :rejected
+}
+
+fn count_waiting(templates: Templates) -> Int {
+  templates.count_by(it => it.status, Status.proposed.name)
 }
 
 // Each template keeps its wording and its status, and a new one is only proposed.
@@ -29,6 +33,9 @@ pub fn record(edit templates: Templates, edit tx: Tx, copy_id: Str, suggestions:
     fails nothing {
   claim only_proposes(old templates, templates)
   claim never uses Tx.new_id
+
+  // However many members there are, their uploads can't fill memory with proposals.
+  claim count_waiting(templates) <= max(count_waiting(old templates), 50_000)
 
   for number, Suggestion { pattern, clue, line } in suggestions {
     example = Example { copy_id, clue, line }
