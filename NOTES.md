@@ -36,7 +36,8 @@ None.
   counts, so U+3164 and `{text}` matches every line. One that floats needs five in plain form.
 - A report that can't be saved is only logged, and its sender still gets the 409.
 - A contributor may have caused 10,000 proposals that are still waiting. Past that, an upload is
-  stored, its new proposals are dropped, and the log names the copy.
+  stored, its new proposals are dropped, and the log names the copy. The same goes for everyone once
+  50,000 are waiting in all. Curators can still write templates by hand.
 - Someone who sends a file's very bytes may learn that it's stored, and whether with their text.
 - Marking a stamped copy gets 409 `stamped` and changes nothing, even if it has a mark already. A
   copy that becomes stamped after it's marked keeps its mark, and can be unmarked.

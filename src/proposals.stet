@@ -6,13 +6,14 @@ import ./state { Example, Status, Template, Templates }
 
 const max_examples = 3
 const max_waiting_per_contributor = 10_000
+const max_waiting = 50_000
 
 pub fn is_rejected(templates: Templates, pattern: Pattern) -> Bool {
   templates.find(it => it.pattern, pattern.key()) is some((_, known)) and known.status is :rejected
 }
 
-fn count_waiting(templates: Templates) -> Int {
-  templates.count_by(it => it.status, Status.proposed.name)
+spec fn waiting(templates: Templates) -> Int {
+  templates.rows_with(it => it.status, Status.proposed.name).size()
 }
 
 // Each template keeps its wording and its status, and a new one is only proposed.
@@ -35,7 +36,7 @@ pub fn record(edit templates: Templates, edit tx: Tx, copy_id: Str, suggestions:
   claim never uses Tx.new_id
 
   // However many members there are, their uploads can't fill memory with proposals.
-  claim count_waiting(templates) <= max(count_waiting(old templates), 50_000)
+  claim waiting(templates) <= max(waiting(old templates), 50_000)
 
   for number, Suggestion { pattern, clue, line } in suggestions {
     example = Example { copy_id, clue, line }
@@ -44,11 +45,13 @@ pub fn record(edit templates: Templates, edit tx: Tx, copy_id: Str, suggestions:
         known.sightings += 1
         if known.examples.size < max_examples { known.examples.push(example) }
       })
-    } else if templates.count_by(it => it.waiting_from, tx.user_id) < max_waiting_per_contributor {
+    } else if templates.count_by(it => it.waiting_from, tx.user_id) >= max_waiting_per_contributor {
+      tx.log_after_commit("copy {copy_id} lost a proposal: its contributor has too many waiting")
+    } else if templates.count_by(it => it.status, Status.proposed.name) >= max_waiting {
+      tx.log_after_commit("copy {copy_id} lost a proposal: too many are waiting in all")
+    } else {
       template = Template { pattern, proposer: tx.user_id, sightings: 1, examples: [example] }
       templates.insert("{copy_id}{number.hex(2)}", template)
-    } else {
-      tx.log_after_commit("copy {copy_id} lost a proposal: its contributor has too many waiting")
     }
   }
 }

@@ -104,6 +104,22 @@ test "a contributor has at most 10,000 proposals waiting" {
   expect templates.size() == 10_002
 }
 
+test "uploads add no proposals once 50,000 are waiting, and decided templates don't count" {
+  set_time_limit(5m)
+  var templates = Templates(), tx = saved_state.fake_tx("bo", Moment.epoch())
+  for i in 0..49_999 {
+    templates.insert("t{i}", samples.template("Copy {i}", :proposed))
+  }
+
+  for status in [Status.confirmed, :rejected] {
+    templates.insert(status.name, samples.template(status.name, status))
+  }
+
+  record(edit templates, edit tx, "c", [suggestion(50_000), suggestion(50_001), suggestion(0)])
+  expect templates.size() == 50_002 and templates.find(it => it.pattern, "Copy50001") is none
+  expect templates.get("t0")?.sightings == 1
+}
+
 fn suggestion(number: Int) -> Suggestion {
   line = "Copy {number}"
   Suggestion { pattern: samples.template(line, :proposed).pattern, clue: :repeated_margin, line }
