@@ -23,6 +23,7 @@ None.
    acknowledged.
 10. A mark never changes which copies are one version, or what readers get for any other version or
     paper.
+11. Removing proposals never removes a confirmed or rejected template, or changes what readers get.
 
 ## Other rules
 
@@ -60,6 +61,10 @@ None.
   than its own, even if it's blank.
 - An upload makes at most 20 proposals, from its repeated runs and from lines of up to 400 bytes. A
   rejected template isn't proposed again, and patterns that differ only in spacing are one template.
+- A member's proposals are removed 500 at a time. If that request fails, some may be gone already,
+  and sending it again removes the rest. A proposal goes even if others' uploads suggested it too.
+- Templates written by hand count toward the 50,000 while they wait. A known template still gains
+  sightings and examples past either limit.
 - Spacing counts neither when pages' runs are compared nor in a run's 500 code points. Blank pages
   count among a copy's pages. The run that ends them is proposed before the one that begins them.
 - A run's example has one space between its words. A date still ends a run if punctuation follows.

@@ -1,12 +1,15 @@
-// Turning what was learned from an upload into proposals for the curators.
+// Turning what was learned from an upload into proposals for the curators, and removing those.
 import server/saved_state { Tx }
 import ./learning { Suggestion }
 import ./pattern { Pattern }
-import ./state { Example, Status, Template, Templates }
+import ./state { confirm_the_same, Example, Status, Template, Templates }
 
 const max_examples = 3
 const max_waiting_per_contributor = 10_000
 const max_waiting = 50_000
+
+// When memory is full, a change may only use a few megabytes.
+const removals_per_change = 500
 
 pub fn is_rejected(templates: Templates, pattern: Pattern) -> Bool {
   templates.find(it => it.pattern, pattern.key()) is some((_, known)) and known.status is :rejected
@@ -54,4 +57,41 @@ pub fn record(edit templates: Templates, edit tx: Tx, copy_id: Str, suggestions:
       templates.insert("{copy_id}{number.hex(2)}", template)
     }
   }
+}
+
+spec fn is_waiting_from(templates: Templates, id: Text, member_id: Str) -> Bool {
+  templates.row(id) is some(template)
+    and template.status is :proposed
+    and template.proposer == member_id
+}
+
+// Removes a batch of the member's waiting proposals, and returns whether that was the last.
+pub fn remove_batch(edit templates: Templates, member_id: Str) -> Bool {
+  // Every other template stays as it was.
+  claim every id: Text {
+    identical(templates.row(id), (old templates).row(id))
+      or (is_waiting_from(old templates, id, member_id) and templates.row(id) is none)
+  }
+
+  claim if result {
+    every id: Text { not is_waiting_from(templates, id, member_id) }
+  }
+
+  // No answer to a reader depends on any other template (privacy.stet).
+  claim confirm_the_same(old templates, templates)
+
+  ids = templates.all_with_key(it => it.waiting_from, member_id).keys()
+  batch = ids.first_items(removals_per_change)
+  for done, id in batch {
+    invariant every each: Text {
+      identical(
+        templates.row(each),
+        if batch[..done].has(each) { none } else { (old templates).row(each) },
+      )
+    }
+
+    templates.remove(id)
+  }
+
+  batch.size == ids.size
 }

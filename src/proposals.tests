@@ -102,6 +102,10 @@ test "a contributor has at most 10,000 proposals waiting" {
   var other = saved_state.fake_tx("bo", Moment.epoch())
   record(edit templates, edit other, "e", [suggestion(10_000), suggestion(10_001)])
   expect templates.size() == 10_002
+
+  while not remove_batch(edit templates, "ann") {}
+  record(edit templates, edit tx, "f", [suggestion(0)])
+  expect templates.size() == 3
 }
 
 test "uploads add no proposals once 50,000 are waiting, and decided templates don't count" {

@@ -178,9 +178,11 @@ pub State is saved_state.Stored {
     )
     proved require kept_together
 
-    kept_wording =
-      tx.keeps_rule("a template is never reworded or removed", wording_is_fixed(before, after))
-    proved require kept_wording
+    kept_templates = tx.keeps_rule(
+      "a template is never reworded, nor removed once it's decided",
+      templates_are_kept(before, after),
+    )
+    proved require kept_templates
 
     guard_decisions(before, after, edit tx)
     guard_marks(before, after, edit tx)
@@ -212,9 +214,9 @@ fn State.has_all_or_none(self, copy_id: Str) -> Bool {
   @texts.has(copy_id) == is_stored and @findings.has(copy_id) == is_stored
 }
 
-fn wording_is_fixed(before: State, after: State) -> Bool {
+fn templates_are_kept(before: State, after: State) -> Bool {
   after.templates.all_changes(before.templates, (_, was, now) => {
-    was is none or was?.pattern == now?.pattern
+    was is none or was?.pattern == now?.pattern or (now is none and was?.status is some(:proposed))
   })
 }
 

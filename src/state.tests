@@ -10,13 +10,16 @@ import ./samples { add_copy, template }
 import ./scene { moths }
 
 // Returns whether someone in this role may make this edit of a State that has the copies "a", "b"
-// and "c", a mark on "a", the report "r" on "b", and the confirmed template "t".
+// and "c", a mark on "a", the report "r" on "b", and a template of each status, under its name.
 fn is_allowed(role: Int, make_edit: fn(edit State)) -> Bool {
   var before = State {}
   for id in ["a", "b", "c"] { add_copy(edit before, id) }
   before.marks.insert("a", Mark {})
   before.reports.insert("r", report_on("b"))
-  before.templates.insert("t", template("Licensed", :confirmed))
+  for status in Status.all {
+    before.templates.insert(status.name, template(status.name, status))
+  }
+
   var after = copy before, tx = saved_state.fake_tx("ann", Moment.epoch(), role)
   make_edit(edit after)
   saved_state.run_rules(before, after, edit tx)
@@ -90,9 +93,15 @@ test "a report is on a stored copy" {
   expect is_saved == removes_report
 }
 
-test "a template is never reworded or removed" {
-  expect not is_allowed(2, state => state.templates.put("t", template("Sold", :confirmed)))
-  expect not is_allowed(2, state => state.templates.remove("t"))
+test "a template is never reworded" {
+  status = each(Status.all)
+  expect not is_allowed(2, state => state.templates.put(status.name, template("Sold", status)))
+}
+
+test "only a waiting proposal is removed, and only by a curator" {
+  (role, status) = (each(0..=2), each(Status.all))
+  expect is_allowed(role, state => state.templates.remove(status.name))
+    == (role > 0 and status is :proposed)
 }
 
 test "only a curator decides what is a stamp" {
@@ -100,8 +109,10 @@ test "only a curator decides what is a stamp" {
   expect is_allowed(role, state => state.templates.put("u", template("Sold", :proposed)))
   expect is_allowed(role, state => state.templates.put("u", template("Sold", :confirmed)))
     == (role > 0)
-  expect is_allowed(role, state => state.templates.put("t", template("Licensed", :rejected)))
-    == (role > 0)
+  expect is_allowed(
+    role,
+    state => state.templates.put("confirmed", template("confirmed", :rejected)),
+  ) == (role > 0)
 }
 
 test "at most 1,000 templates are confirmed" {

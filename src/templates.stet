@@ -1,16 +1,18 @@
-// The routes by which curators write, confirm and reject stamp templates.
+// The routes by which curators write, confirm and reject stamp templates, and clear out junk.
 import error
 import json { Json }
 import server/http { Request, Response, Staff }
 import server/verbs { Verbs }
 import ./paging { PageSize }
 import ./pattern { Pattern }
+import ./proposals
 import ./rechecks
 import ./state { database, Decision, State, Status, Template }
 
 pub fn add_routes(edit router: http.Router<Text>) {
   router.read("GET /templates", list)
   router.write("POST /templates", propose)
+  router.write("DELETE /templates", remove_proposals)
   router.write("POST /templates/:id/confirm", confirm)
   router.write("POST /templates/:id/reject", reject)
 }
@@ -21,6 +23,7 @@ data TemplateView {
   id: Text,
   pattern: Pattern,
   status: Text,
+  proposed_by: Text,
   sightings: Int,
   examples: List<ExampleView>,
   decided_by: Text?,
@@ -37,6 +40,7 @@ fn view(id: Str, template: Template) -> TemplateView {
     id,
     pattern: template.pattern,
     status: template.status.name,
+    proposed_by: template.proposer,
     sightings: template.sightings,
     examples: template.examples.map(example => {
       ExampleView { upload: example.copy_id, clue: example.clue.name, line: example.line }
@@ -68,6 +72,20 @@ fn propose(caller: Staff<Text>, request: Request, new: NewTemplate) -> Response 
     state.templates.insert(id, template)
     http.json_of(201, view(id, template))
   })
+}
+
+type MemberId = Text where not it.is_empty(), "can't be blank"
+data Proposer is http.Query { proposed_by: MemberId }
+
+fn remove_proposals(caller: Staff<Text>, whose: Proposer) {
+  loop {
+    is_done = database.change(caller, (state, tx) => {
+      tx.allow_when_full()  // They may be what has filled it.
+      proposals.remove_batch(edit state.templates, whose.proposed_by)
+    })
+
+    if is_done { return }
+  }
 }
 
 fn confirm(caller: Staff<Text>, request: Request, id: Str) -> Response {

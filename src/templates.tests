@@ -1,6 +1,6 @@
 import tasks
-import server/scenarios { anonymous, power_loss, start }
-import ./scene { admin, sign_up, with_server }
+import server/scenarios { TestClient, anonymous, power_loss, start }
+import ./scene { admin, member_id, send_copy, sign_up, with_server }
 
 with scenarios
 
@@ -75,5 +75,107 @@ test "only curators see or decide templates" {
       expect client.post("{path}/confirm", "").status() == status
       expect client.post("{path}/reject", "").status() == status
     }
+  })
+}
+
+const for_ann: List<Text> = [
+  "Moths fly.\nDownloaded by Ann Lee on 3 May 2026",
+  "Moths rest.\nDownloaded by Ann Lee on 3 May 2026",
+]
+
+const for_bob: List<Text> = [
+  "Bats fly.\nLicensed to bob@x.org",
+  "Bats rest.\nLicensed to bob@x.org",
+]
+
+fn proposers(curator: TestClient, status: Str = "proposed") -> List<Text> {
+  listed = curator.get("/templates?status={status}")
+  List.filled_by(
+    listed.int_at("templates.size"),
+    at => listed.text_at("templates.{at}.proposed_by"),
+  )
+}
+
+fn remove_for(client: TestClient, member_id: Str) -> Int {
+  client.delete("/templates?proposed_by={member_id}").status()
+}
+
+test "a curator removes one member's waiting proposals, and no decided template" {
+  with_server(() => {
+    (ann, bob, curator) = (sign_up("ann"), sign_up("bob"), admin())
+    (ann_id, bob_id) = (member_id("ann"), member_id("bob"))
+    _ = send_copy(ann, "a", for_ann, "/papers/moths")
+    _ = send_copy(bob, "b", for_bob, "/papers/bats")
+    expect proposers(curator) == [ann_id, bob_id]
+
+    expect remove_for(anonymous(), ann_id) == 401 and remove_for(bob, ann_id) == 403
+    expect remove_for(curator, "") == 400 and curator.delete("/templates").status() == 400
+    expect remove_for(curator, "nobody") == 204 and proposers(curator) == [ann_id, bob_id]
+    expect remove_for(curator, ann_id) == 204 and remove_for(curator, ann_id) == 204
+    expect proposers(curator) == [bob_id]
+    power_loss()
+    start([])
+    expect proposers(curator) == [bob_id]
+
+    _ = send_copy(ann, "c", for_ann, "/papers/ants")
+    waiting = curator.get("/templates")
+    expect proposers(curator) == [bob_id, ann_id]
+    expect waiting.text_at("templates.1.pattern") == scene.downloaded
+    _ = curator.post("/templates/{waiting.text_at("templates.1.id")}/confirm", "")
+    _ = curator.post("/templates/{waiting.text_at("templates.0.id")}/reject", "")
+
+    expect remove_for(curator, ann_id) == 204 and remove_for(curator, bob_id) == 204
+    expect proposers(curator, "confirmed") == [ann_id]
+      and proposers(curator, "rejected") == [bob_id]
+    for paper in ["/papers/moths", "/papers/ants"] {
+      version = anonymous().get(paper).text_at("versions.0.id")
+      expect anonymous().get("{paper}/versions/{version}/file").text_at("error") == "no_clean_copy"
+    }
+  })
+}
+
+test "a proposal belongs to whoever first caused or wrote it" {
+  with_server(() => {
+    (ann, bob, curator) = (sign_up("ann"), sign_up("bob"), admin())
+    (ann_id, bob_id) = (member_id("ann"), member_id("bob"))
+    _ = send_copy(ann, "a", for_ann)
+    _ = send_copy(bob, "b", for_ann)
+    expect curator.put("/curators/{bob_id}", "").status() == 204
+    expect scene.propose(bob, scene.downloaded).text_at("proposed_by") == ann_id
+    expect scene.propose(bob, scene.confidential).text_at("proposed_by") == bob_id
+    expect remove_for(curator, bob_id) == 204 and proposers(curator) == [ann_id]
+  })
+}
+
+test "proposals can be removed while the disk is full" {
+  with_server(() => {
+    (ann, curator) = (sign_up("ann"), admin())
+    ann_id = member_id("ann")
+    _ = send_copy(ann, "a", for_ann)
+
+    // `set_disk_fault(:full)` would also refuse writes to the room that the store has set aside.
+    scenarios.TestHost { id: 0 }.edit_disk(disk => { disk.free_bytes = 0 })
+    expect send_copy(ann, "b", for_bob).status() == 507
+    expect remove_for(curator, ann_id) == 204 and proposers(curator).is_empty()
+  })
+}
+
+test "a proposal that's confirmed and removed at once is either confirmed or gone" {
+  with_server(() => {
+    (ann, curator) = (sign_up("ann"), admin())
+    ann_id = member_id("ann")
+    _ = send_copy(ann, "a", for_ann)
+    id = curator.get("/templates").text_at("templates.0.id")
+    simulate(only: [], () => {
+      statuses = tasks.map_index(3, i => match i {
+        0 => Int(curator.post("/templates/{id}/confirm", "").status())
+        1 => remove_for(curator, ann_id)
+        else => Int(send_copy(ann, "b", for_ann).status())
+      })
+
+      expect statuses == [200, 204, 201] or statuses == [404, 204, 201]
+      held_back = if statuses[0] == 200 { 2 } else { 0 }
+      expect anonymous().get(scene.moths).int_at("versions.0.stamped_copies") == held_back
+    })
   })
 }

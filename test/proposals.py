@@ -1,10 +1,11 @@
 #!/usr/bin/env python3
 """Floods the built server with junk proposals, in 512 MB of memory."""
+import json
 import random
 import string
 from concurrent.futures import ThreadPoolExecutor
 
-from client import call, join, log_in, start, upload
+from client import UnexpectedReply, call, join, log_in, start, upload
 
 STAMPED = [f"Moths {verb}.\nDownloaded by Ann Lee on 3 May 2026" for verb in ["fly", "rest"]]
 LETTERS = bytes(string.ascii_lowercase.encode()[byte % 26] for byte in range(256))
@@ -32,6 +33,22 @@ def waiting(token):
     return found
 
 
+def fill_memory(curator, word):
+    """Writes long templates by hand, which have no limit, until the store is full."""
+    for number in range(50_000):
+        pattern = json.dumps({"pattern": f"{word} {number} " + "a{text}" * 140})
+        try:
+            written = call("POST", "/templates", 201, pattern, curator)
+        except UnexpectedReply as refusal:
+            assert refusal.status == 507, refusal
+            return written["proposed_by"]
+    assert False, "the memory never filled"
+
+
+def remove(curator, member):
+    call("DELETE", f"/templates?proposed_by={member}", 204, token=curator)
+
+
 def main():
     server = start(STET_MEMORY="512M")
     try:
@@ -41,10 +58,23 @@ def main():
             members += pool.map(flood, range(1, 15))
         assert len(waiting(curator)) == 50_000
 
-        _, ann = join("ann")
+        ann_id, ann = join("ann")
         stored = upload(ann, "moths", b"moths", STAMPED)
         assert len(waiting(curator)) == 50_000
         assert f"copy {stored['id']} lost a proposal" in open("server.log").read()
+
+        remove(curator, members[0])
+        left = waiting(curator)
+        assert len(left) < 50_000 and members[0] not in {each["proposed_by"] for each in left}
+        upload(ann, "bats", b"bats", STAMPED)
+        assert [each["proposed_by"] for each in waiting(curator)[len(left):]] == [ann_id]
+
+        curator_id = fill_memory(curator, "Press")
+        remove(curator, members[1])
+        fill_memory(curator, "Journal")
+        remove(curator, curator_id)
+        assert not {each["proposed_by"] for each in waiting(curator)} & {members[1], curator_id}
+        upload(ann, "ants", b"ants", STAMPED)
     finally:
         server.kill()
 
