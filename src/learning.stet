@@ -18,31 +18,43 @@ pub type Clue = repeated_margin | differs_between_copies | repeated_run
 // A pattern, and a line or a run that it was made from.
 pub data Suggestion { pattern: Pattern, clue: Clue, line: Text }
 
-// Looks at a new copy's repeated runs and margins, and compares it with `others` of the same paper.
-// The lines leave out the stamps that are already confirmed. A rejected pattern is passed over, or
-// it would take the place of a better one.
-pub fn suggest(
-  lines: [Line],
-  page_count: Int,
-  others: [List<Line>],
+// A new copy's repeated runs, and its lines. Those leave out the stamps that are already confirmed.
+pub type Survey { runs: List<Text>, sheet: Sheet }
+
+pub fn Survey.new(lines: [Line], page_count: Int) -> Survey {
+  Survey {
+    runs: Edge.all.filter_map(edge => runs.repeated_run(lines, page_count, edge)),
+    sheet: Sheet(lines),
+  }
+}
+
+// The few lines that set a new copy apart from another of the same paper, however long that is.
+pub type Comparison { ours: List<Suspect>, theirs: List<Suspect> }
+
+pub fn Survey.compare(self, other_lines: [Line]) -> Comparison {
+  other = Sheet(other_lines)
+  Comparison { ours: @sheet.suspects(other), theirs: other.suspects(@sheet) }
+}
+
+// A rejected pattern is passed over, or it would take the place of a better one.
+pub fn Survey.suggest(
+  self,
+  comparisons: [Comparison],
   is_rejected: fn(Pattern) -> Bool,
 ) -> List<Suggestion> {
   var found = List<Suggestion>()
-  for edge in Edge.all {
-    run = runs.repeated_run(lines, page_count, edge) else continue
+  for run in @runs {
     guess = Draft.of_run(run)
     if guess.is_personal {
       add(edit found, guess, :repeated_run, Line(run), is_rejected)
     }
   }
 
-  sheet = Sheet(lines)
-  for other_lines in others {
-    other = Sheet(other_lines)
-    compare(edit found, sheet.suspects(other), other.suspects(sheet), is_rejected)
+  for Comparison { ours, theirs } in comparisons {
+    add_differences(edit found, ours, theirs, is_rejected)
   }
 
-  for guess, line in sheet.repeated {
+  for guess, line in @sheet.repeated {
     if guess.is_personal { add(edit found, guess, :repeated_margin, line, is_rejected) }
   }
 
@@ -60,7 +72,7 @@ data Suspect {
   stands_alone: Bool,
 }
 
-fn compare(
+fn add_differences(
   edit found: List<Suggestion>,
   ours: [Suspect],
   theirs: [Suspect],

@@ -13,10 +13,13 @@ fn paper(foot: Str, pages: Int = 3) -> List<Text> {
 }
 
 fn suggested(pages: [Text], other: [Text] = []) -> List<Text> {
-  var others = List<List<Line>>()
-  if not other.is_empty() { others.push(Transcript { pages: other }.lines()) }
-  suggest(Transcript { pages }.lines(), pages.size, others, _ => false)
-    .map(found => "{found.pattern}")
+  survey = Survey(Transcript { pages }.lines(), pages.size)
+  var comparisons = List<Comparison>()
+  if not other.is_empty() {
+    comparisons.push(survey.compare(Transcript { pages: other }.lines()))
+  }
+
+  survey.suggest(comparisons, _ => false).map(found => "{found.pattern}")
 }
 
 const stamp = "Downloaded by Ann Lee on 3 May 2026"

@@ -62,7 +62,11 @@ pub fn outdate_other_methods() {
 }
 
 // Rechecks a batch of the copies that `choose` picks, ahead of their turn.
-pub fn hurry(caller: Staff<Text>, request: Request, choose: fn(State) -> List<Text> fails error.Error) {
+pub fn hurry(
+  caller: Staff<Text>,
+  request: Request,
+  choose: fn(State) -> List<Text> fails error.Error,
+) {
   batch =
     database.read(request, state => examine_batch(state, choose(state).first_items(batch_copies)))
   database.change(caller, (state, _) => save_findings(edit state, batch))

@@ -2,18 +2,20 @@
 import error
 import json { Json }
 import multipart
+import tasks
 import server/attachments
 import server/http { Request, Response, SignedIn }
 import server/saved_state { Tx }
 import server/verbs { Verbs }
-import ./learning { Suggestion }
+import ./effort
+import ./learning { Comparison, Suggestion, Survey }
 import ./paper_id { PaperId }
 import ./proposals
 import ./rechecks
 import ./reports
 import ./stamps { clean_text_is_left, Finding, Stamps }
 import ./state { database, examining_is_right, FileKind, PaperCopy, remaining_ink, State }
-import ./transcript { all_ink, Line, Transcript }
+import ./transcript { all_ink, Transcript }
 
 const max_upload_bytes = 64 << 20
 const max_text_bytes = 4 << 20
@@ -30,6 +32,9 @@ const max_text_bytes_per_contributor = 10 << 30
 // After a decision, a read examines all of a paper's text. This limit is for each contributor,
 // since a shared one would let them fill a paper, and measure the stamps in other people's copies.
 const max_text_bytes_per_share = 128 << 20
+
+const cpu_per_comparison = 2s
+const time_to_save = 10s  // of the request's 30
 
 pub fn add_routes(edit router: http.Router<Text>) {
   router.with(http.Options { max_body: max_upload_bytes, memory: 512 << 20, cpu: 2s }, group => {
@@ -48,7 +53,7 @@ type Arrival {
   text_bytes: Size,
   stamps: Stamps,
   finding: Finding,
-  suggestions: List<Suggestion>,
+  suggestions: List<Suggestion> = [],
 }
   claim @stamps.find(@text, @finding)
 
@@ -64,7 +69,7 @@ fn upload(
   error.check(not sent.content.is_empty(), "the file is empty")
   kind: FileKind = if sent.content.starts_with("%PDF-") { :pdf } else { :other }
   text = read_text(pages)
-  arrival = database.read(request, state => study(state, of_paper, kind, text))
+  arrival = prepare(request, of_paper, kind, text)
 
   (folder, contents) = (database.upload_folder(), [sent.content[..]])
   attachments.create_many(caller, caller.id, folder, contents, database, (state, tx, files) => {
@@ -78,56 +83,77 @@ fn upload(
   }
 }
 
-fn study(state: State, paper: PaperId, kind: FileKind, text: Transcript) -> Arrival {
-  // Proposals are drawn from all the text that confirmed templates leave, and from no other, in
-  // this copy and in those that it's compared with.
-  claim before learning.suggest(ours, _, theirs, _) {
-    all_ink(ours) == remaining_ink(state.templates, text) and every other in theirs {
-      any id: Text { is_left_of(state, paper, id, other) }
-    }
+fn prepare(request: Request, paper: PaperId, kind: FileKind, text: Transcript) -> Arrival {
+  claim if succeeds {
+    any Survey.suggest(_, _, _) returned suggested { identical(suggested, result.suggestions) }
   }
 
-  claim any learning.suggest(_, _, _, _) returned suggested {
-    identical(suggested, result.suggestions)
-  }
+  began = Clock.monotonic()
+  studied = database.read(request, state => Frozen.of(study(state, paper, kind, text)))
 
-  stamps = state.stamps()
-  others = lines_to_compare(state, stamps, paper)
-  finding = stamps.examine(text)
-  proof examining_is_right(state.templates, stamps, text)
-  proof if not finding.is_stamped { clean_text_is_left(stamps, text) }
-  lines = if finding.is_stamped { stamps.remaining_lines(text) } else { text.lines() }
-  suggestions = learning.suggest(lines, text.pages.size, others, pattern => {
-    proposals.is_rejected(state.templates, pattern)
+  // An ordinary copy of the paper takes about as long as this one has.
+  cpu = cpu_per_comparison + (Clock.monotonic() - began)
+  comparisons = compare_in_time(database.state(), studied, cpu)
+  suggestions = database.read(request, state => {
+    studied.survey.suggest(comparisons, pattern => proposals.is_rejected(state.templates, pattern))
   })
 
-  Arrival { paper, kind, text, text_bytes: text.footprint(), stamps, finding, suggestions }
+  Arrival { ..studied.arrival, suggestions }
 }
 
-// Whether these lines have just the text that confirmed templates leave of that copy of the paper.
-spec fn is_left_of(state: State, paper: Str, id: Text, lines: [Line]) -> Bool {
-  state.copies.row(id) is some(row)
-    and row.paper == paper
-    and state.texts.row(id) is some(text)
-    and all_ink(lines) == remaining_ink(state.templates, text)
+// What's found in an upload's own text, and the ids of the copies that it's to be compared with.
+type Study { arrival: Arrival, survey: Survey, others: List<Text> }
+
+fn study(state: State, paper: PaperId, kind: FileKind, text: Transcript) -> Study {
+  // Proposals are drawn from all the text that confirmed templates leave, and from no other, in
+  // this copy and in those that it's compared with (`Study.compare`).
+  claim any Survey.new(lines, _) returned survey {
+    all_ink(lines) == remaining_ink(state.templates, text) and identical(survey, result.survey)
+  }
+
+  claim every other: Transcript {
+    result.arrival.stamps.leave(other.pages) == remaining_ink(state.templates, other)
+  }
+
+  claim every id in result.others { state.copies.row(id) is some(row) and row.paper == paper }
+
+  stamps = state.stamps()
+  finding = stamps.examine(text)
+  prove every each: Transcript {
+    stamps.leave(each.pages) == remaining_ink(state.templates, each)
+  } by {
+    examining_is_right(state.templates, stamps, each)
+  }
+
+  proof if not finding.is_stamped { clean_text_is_left(stamps, text) }
+  lines = if finding.is_stamped { stamps.remaining_lines(text) } else { text.lines() }
+  Study {
+    arrival: Arrival { paper, kind, text, text_bytes: text.footprint(), stamps, finding },
+    survey: Survey(lines, text.pages.size),
+    others: copies_to_compare(state, paper),
+  }
 }
 
-fn lines_to_compare(state: State, stamps: Stamps, paper: PaperId) -> List<List<Line>> {
-  proved require state.has_stamps(stamps)
-  claim every lines in result {
-    any id: Text { is_left_of(state, paper, id, lines) }
-  }
+// Anyone may have sent the other copies, so this goes without any that would cost the upload too
+// much.
+fn compare_in_time(state: Frozen<State>, studied: Study, cpu: Duration) -> List<Comparison>
+    fails nothing {
+  tasks.limit_waits(max(tasks.deadline_left() - time_to_save, 0s), () => {
+    studied.others.filter_map(id => {
+      comparison = effort.attempt(state, id, cpu, other => studied.compare(other)) catch _ { none }
+      if comparison is none {
+        Log.line("an upload went without being compared with copy {id}")
+      }
 
-  var found = List<List<Line>>()
-  for id in copies_to_compare(state, paper) {
-    text = state.text_of(id)
-    proof examining_is_right(state.templates, stamps, text)
-    lines = stamps.remaining_lines(text)
-    prove is_left_of(state, paper, id, lines)
-    found.push(lines)
-  }
+      comparison
+    })
+  })
+}
 
-  found
+fn Study.compare(self, other: Transcript) -> Comparison {
+  claim before Survey.compare(_, theirs) { all_ink(theirs) == @arrival.stamps.leave(other.pages) }
+
+  @survey.compare(@arrival.stamps.remaining_lines(other))
 }
 
 // The oldest copy and the two newest, so that an upload's cost doesn't grow with their number.
@@ -143,7 +169,7 @@ fn save(edit state: State, edit tx: Tx, arrival: Arrival, file: attachments.File
     result.status == if admit returned none { 201 } else { 200 }
   }
 
-  // It proposes only what `study` suggested.
+  // It proposes only what `prepare` suggested.
   claim before proposals.record(_, _, _, proposed) { identical(proposed, arrival.suggestions) }
 
   Arrival { paper, kind, text, text_bytes, stamps, finding, suggestions } = arrival
