@@ -53,5 +53,5 @@ const months: List<Text> = [
 ]
 
 fn is_month(word: [u8]) -> Bool {
-  months.any(name => word == name.bytes or word == name.bytes[..3])
+  word.size >= 3 and months.any(name => word == name.bytes or word == name.bytes[..3])
 }
