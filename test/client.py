@@ -75,9 +75,9 @@ def download(paper):
     return call("GET", f"/papers/{paper}/versions/{versions(paper)[0]['id']}/file", 200)
 
 
-def wait_for_rechecks(token):
-    deadline = time.monotonic() + 300
-    while call("GET", "/rechecks", 200, token=token)["copies_left"] > 0:
+def wait_for_rechecks(token, left=0, seconds=300):
+    deadline = time.monotonic() + seconds
+    while call("GET", "/rechecks", 200, token=token)["copies_left"] > left:
         assert time.monotonic() < deadline, "the rechecks didn't finish"
         time.sleep(0.1)
 
