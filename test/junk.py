@@ -3,7 +3,9 @@
 import os
 import random
 
-from client import MAX_TEXT, call, confirm, join, log_in, start, upload
+from client import (
+    MAX_TEXT, call, confirm, join, log_in, pages_of, start, upload, wait_for_rechecks,
+)
 
 SIZE = MAX_TEXT - 20_000
 
@@ -21,14 +23,15 @@ JUNK = {
 
 
 def fill_paper(rng, tokens, kind):
-    """Sends one ordinary copy and two junk ones, in any order. The junk may also be stamped."""
-    ordinary_at = rng.randrange(3)
+    """Sends one ordinary copy and two junk ones, which may be stamped. Returns the junk's ids."""
+    ordinary_at, ids = rng.randrange(3), []
     for at in range(3):
         if at == ordinary_at:
             token, pages = tokens["ann"], [f"Moths fly.\nKopie {kind} für Ann"]
         else:
             token, pages = tokens["mal"], JUNK[kind] + rng.choice([[], ["3 May 2026 press 1"]])
-        upload(token, kind, f"{kind} {at}".encode(), pages)
+        ids.append(upload(token, kind, f"{kind} {at}".encode(), pages)["id"])
+    return ids[:ordinary_at] + ids[ordinary_at + 1:]
 
 
 def confirm_presses(curator):
@@ -51,12 +54,26 @@ def main():
     try:
         curator, tokens = log_in(), {name: join(name)[1] for name in ["ann", "bob", "mal"]}
         kinds = rng.sample(list(JUNK), len(JUNK))
+        junk = []
         for kind in kinds:
-            fill_paper(rng, tokens, kind)
+            junk += fill_paper(rng, tokens, kind)
+            for number in range(40):
+                upload(tokens["ann"], "moths", f"{kind}: {number}".encode(), pages_of(15, 50, 80))
 
         confirm_presses(curator)
+        wait_for_rechecks(curator, left=len(junk), seconds=120)
         for kind in kinds:
             expect_room(curator, tokens["bob"], kind)
+
+        confirm(curator, "Licensed to {text}")
+        server.kill()
+        server.wait()
+        server = start()
+        wait_for_rechecks(curator, left=len(junk), seconds=120)
+
+        for copy in junk:
+            call("DELETE", f"/copies/{copy}", 204, token=curator)
+        wait_for_rechecks(curator)
     finally:
         server.kill()
 
