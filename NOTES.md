@@ -24,7 +24,8 @@ None.
 10. A mark never changes which copies are one version, or what readers get for any other version or
     paper.
 11. Removing proposals never removes a confirmed or rejected template, or changes what readers get.
-12. Other people's copies, whatever their text, never keep a contributor's first ten out of a paper.
+12. Other people's copies, whatever their text, never keep a contributor's first ten out of a paper,
+    or stop other copies from being rechecked.
 
 ## Other rules
 

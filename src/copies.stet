@@ -82,6 +82,7 @@ fn remove(caller: Staff<Text>, request: Request, id: Str) -> Response {
     state.copies.remove(id)
     state.texts.remove(id)
     state.findings.remove(id)
+    state.overruns.remove(id)
     state.marks.remove(id)
     for report_id in state.reports.all_with_key(it => it.copy_id, id).keys() {
       state.reports.remove(report_id)

@@ -156,6 +156,10 @@ fn State.update_edition(edit self, before: State) {
   if not has_same_stamps { @edition += 1 }
 }
 
+pub fn State.awaits_recheck(self, copy_id: Str) -> Bool {
+  @findings.get(copy_id) is some(saved) and saved.edition != @edition
+}
+
 pub fn State.adopt_current_method(edit self) {
   @method = current_method
   @edition += 1

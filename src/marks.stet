@@ -155,7 +155,7 @@ fn awaiting_recheck(state: State, id: Str) -> List<Text> {
   row = state.copies.get(id) else return []
   var compared = marked_copies(state, row.paper).filter(other => other != id)
   compared.insert(0, id)
-  compared.filter(other => state.findings.get(other)?.edition != state.edition)
+  compared.filter(other => state.awaits_recheck(other))
 }
 
 fn marked_copies(state: State, paper: Str) -> List<Text> {

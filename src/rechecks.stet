@@ -9,6 +9,8 @@ import server/rules
 import server/saved_state { Tx }
 import server/store
 import server/verbs { Verbs }
+import ./effort
+import ./overrun { Overrun }
 import ./stamps { current_method, Finding, Stamps }
 import ./state { database, State }
 import ./transcript { Transcript }
@@ -24,11 +26,17 @@ const job_owner = "store"
 pub fn add_routes(edit router: http.Router<Text>) {
   router.read("GET /rechecks", show_progress)
   router.background(() => {
-    options = jobs.Options { give_up: :not_ever, limits: tasks.Limits { cpu: :total(1m) } }
+    // Each copy has a limit of its own, and one on the job would fail it at every try.
+    options = jobs.Options {
+      give_up: :not_ever,
+      try_timeout: forever,
+      limits: tasks.Limits { cpu: :total(forever) },
+    }
+
     Rechecks {}.run(
       database,
       :exact,
-      _ => store.read_state(database.state(), examine_next),
+      _ => examine_next(database.state(), overrun.cpu_after),
       save,
       options,
     )
@@ -38,11 +46,11 @@ pub fn add_routes(edit router: http.Router<Text>) {
 data Progress is Json { copies_left: Int }
 
 fn show_progress(_: Staff<Text>, request: Request) -> Progress {
-  database.read(request, state => {
-    Progress {
-      copies_left: state.findings.size() - state.findings.count_by(it => it.edition, state.edition),
-    }
-  })
+  database.read(request, state => Progress { copies_left: copies_left(state) })
+}
+
+fn copies_left(state: State) -> Int {
+  state.findings.size() - state.findings.count_by(it => it.edition, state.edition)
 }
 
 // Call this at the end of a change that may leave a finding out of date.
@@ -67,30 +75,63 @@ pub fn hurry(
   request: Request,
   choose: fn(State) -> List<Text> fails error.Error,
 ) {
-  batch =
-    database.read(request, state => examine_batch(state, choose(state).first_items(batch_copies)))
-  database.change(caller, (state, _) => save_findings(edit state, batch))
-}
+  batch = database.read(request, state => {
+    examine_batch(state.stamps(), choose(state), (stamps, copy_id) => {
+      recheck(stamps, copy_id, state.text_of(copy_id))
+    })
+  })
 
-fn outdated(state: State, limit: Int) -> List<Text> {
-  state.findings.all_by(it => it.edition).before(state.edition).limit(limit).keys()
+  database.change(caller, (state, _) => save_findings(edit state, batch))
 }
 
 data Recheck { copy_id: Text, text: Transcript, finding: Finding }
 
-type Batch { stamps: Stamps, done: List<Recheck> }
-  claim every recheck in @done { @stamps.find(recheck.text, recheck.finding) }
+fn recheck(stamps: Stamps, copy_id: Str, text: Transcript) -> Recheck {
+  claim stamps.find(result.text, result.finding)
 
-fn examine_next(state: State) -> Batch { examine_batch(state, outdated(state, batch_copies)) }
+  Recheck { copy_id, text, finding: stamps.examine(text) }
+}
 
-fn examine_batch(state: State, copy_ids: [Text]) -> Batch {
-  stamps = state.stamps()
+// `overran` is the copy at which it stopped, if that took too long.
+type Batch { stamps: Stamps, done: List<Recheck>, overran: Text? = none }
+  claim every each in @done { @stamps.find(each.text, each.finding) }
+
+fn examine_next(state: Frozen<State>, cpu_after: fn(Size) -> Duration) -> Batch {
+  (confirmed, copy_ids) = store.read_state(state, saved => (saved.stamps(), next_in_line(saved)))
+  examine_batch(confirmed, copy_ids, (stamps, copy_id) => {
+    cpu = cpu_after(state.overruns.get(copy_id)?.tries else 0)
+    effort.attempt(state, copy_id, cpu, text => recheck(stamps, copy_id, text))
+  })
+}
+
+// Copies that haven't overrun come first, and then the one that has done so least.
+fn next_in_line(state: State) -> List<Text> {
+  var found = List<Text>()
+  for row in state.findings.all_by(it => it.edition).before(state.edition) {
+    if not state.overruns.has(row.key()) { found.push(row.key()) }
+    if found.size == batch_copies { break }
+  }
+
+  if not found.is_empty() { return found }
+  for row in state.overruns.all_by(it => it.tries) {
+    if row.value().given_up_in() != state.edition { return [row.key()] }
+  }
+
+  []
+}
+
+fn examine_batch(
+  stamps: Stamps,
+  copy_ids: [Text],
+  try_copy: fn(Stamps, Text) -> Recheck? fails error.Error,
+) -> Batch {
   var done = List<Recheck>(), text_bytes = 0
-  for copy_id in copy_ids {
-    text = state.text_of(copy_id)
-    finding = stamps.examine(text)
-    text_bytes += text.footprint()
-    done.push(Recheck { copy_id, text, finding })
+  for copy_id in copy_ids.first_items(batch_copies) {
+    invariant every each in done { stamps.find(each.text, each.finding) }
+
+    next = try_copy(stamps, copy_id) else return Batch { stamps, done, overran: copy_id }
+    text_bytes += next.text.footprint()
+    done.push(next)
     if text_bytes >= batch_text_bytes { break }
   }
 
@@ -98,8 +139,20 @@ fn examine_batch(state: State, copy_ids: [Text]) -> Batch {
 }
 
 fn save(edit state: State, edit tx: Tx, _job: Text, batch: Batch) {
+  tx.allow_when_full()  // Or junk that has filled the store would stay first in line.
   save_findings(edit state, batch)
-  if not outdated(state, 1).is_empty() { Rechecks {}.add(edit tx, job_owner, "") }
+
+  // A curator may have removed or marked the copy meanwhile.
+  if batch.overran is some(copy_id) and state.awaits_recheck(copy_id) {
+    tries = (state.overruns.get(copy_id)?.tries else 0) + 1
+    state.overruns.put(copy_id, Overrun { tries, edition: batch.stamps.edition })
+  }
+
+  if has_work(state) { Rechecks {}.add(edit tx, job_owner, "") }
+}
+
+fn has_work(state: State) -> Bool {
+  copies_left(state) > state.overruns.count_by(it => it.given_up_in, state.edition)
 }
 
 fn save_findings(edit state: State, batch: Batch) {
@@ -117,6 +170,7 @@ fn save_findings(edit state: State, batch: Batch) {
     // A curator may have removed the copy meanwhile.
     if state.copies.has(copy_id) and state.text_of(copy_id) == text {
       state.findings.put(copy_id, finding)
+      state.overruns.remove(copy_id)
     }
   }
 }

@@ -1,4 +1,6 @@
+import sim
 import tasks
+import server/saved_state
 import server/scenarios { anonymous, becomes_true, power_loss, start }
 import ./samples
 import ./scene { admin, confirm, downloaded, for_ann, moths, send_copy, with_server }
@@ -53,5 +55,79 @@ test "a text of 200,000 blank pages fills a batch" {
     state.findings.put(id, Stamps { edition: -1, confirmed: [] }.examine(Transcript { pages: [] }))
   }
 
-  expect examine_next(state).done.size == 1
+  expect examine_next(Frozen.of(state), _ => 1m).done.size == 1
+}
+
+// Begins a new edition in a store whose copies have the ids "0", "1" and so on.
+fn outdated_store(are_junk: [Bool]) -> State {
+  var state = State()
+  for at, is_junk in are_junk {
+    samples.add_copy(edit state, "{at}")
+    if is_junk {
+      state.texts.put("{at}", Transcript { pages: ["a\n".repeat(199_999)] })
+    }
+  }
+
+  state.adopt_current_method()
+  state
+}
+
+// Runs one job, in which a try has too little time for junk. Returns the copy that overran, if any.
+fn run_job(edit state: State) -> Text? {
+  batch = examine_next(Frozen.of(copy state), _ => 20ms)
+  var tx = saved_state.fake_tx("", Moment.epoch())
+  save(edit state, edit tx, "", batch)
+  batch.overran
+}
+
+type FewCopies = List<Bool> where it.size <= 5
+
+test "wherever junk is, the other copies are rechecked before any of it has a second try" (
+  are_junk: FewCopies,
+) {
+  set_time_limit(5m)
+  junk = List.filled_by(are_junk.size, at => at).filter(at => are_junk[at]).map(at => "{at}")
+  sim.allow_panics(10 * junk.size)  // A stop counts twice, since the work is on a helper thread.
+  var state = outdated_store(are_junk), overran = List<Text>()
+  while has_work(state) {
+    id = run_job(edit state) else continue
+    if overran.has(id) { expect copies_left(state) == junk.size }
+    overran.push(id)
+  }
+
+  expect overran == junk + junk + junk + junk and copies_left(state) == junk.size
+
+  // After a decision each has one more try, and that comes last.
+  state.adopt_current_method()
+  overran = []
+  while has_work(state) {
+    id = run_job(edit state) else continue
+    expect copies_left(state) == junk.size
+    overran.push(id)
+  }
+
+  expect overran == junk
+}
+
+test "a copy that only needs more time is rechecked at a later try" {
+  sim.allow_panics(2)
+  var state = outdated_store([true]), tx = saved_state.fake_tx("", Moment.epoch())
+  for _ in 0..2 {
+    batch = examine_next(Frozen.of(copy state), tries => if tries == 0 { 20ms } else { 1m })
+    save(edit state, edit tx, "", batch)
+  }
+
+  expect copies_left(state) == 0 and state.overruns.size() == 0 and not has_work(state)
+}
+
+test "an overrun isn't saved for a copy that was removed or rechecked meanwhile" {
+  var state = outdated_store([false]), tx = saved_state.fake_tx("", Moment.epoch())
+  expect run_job(edit state) is none
+  save(edit state, edit tx, "", Batch {
+    stamps: state.stamps(),
+    done: [],
+    overran: each("0", "gone"),
+  })
+
+  expect state.overruns.size() == 0
 }

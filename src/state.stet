@@ -5,6 +5,7 @@ import server/attachments
 import server/saved_state { Tx }
 import server/store
 import ./learning { Clue }
+import ./overrun { Overrun, OverrunIndexes }
 import ./paper_id { PaperId }
 import ./pattern { Pattern }
 import ./roles
@@ -113,6 +114,8 @@ pub type State {
   // Each copy's text, and what was last found in it, under the same id.
   pub texts: store.Table<Text, Transcript, store.OnDisk> = store.Table(),
   pub findings: store.Table<Text, Finding, store.InMemory, FindingIndexes> = store.Table(),
+  // The copies that are still to be rechecked, and whose last try took too long.
+  pub overruns: store.Table<Text, Overrun, store.InMemory, OverrunIndexes> = store.Table(),
   // The preferred copies, by id. A version has several only if a decision has brought them
   // together.
   pub marks: Marks = store.Table(),
@@ -161,6 +164,7 @@ pub State is saved_state.Stored {
       copies: _,
       texts: _,
       findings: _,
+      overruns: _,
       marks: _,
       templates: _,
       reports: _,
@@ -185,6 +189,7 @@ pub State is saved_state.Stored {
     proved require kept_templates
 
     guard_decisions(before, after, edit tx)
+    guard_overruns(before, after, edit tx)
     guard_marks(before, after, edit tx)
     guard_reports(before, after, edit tx)
 
@@ -248,6 +253,19 @@ fn guard_decisions(before: State, after: State, edit tx: Tx) {
     after.templates.count_by(it => it.floating_status, Status.confirmed.name) <= 100,
     message: "100 floating templates are confirmed already.",
   )
+}
+
+// Rechecks go on for as long as more copies are left than have been given up, which needs this.
+fn guard_overruns(before: State, after: State, edit tx: Tx) {
+  added_rightly = after.overruns.all_changes(before.overruns, (id, _, now) => {
+    now is none or after.awaits_recheck(id)
+  })
+
+  none_left = after.findings.all_changes(before.findings, (id, _, _) => {
+    after.awaits_recheck(id) or not after.overruns.has(id)
+  })
+
+  tx.guard_rule("an overrun is on a copy that awaits its recheck", added_rightly and none_left)
 }
 
 fn guard_marks(before: State, after: State, edit tx: Tx) {

@@ -54,6 +54,22 @@ test "only a curator removes a copy" {
   expect is_saved == (role > 0)
 }
 
+test "an overrun is on a copy that awaits its recheck" {
+  overrun = Overrun { tries: 1, edition: 0 }
+  expect not is_allowed(0, state => state.overruns.insert(each("c", "d"), overrun))
+
+  var before = State {}, tx = saved_state.fake_tx("", Moment.epoch())
+  add_copy(edit before, "c")
+  before.adopt_current_method()
+  before.overruns.insert("c", overrun)
+  var after = copy before
+  after.findings.put("c", after.finding_of("c", after.stamps()))
+  removes_overrun = each(false, true)
+  if removes_overrun { after.overruns.remove("c") }
+  saved_state.run_rules(before, after, edit tx)
+  expect (tx.broken_rule is none) == removes_overrun
+}
+
 test "only a curator marks or unmarks a copy" {
   role = each(0..=2)
   expect is_allowed(role, state => state.marks.insert("c", Mark {})) == (role > 0)
