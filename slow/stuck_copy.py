@@ -5,7 +5,7 @@ import sys
 import time
 
 sys.path.insert(0, os.path.join(os.path.dirname(__file__), "../test"))
-from client import call, confirm, join, log_in, pages_of, start, upload, wait_for_rechecks
+from client import call, confirm, join, log_in, pages_of, start, upload
 
 JUNK = "Downloaded by \ufb01" + "on" * 2_000_000 + "".join(f"from press {n}" for n in range(900))
 
@@ -23,11 +23,13 @@ def main():
         confirm(curator, "Licensed to {text}")
 
         # A fast enough machine gets through the junk too.
-        wait_for_rechecks(curator, left=1)
-        assert call("GET", "/rechecks", 200, token=curator) in [
+        deadline = time.monotonic() + 300
+        while call("GET", "/rechecks", 200, token=curator) not in [
             {"copies_left": 0, "stuck": []},
             {"copies_left": 1, "stuck": [{"id": junk, "paper": "junk"}]},
-        ]
+        ]:
+            assert time.monotonic() < deadline, "the rechecks didn't finish"
+            time.sleep(1)
 
         call("DELETE", f"/copies/{junk}", 204, token=curator)
         assert call("GET", "/rechecks", 200, token=curator) == {"copies_left": 0, "stuck": []}

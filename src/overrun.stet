@@ -11,6 +11,9 @@ pub data Overrun { tries: Size, edition: Int }
 // The count goes on from one edition to the next, so a costly copy stays at the back of the line.
 pub fn cpu_after(tries: Size) -> Duration { cpu_per_try[min(tries, cpu_per_try.size - 1)] }
 
+// Curators are told of it before its last try, since many such tries would keep them waiting.
+pub fn Overrun.is_stuck(self) -> Bool { @tries >= cpu_per_try.size - 1 }
+
 // The edition in which there's no use in trying again, if any.
 pub fn Overrun.given_up_in(self) -> Int? {
   if @tries >= cpu_per_try.size { @edition } else { none }

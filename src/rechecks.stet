@@ -17,6 +17,7 @@ import ./transcript { Transcript }
 
 const batch_copies = 200
 const batch_text_bytes = 1 << 20
+const max_stuck_listed = 100
 
 data Rechecks {}
 Rechecks is jobs.Queue { name = "rechecks" }
@@ -43,10 +44,25 @@ pub fn add_routes(edit router: http.Router<Text>) {
   })
 }
 
-data Progress is Json { copies_left: Int }
+data StuckCopy { id: Text, paper: Text }
+data Progress is Json { copies_left: Int, stuck: List<StuckCopy> }
 
 fn show_progress(_: Staff<Text>, request: Request) -> Progress {
-  database.read(request, state => Progress { copies_left: copies_left(state) })
+  database.read(request, state => Progress {
+    copies_left: copies_left(state),
+    stuck: oldest_stuck(state),
+  })
+}
+
+fn oldest_stuck(state: State) -> List<StuckCopy> {
+  var found = List<StuckCopy>()
+  for row in state.overruns.all() {
+    if not row.value().is_stuck() { continue }
+    found.push(StuckCopy { id: row.key(), paper: state.copy_at(row.key()).paper })
+    if found.size == max_stuck_listed { break }
+  }
+
+  found
 }
 
 fn copies_left(state: State) -> Int {

@@ -2,6 +2,7 @@ import sim
 import tasks
 import server/saved_state
 import server/scenarios { anonymous, becomes_true, power_loss, start }
+import ./downloads
 import ./samples
 import ./scene { admin, confirm, downloaded, for_ann, moths, send_copy, with_server }
 
@@ -96,6 +97,7 @@ test "wherever junk is, the other copies are rechecked before any of it has a se
   }
 
   expect overran == junk + junk + junk + junk and copies_left(state) == junk.size
+  expect oldest_stuck(state).map(stuck => stuck.id) == junk
 
   // After a decision each has one more try, and that comes last.
   state.adopt_current_method()
@@ -130,4 +132,31 @@ test "an overrun isn't saved for a copy that was removed or rechecked meanwhile"
   })
 
   expect state.overruns.size() == 0
+}
+
+test "the oldest 100 stuck copies are listed, and none that has only had its short tries" {
+  var state = State()
+  for at in 0..200 {
+    samples.add_copy(edit state, at.zero_pad(3))
+    state.overruns.insert(at.zero_pad(3), Overrun { tries: at % 5 + 1, edition: 0 })
+  }
+
+  stuck = List
+    .filled_by(200, at => at)
+    .filter(at => at % 5 >= 2)
+    .first_items(100)
+    .map(at => at.zero_pad(3))
+  expect oldest_stuck(state) == stuck.map(id => StuckCopy { id, paper: "moths" })
+}
+
+test "a stuck copy is held back as soon as a confirmed template matches it" {
+  var state = State()
+  samples.add_copy(edit state, "a", [for_ann])
+  clean_id = state.finding_of("a", state.stamps()).version
+  state.templates.insert("t", samples.template(downloaded, :confirmed))
+  state.adopt_current_method()
+  state.overruns.insert("a", Overrun { tries: 4, edition: state.edition })
+  for version in [clean_id, state.finding_of("a", state.stamps()).version] {
+    expect downloads.clean_original(state, "moths", version) fails error.Error { status: 404, .. }
+  }
 }

@@ -2,6 +2,7 @@
 """Puts junk of every known kind among ordinary copies, and expects it to hold up nobody else."""
 import os
 import random
+import time
 
 from client import (
     MAX_TEXT, call, confirm, join, log_in, pages_of, start, upload, wait_for_rechecks,
@@ -23,15 +24,15 @@ JUNK = {
 
 
 def fill_paper(rng, tokens, kind):
-    """Sends one ordinary copy and two junk ones, which may be stamped. Returns the junk's ids."""
-    ordinary_at, ids = rng.randrange(3), []
+    """Sends one ordinary copy and two junk ones, which may be stamped. Returns the junk."""
+    ordinary_at, sent = rng.randrange(3), []
     for at in range(3):
         if at == ordinary_at:
             token, pages = tokens["ann"], [f"Moths fly.\nKopie {kind} für Ann"]
         else:
             token, pages = tokens["mal"], JUNK[kind] + rng.choice([[], ["3 May 2026 press 1"]])
-        ids.append(upload(token, kind, f"{kind} {at}".encode(), pages)["id"])
-    return ids[:ordinary_at] + ids[ordinary_at + 1:]
+        sent.append({"id": upload(token, kind, f"{kind} {at}".encode(), pages)["id"], "paper": kind})
+    return sent[:ordinary_at] + sent[ordinary_at + 1:]
 
 
 def confirm_presses(curator):
@@ -46,6 +47,15 @@ def expect_room(curator, token, kind):
     upload(token, kind, f"{kind} for Bo".encode(), [f"Moths fly.\nKopie {kind} für Bo"])
     waiting = call("GET", "/templates?limit=200", 200, token=curator)["templates"]
     assert f"Kopie {kind} für {{text}}" in [each["pattern"] for each in waiting], kind
+
+
+def wait_for_stuck(curator, junk):
+    deadline = time.monotonic() + 300
+    while not (stuck := call("GET", "/rechecks", 200, token=curator)["stuck"]):
+        assert time.monotonic() < deadline, "no copy was listed as stuck"
+        time.sleep(0.1)
+    assert stuck == [copy for copy in junk if copy in stuck]
+    return stuck
 
 
 def main():
@@ -65,14 +75,17 @@ def main():
         for kind in kinds:
             expect_room(curator, tokens["bob"], kind)
 
+        stuck = wait_for_stuck(curator, junk)
         confirm(curator, "Licensed to {text}")
         server.kill()
         server.wait()
         server = start()
         wait_for_rechecks(curator, left=len(junk), seconds=120)
+        assert stuck[0] in wait_for_stuck(curator, junk)
 
         for copy in junk:
-            call("DELETE", f"/copies/{copy}", 204, token=curator)
+            call("DELETE", f"/copies/{copy['id']}", 204, token=curator)
+        assert call("GET", "/rechecks", 200, token=curator)["stuck"] == []
         wait_for_rechecks(curator)
     finally:
         server.kill()
