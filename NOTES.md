@@ -1,13 +1,15 @@
 # Notes
 
 ## Open questions
-None.
+- **Should the limit on proposals count their size?** 50,000 of the ticket's kind fit in 512 MB. But a
+  pattern with 95 variables takes over 20 KB, and three members' 17,000 of those filled it. Uploads
+  are then 507 until a curator removes those members' proposals, which works.
 
 ## Rules that must always hold
 1. A reader is never given a copy that has a line matching a confirmed template, as written or in
    plain form, from the moment that the template is confirmed, and whenever the copy was stored.
    The same goes for a stretch that matches a floating one, wherever its lines break and whatever
-   is beside it, and even if the copy is marked as preferred.
+   is beside it, and even if the copy is marked as preferred, or is stuck.
 2. Two copies are one version only when their text is identical, apart from confirmed stamps and
    spacing. Text outside a stamp counts, even on the stamp's own line. A real revision is never
    hidden behind another.
@@ -87,6 +89,8 @@ None.
 - Plain form spells U+FB05 as "st", and not with a long s. Each stretch of a template's wording is
   put in plain form by itself, so no accent is composed across a variable.
 - Copies whose only text is stamps form one version, which has no original.
+- Rejecting a template that's only proposed changes nothing that a recheck would find, so it isn't a
+  decision after which a stuck copy is tried again.
 - A version's id changes only when a decision changes which of its text is in stamps.
 - A mark belongs to its copy, and follows it into another version. No decision on a template adds or
   removes one. Marking goes by the versions as they are at that moment, even before a recheck.

@@ -38,7 +38,7 @@ pub fn record(edit templates: Templates, edit tx: Tx, copy_id: Str, suggestions:
   claim only_proposes(old templates, templates)
   claim never uses Tx.new_id
 
-  // However many members there are, their uploads can't fill memory with proposals.
+  // Anyone can sign up, so a limit for each member isn't enough.
   claim waiting(templates) <= max(waiting(old templates), 50_000)
 
   for number, Suggestion { pattern, clue, line } in suggestions {
