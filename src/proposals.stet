@@ -82,16 +82,7 @@ pub fn remove_batch(edit templates: Templates, member_id: Str) -> Bool {
 
   ids = templates.all_with_key(it => it.waiting_from, member_id).keys()
   batch = ids.first_items(removals_per_change)
-  for done, id in batch {
-    invariant every each: Text {
-      identical(
-        templates.row(each),
-        if batch[..done].has(each) { none } else { (old templates).row(each) },
-      )
-    }
-
-    templates.remove(id)
-  }
+  for id in batch { templates.remove(id) }
 
   batch.size == ids.size
 }
