@@ -1,15 +1,15 @@
 # Notes
 
 ## Open questions
-- **Should the limit on proposals count their size?** 50,000 of the ticket's kind fit in 512 MB. But a
-  pattern with 95 variables takes over 20 KB, and three members' 17,000 of those filled it. Uploads
-  are then 507 until a curator removes those members' proposals, which works.
+None.
 
 ## Rules that must always hold
 1. A reader is never given a copy that has a line matching a confirmed template, as written or in
    plain form, from the moment that the template is confirmed, and whenever the copy was stored.
-   The same goes for a stretch that matches a floating one, wherever its lines break and whatever
-   is beside it, and even if the copy is marked as preferred, or is stuck.
+   That holds even if the copy is marked as preferred, or is stuck. The same goes for a stretch of up
+   to 500 code points on one page that matches a floating template, wherever its lines break. If it
+   matches as written, nothing beside it makes a difference. If it only matches in plain form, it has
+   to match with the whole page in that form, where an accent after it may change its last letter.
 2. Two copies are one version only when their text is identical, apart from confirmed stamps and
    spacing. Text outside a stamp counts, even on the stamp's own line. A real revision is never
    hidden behind another.
@@ -26,8 +26,8 @@
 10. A mark never changes which copies are one version, or what readers get for any other version or
     paper.
 11. Removing proposals never removes a confirmed or rejected template, or changes what readers get.
-12. Other people's copies, whatever their text, never keep a contributor's first ten out of a paper,
-    or stop other copies from being rechecked.
+12. While the store isn't full, other people's copies, whatever their text, never keep a
+    contributor's first ten out of a paper. Nor do they ever stop other copies from being rechecked.
 
 ## Other rules
 
@@ -42,7 +42,8 @@
 - A report that can't be saved is only logged, and its sender still gets the 409.
 - A contributor may have caused 10,000 proposals that are still waiting. Past that, an upload is
   stored, its new proposals are dropped, and the log names the copy. The same goes for everyone once
-  50,000 are waiting in all. Curators can still write templates by hand.
+  50,000 are waiting in all. Curators can still write templates by hand. Both limits count
+  proposals, and not their size.
 - Someone who sends a file's very bytes may learn that it's stored, and whether with their text.
 - Marking a stamped copy gets 409 `stamped` and changes nothing, even if it has a mark already. A
   copy that becomes stamped after it's marked keeps its mark, and can be unmarked.
