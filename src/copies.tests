@@ -1,9 +1,8 @@
-import codec
-import sha256
 import tasks
 import server/scenarios { anonymous }
 import ./scene {
-  admin, clean, confirm, downloaded, first_download, for_bo, moths, send_copy, sign_up, with_server,
+  admin, clean, confirm, downloaded, first_download, for_bo, hash, moths, send_copy, sign_up,
+  with_server,
 }
 
 with scenarios
@@ -92,7 +91,7 @@ test "plain form changes neither a version's id nor the text that a curator sees
     listing = anonymous().get(moths)
     expect listing.int_at("versions.size") == 3
     for i, text in texts {
-      expect listing.text_at("versions.{i}.id") == codec.hex(sha256.sha256(text.replace(" ", "")))
+      expect listing.text_at("versions.{i}.id") == hash(text.replace(" ", ""))
     }
 
     expect listing.int_at("versions.0.copies") == 2

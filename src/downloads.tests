@@ -4,7 +4,7 @@ import server/scenarios { anonymous, becomes_true, kill, start }
 import ./samples
 import ./scene {
   admin, clean, confidential, confirm, downloaded, first_download, for_ann, moths, send_copy,
-  sign_up, with_server,
+  sign_up, wait_for_rechecks, with_server,
 }
 
 with scenarios
@@ -52,11 +52,11 @@ test "no cache may keep a download, which a later confirmation could rule out" {
 test "a copy that arrives while its template is being confirmed is held back" {
   with_server(() => {
     (ann, curator) = (sign_up("ann"), admin())
-    template = scene.propose(curator, downloaded).text_at("id")
+    template = scene.write_template(curator, downloaded)
     refusal = simulate(only: [], () => {
       statuses = tasks.map_index(2, i => {
         if i == 0 { return send_copy(ann, "%PDF-for Ann", [for_ann]).status() }
-        curator.post("/templates/{template}/confirm", "").status()
+        curator.post("{template}/confirm", "").status()
       })
 
       expect statuses == [201, 200]
@@ -64,7 +64,7 @@ test "a copy that arrives while its template is being confirmed is held back" {
     })
 
     expect refusal.text_at("error") == "no_clean_copy"
-    expect becomes_true(1m, () => curator.get("/rechecks").int_at("copies_left") == 0)
+    wait_for_rechecks(curator)
     expect anonymous().get(first_download()).body == refusal.body
   })
 }

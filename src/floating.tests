@@ -1,28 +1,25 @@
 // Scenes with stamps that wrap, or share a line with the paper.
-import codec
-import sha256
 import server/scenarios { Reply, TestClient, anonymous, kill, start }
-import ./scene { admin, confirm, first_download, floating, moths, send_copy, with_server }
+import ./scene {
+  admin, column, confirm, first_download, floating, hash, items, moths, reject_at, send_copy,
+  with_server,
+}
 
 with scenarios
 
 // Sends the pages with a file of their own, and returns what a curator is shown of them.
-fn send(curator: TestClient, pages: [Text], paper: Str = moths) -> Reply {
+fn send_and_show(curator: TestClient, pages: [Text], paper: Str = moths) -> Reply {
   id = send_copy(curator, pages.join("|"), pages, paper).text_at("id")
   curator.get("/copies/{id}/text")
 }
 
-fn stamp_lines(shown: Reply) -> List<Text> {
-  List.filled_by(shown.int_at("stamps.size"), at => shown.text_at("stamps.{at}.line"))
-}
-
-fn hash(text: Str) -> Text { codec.hex(sha256.sha256(text)) }
+fn stamp_lines(shown: Reply) -> List<Text> { column(shown, "stamps", "line") }
 
 // Each version's number of copies, and how many of them are stamped.
 fn counts(paper: Str = moths) -> List<(Int, Int)> {
   listing = anonymous().get(paper)
-  List.filled_by(listing.int_at("versions.size"), at => {
-    (listing.int_at("versions.{at}.copies"), listing.int_at("versions.{at}.stamped_copies"))
+  items(listing, "versions").map(at => {
+    (listing.int_at("{at}.copies"), listing.int_at("{at}.stamped_copies"))
   })
 }
 
@@ -30,9 +27,9 @@ test "a stamp is held back wherever its lines break, until its template is rejec
   with_server(() => {
     curator = admin()
     template = confirm(curator, floating)
-    wrapped = send(curator, ["Moths fly.\nDownloaded by Ann Lee\non 3 May 2026"])
-    _ = send(curator, ["Moths fly. Downloaded by Bo on September 14, 2026"])
-    _ = send(curator, ["Moths Down\u{ad}loaded by Cy on 2026-05-\n03 fly."])
+    wrapped = send_and_show(curator, ["Moths fly.\nDownloaded by Ann Lee\non 3 May 2026"])
+    _ = send_and_show(curator, ["Moths fly. Downloaded by Bo on September 14, 2026"])
+    _ = send_and_show(curator, ["Moths Down\u{ad}loaded by Cy on 2026-05-\n03 fly."])
     expect counts() == [(3, 3)]
     refusal = anonymous().get(first_download())
     expect refusal.status() == 404 and refusal.text_at("error") == "no_clean_copy"
@@ -40,10 +37,10 @@ test "a stamp is held back wherever its lines break, until its template is rejec
     expect wrapped.int_at("stamps.0.page") == 1
     expect "/templates/{wrapped.text_at("stamps.0.template")}" == template
 
-    _ = send(curator, ["Moths fly."])
+    _ = send_and_show(curator, ["Moths fly."])
     expect counts() == [(4, 3)] and anonymous().get(first_download()).body == "Moths fly."
 
-    _ = curator.post("{template}/reject", "")
+    reject_at(curator, template)
     expect counts() == [(1, 0), (1, 0), (1, 0), (1, 0)]
     expect not anonymous().get(moths).contains("null")
   })
@@ -54,15 +51,19 @@ test "text on a stamp's own line still counts" {
     curator = admin()
     _ = confirm(curator, floating)
     for dose in [5, 50] {
-      _ = send(curator, ["Downloaded by Ann on 3 May 2026 The dose is {dose} mg."])
+      _ = send_and_show(curator, ["Downloaded by Ann on 3 May 2026 The dose is {dose} mg."])
     }
 
-    _ = send(curator, ["The dose is 5 mg."])
+    _ = send_and_show(curator, ["The dose is 5 mg."])
     expect counts() == [(2, 1), (1, 1)]
     expect anonymous().get(first_download()).body == "The dose is 5 mg."
 
-    _ = send(curator, ["Downloaded by moths. Downloaded by Ann on 3/5/2026 12"], "/papers/bats")
-    _ = send(curator, ["Downloaded by moths. 12"], "/papers/bats")
+    _ = send_and_show(
+      curator,
+      ["Downloaded by moths. Downloaded by Ann on 3/5/2026 12"],
+      "/papers/bats",
+    )
+    _ = send_and_show(curator, ["Downloaded by moths. 12"], "/papers/bats")
     expect counts("/papers/bats") == [(2, 1)]
     expect anonymous().get("/papers/bats").text_at("versions.0.original.sha256")
       == hash("Downloaded by moths. 12")
@@ -80,10 +81,10 @@ test "a stretch has at most 500 code points, is on one page, and needs its whole
       ["x Downloaded by Ann on 3 may 2026"],
       ["x Downloaded by Ann on 3 May 26"],
     ] {
-      _ = send(curator, pages)
+      _ = send_and_show(curator, pages)
     }
 
-    _ = send(curator, ["Downloaded by Ann", "on 3 May 2026"])
+    _ = send_and_show(curator, ["Downloaded by Ann", "on 3 May 2026"])
     expect counts() == [(1, 1), (1, 1), (1, 0), (1, 0), (1, 0), (1, 0)]
   })
 }
@@ -95,14 +96,14 @@ test "stamps reach to their lines' edges, may overlap, and aren't found in what 
       _ = confirm(curator, `{anywhere}` + source)
     }
 
-    expect stamp_lines(send(curator, ["Moths\nISSN 1467, Licensed\nto Bo Li\nfly."]))
+    expect stamp_lines(send_and_show(curator, ["Moths\nISSN 1467, Licensed\nto Bo Li\nfly."]))
       == ["ISSN 1467, Licensed\nto Bo Li"]
-    expect stamp_lines(send(curator, ["Moths Private copy for Ann fly."]))
+    expect stamp_lines(send_and_show(curator, ["Moths Private copy for Ann fly."]))
       == ["Private copy", "copy for Ann"]
-    _ = send(curator, ["Moths fly."])
+    _ = send_and_show(curator, ["Moths fly."])
     expect counts() == [(3, 2)]
 
-    _ = send(curator, ["Private Private copy copy"])
+    _ = send_and_show(curator, ["Private Private copy copy"])
     expect counts() == [(3, 2), (1, 1)]
     expect anonymous().get(moths).text_at("versions.1.id") == hash("Privatecopy")
   })
@@ -126,8 +127,8 @@ test "a template that doesn't float needs a whole line, and one that does applie
     curator = admin()
     _ = confirm(curator, `Downloaded by {text} on {date}`)
     id = send_copy(curator, "a", ["Moths fly.\nDownloaded by Ann on 3.5.2026"]).text_at("id")
-    _ = send(curator, ["Moths fly. Downloaded by Ann on 3.5.2026"])
-    _ = send(curator, ["Downloaded by Ann on 3.5.2026 Moths fly."])
+    _ = send_and_show(curator, ["Moths fly. Downloaded by Ann on 3.5.2026"])
+    _ = send_and_show(curator, ["Downloaded by Ann on 3.5.2026 Moths fly."])
     expect counts() == [(1, 1), (1, 0), (1, 0)]
 
     _ = confirm(curator, floating)

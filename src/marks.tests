@@ -1,8 +1,9 @@
-import codec
-import sha256
 import tasks
 import server/scenarios { TestClient, anonymous, kill, power_loss, start }
-import ./scene { admin, confirm, downloaded, moths, send_copy, sign_up, with_server }
+import ./scene {
+  admin, confirm, confirm_at, downloaded, hash, items, licensed, moths, reject_at, send_copy,
+  sign_up, with_server,
+}
 
 with scenarios
 
@@ -25,21 +26,18 @@ fn unprefer(client: TestClient, path: Str) -> Int { client.delete("{path}/prefer
 // The paths of the paper's copies that curators see as preferred.
 fn marked(curator: TestClient, paper: Str = moths) -> List<Text> {
   listed = curator.get("{paper}/copies")
-  List
-    .filled_by(listed.int_at("copies.size"), i => "copies.{i}")
-    .filter(at => listed.json_at("{at}.is_preferred") != "false")
-    .map(at => {
-      expect listed.json_at("{at}.is_preferred") == "true"
-      "/copies/{listed.text_at("{at}.id")}"
-    })
+  items(listed, "copies").filter(at => listed.json_at("{at}.is_preferred") != "false").map(at => {
+    expect listed.json_at("{at}.is_preferred") == "true"
+    "/copies/{listed.text_at("{at}.id")}"
+  })
 }
 
 // The file that readers get for each of the paper's versions, which the listing has to describe.
 fn served(paper: Str = moths) -> List<Text> {
   listing = anonymous().get(paper)
-  List.filled_by(listing.int_at("versions.size"), i => "versions.{i}").map(at => {
+  items(listing, "versions").map(at => {
     file = anonymous().get("{paper}/versions/{listing.text_at("{at}.id")}/file").body
-    expect listing.text_at("{at}.original.sha256") == codec.hex(sha256.sha256(file))
+    expect listing.text_at("{at}.original.sha256") == hash(file)
     expect listing.int_at("{at}.original.bytes") == file.size
     file
   })
@@ -159,8 +157,6 @@ test "a mark survives a crash, and so does taking it off" {
   })
 }
 
-const licensed = `Licensed to {text}`
-
 // Sends two clean files and one that's licensed to Ann, and returns the last two's paths.
 fn send_with_licensed(curator: TestClient) -> (Text, Text) {
   _ = send(curator, "A", "Moths fly.")
@@ -213,7 +209,7 @@ test "a marked copy isn't served while it's stamped, and the oldest clean one is
     expect marked(curator) == [b, stamped] and served() == ["B"]
     expect unprefer(curator, b) == 204 and marked(curator) == [stamped] and served() == ["A"]
 
-    expect curator.post("{template}/reject", "").status() == 200
+    reject_at(curator, template)
     expect marked(curator) == [stamped] and served() == ["A", "for Ann"]
   })
 }
@@ -237,7 +233,7 @@ test "when a decision joins two clean marked copies, the newer is served until t
     template = confirm(curator, downloaded)
     expect prefer(curator, newer) == 204
 
-    expect curator.post("{template}/reject", "").status() == 200
+    reject_at(curator, template)
     expect marked(curator) == [older, newer] and served() == ["same line"]
     expect prefer(curator, older) == 204 and marked(curator) == [older] and served() == ["own line"]
   })
@@ -256,11 +252,11 @@ test "marking goes by the versions of that moment, though their rechecks haven't
     template = confirm(curator, downloaded)
     expect prefer(curator, b) == 204 and marked(curator) == [b]
 
-    expect curator.post("{template}/reject", "").status() == 200
+    reject_at(curator, template)
     expect prefer(curator, stamped) == 204 and marked(curator) == [b, stamped]
 
-    expect curator.post("{template}/confirm", "").status() == 200
-    expect curator.post("{template}/reject", "").status() == 200
+    confirm_at(curator, template)
+    reject_at(curator, template)
     expect prefer(curator.with_header("idempotency-key", "k"), c) == 204
     expect marked(curator) == [c, stamped]
   })
@@ -272,11 +268,11 @@ test "a mark that overlaps a decision is made before it or after it" {
     b = send_three(curator)[1]
     stamped = send(curator, "for Ann", "Moths fly.\nDownloaded by Ann on 3 May")
     expect prefer(curator, stamped) == 204
-    template = scene.propose(curator, downloaded).text_at("id")
+    template = scene.write_template(curator, downloaded)
     simulate(only: [], () => {
       was_confirmed = tasks.map_index(2, i => {
         if i == 0 {
-          return curator.post("/templates/{template}/confirm", "").status() == 200
+          return curator.post("{template}/confirm", "").status() == 200
         }
 
         is_joined = anonymous().get(moths).int_at("versions.size") == 1

@@ -1,8 +1,6 @@
 // Runs the server beside a plain model of SPEC.md, which calls none of the server's code.
-import codec
-import sha256
 import server/scenarios { TestClient, anonymous, kill, power_loss, start, wait }
-import ./scene { admin, send_copy, with_server }
+import ./scene { admin, hash, send_copy, with_server }
 
 table Paper | path: Str {
   moths     | "/papers/10.1000%2Fmoths"
@@ -177,8 +175,6 @@ fn Model.version_id(self, sent: Sent) -> Text {
 
   hash(remaining.replace(" ", ""))
 }
-
-fn hash(text: Str) -> Text { codec.hex(sha256.sha256(text)) }
 
 fn Model.copies_of(self, paper: Paper) -> List<Stored> {
   @copies.filter(stored => stored.sent.paper == paper)
@@ -360,8 +356,7 @@ fn Model.take_step(edit self, curator: TestClient, file: Text, step: Step) {
       @confirmed.push(template)
     }
     :reject(template) => {
-      id = scene.propose(curator, template.pattern).text_at("id")
-      expect curator.post("/templates/{id}/reject", "").status() == 200
+      scene.reject_at(curator, scene.write_template(curator, template.pattern))
       @confirmed.retain(other => other != template)
     }
     :pause => wait(2s)

@@ -1,6 +1,7 @@
 import server/scenarios { anonymous }
 import ./scene {
-  admin, clean, confirm, downloaded, for_ann, for_bo, moths, send_copy, sign_up, with_server,
+  admin, clean, confirm, downloaded, for_ann, for_bo, moths, reject_at, send_copy, sign_up,
+  with_server,
 }
 
 with scenarios
@@ -20,7 +21,7 @@ test "confirming a template groups the copies that differ only in it, and reject
     expect paper.text_at("versions.0.original.sha256") == sent[2].text_at("sha256")
     expect paper.text_at("versions.1.original.sha256") == sent[3].text_at("sha256")
 
-    _ = curator.post("{template}/reject", "")
+    reject_at(curator, template)
     expect anonymous().get(moths).body == apart.body
   })
 }

@@ -2,14 +2,14 @@ fn is_match(source: Str, line: Str) -> Bool {
   (Pattern.read(source) else panic("it isn't a pattern")).matches(Line(line))
 }
 
-const downloaded = `Downloaded by {text} on {numeric}.`
+const ends_with_period = `Downloaded by {text} on {numeric}.`
 
-expect is_match(downloaded, "Downloaded by Zoë Monk on 3 March 2026.")
-expect is_match(downloaded, "  Down loaded by\tAnn on2026-03-03 .")
-expect is_match(downloaded, "Downloaded by on 2026-03-03.")
-expect not is_match(downloaded, "Downloaded by millions of people.")
-expect not is_match(downloaded, "It was Downloaded by Ann on 3 March.")
-expect not is_match(downloaded, "Downloaded by Ann on 3 March. Moths fly")
+expect is_match(ends_with_period, "Downloaded by Zoë Monk on 3 March 2026.")
+expect is_match(ends_with_period, "  Down loaded by\tAnn on2026-03-03 .")
+expect is_match(ends_with_period, "Downloaded by on 2026-03-03.")
+expect not is_match(ends_with_period, "Downloaded by millions of people.")
+expect not is_match(ends_with_period, "It was Downloaded by Ann on 3 March.")
+expect not is_match(ends_with_period, "Downloaded by Ann on 3 March. Moths fly")
 expect is_match("For personal use only", "For personal  use only")
 expect not is_match("For personal use only", "For personal use only.")
 expect is_match(`Copy {{{numeric}}`, `Copy {17}`)

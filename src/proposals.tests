@@ -1,13 +1,14 @@
 import server/scenarios { Reply, anonymous }
 import ./samples
-import ./scene { admin, downloaded, for_ann, for_bo, moths, send_copy, sign_up, with_server }
+import ./scene {
+  admin, column, confirm_at, downloaded, for_ann, for_bo, moths, reject_at, send_copy, sign_up,
+  template_paths, with_server,
+}
 
 const run_for_ann = `{anywhere}We caught {numeric} moths. Downloaded by {text} on {date}`
 const run_for_bo = `{anywhere}Downloaded by {text} on {numeric} We caught {numeric} moths.`
 
-fn patterns_in(listed: Reply) -> List<Text> {
-  List.filled_by(listed.int_at("templates.size"), at => listed.text_at("templates.{at}.pattern"))
-}
+fn patterns_in(listed: Reply) -> List<Text> { column(listed, "templates", "pattern") }
 
 test "a stamp is proposed once, gathers examples, and does nothing until it's confirmed"
     with scenarios {
@@ -23,7 +24,7 @@ test "a stamp is proposed once, gathers examples, and does nothing until it's co
     expect waiting.text_at("templates.1.examples.0.line") == "Downloaded by Ann Lee on 3 May 2026"
     expect anonymous().get(moths).int_at("versions.0.stamped_copies") == 0
 
-    _ = curator.post("/templates/{waiting.text_at("templates.1.id")}/confirm", "")
+    confirm_at(curator, template_paths(waiting)[1])
     expect anonymous().get(moths).int_at("versions.0.stamped_copies") == 4
   })
 }
@@ -34,9 +35,7 @@ test "a rejected template isn't proposed again" with scenarios {
     _ = send_copy(curator, "a", [for_ann, for_ann])
     waiting = curator.get("/templates")
     expect patterns_in(waiting) == [run_for_ann, downloaded]
-    for at in 0..2 {
-      _ = curator.post("/templates/{waiting.text_at("templates.{at}.id")}/reject", "")
-    }
+    for template in template_paths(waiting) { reject_at(curator, template) }
 
     expect send_copy(curator, "b", [for_bo, for_bo]).status() == 201
     expect send_copy(curator, "c", [for_ann, for_ann]).status() == 201
@@ -51,7 +50,7 @@ test "once a guess is rejected as too broad, the stamp that it covered is propos
     _ = send_copy(curator, "b", ["{scene.clean}\nPrinted by Bo on 4 May 2026"])
     broad = curator.get("/templates")
     expect broad.text_at("templates.0.pattern") == `{text} by {text} on {numeric}`
-    _ = curator.post("/templates/{broad.text_at("templates.0.id")}/reject", "")
+    reject_at(curator, template_paths(broad)[0])
 
     _ = send_copy(curator, "c", ["{scene.clean}\nPrinted by Cy on 5 May 2026"])
     expect curator.get("/templates").contains(downloaded)
@@ -81,9 +80,8 @@ test "a curator who rejects every wrong guess is left with each publisher's own 
       }
 
       waiting = curator.get("/templates")
-      for i in 0..waiting.int_at("templates.size") {
-        if right.has(waiting.text_at("templates.{i}.pattern")) { continue }
-        _ = curator.post("/templates/{waiting.text_at("templates.{i}.id")}/reject", "")
+      for at, pattern in patterns_in(waiting) {
+        if not right.has(pattern) { reject_at(curator, template_paths(waiting)[at]) }
       }
     }
 
@@ -142,7 +140,7 @@ test "a stamp is learned from two copies of one paper, and then applies to every
     expect waiting.text_at("templates.0.pattern") == `Kopie für {text}`
     expect waiting.text_at("templates.0.examples.0.clue") == "differs_between_copies"
 
-    _ = curator.post("/templates/{waiting.text_at("templates.0.id")}/confirm", "")
+    confirm_at(curator, template_paths(waiting)[0])
     expect anonymous().get(moths).int_at("versions.0.stamped_copies") == 2
     expect anonymous().get("/papers/bats").int_at("versions.0.stamped_copies") == 1
   })
@@ -163,7 +161,7 @@ test "a stamp that's joined to each page is proposed to float" with scenarios {
     expect waiting.text_at("templates.0.examples.0.line") == "Downloaded by Ann Lee on 3 May 2026"
     expect anonymous().get(scene.first_download()).body == "a"
 
-    _ = curator.post("/templates/{waiting.text_at("templates.0.id")}/confirm", "")
+    confirm_at(curator, template_paths(waiting)[0])
     expect anonymous().get(scene.first_download()).text_at("error") == "no_clean_copy"
 
     pages = ["Ants dig.", "Bees hum."].map(text => "{text} Downloaded by Bo on 4 May 2026")

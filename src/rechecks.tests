@@ -4,7 +4,9 @@ import server/saved_state
 import server/scenarios { anonymous, becomes_true, power_loss, start }
 import ./downloads
 import ./samples
-import ./scene { admin, confirm, downloaded, for_ann, moths, send_copy, with_server }
+import ./scene {
+  admin, confirm, downloaded, for_ann, moths, reject_at, send_copy, wait_for_rechecks, with_server,
+}
 
 test "several batches are rechecked across a power loss, and readers needn't wait" with scenarios {
   with_server(() => {
@@ -17,7 +19,7 @@ test "several batches are rechecked across a power loss, and readers needn't wai
     at_once = anonymous().get(moths)
     expect at_once.int_at("versions.0.stamped_copies") == batch_copies + 1
 
-    expect becomes_true(1m, () => curator.get("/rechecks").int_at("copies_left") == 0)
+    wait_for_rechecks(curator)
     expect anonymous().get(moths).body == at_once.body
   })
 }
@@ -32,7 +34,7 @@ test "decisions, an upload and a removal that overlap a recheck leave every find
     simulate(only: [], () => {
       statuses = tasks.map_index(3, i => match i {
         0 => {
-          expect curator.post("{template}/reject", "").status() == 200
+          reject_at(curator, template)
           curator.post("{template}/confirm", "").status()
         }
         1 => send_copy(curator, "c", [for_ann]).status()
@@ -43,7 +45,7 @@ test "decisions, an upload and a removal that overlap a recheck leave every find
       at_once = anonymous().get(moths)
       expect at_once.int_at("versions.size") == 1
         and at_once.int_at("versions.0.stamped_copies") == 2
-      expect becomes_true(1m, () => curator.get("/rechecks").int_at("copies_left") == 0)
+      wait_for_rechecks(curator)
       expect anonymous().get(moths).body == at_once.body
     })
   })

@@ -1,7 +1,8 @@
 import tasks
 import server/scenarios { anonymous, checkpoint, move_clock, power_loss, start, wait }
 import ./scene {
-  admin, confirm, downloaded, first_download, member_id, moths, send_copy, sign_up, with_server,
+  admin, confirm, downloaded, first_download, member_id, moths, reject_at, send_copy, sign_up,
+  with_server,
 }
 
 with scenarios
@@ -115,7 +116,7 @@ test "reports are listed in pages, oldest first, and outlast a repeat and a reje
 
     listed = curator.get("/reports").body
     _ = send_copy(bo, "G", [full_text])
-    expect curator.post("{template}/reject", "").status() == 200
+    reject_at(curator, template)
     wait(1m)
     expect curator.get("/reports").body == listed
   })

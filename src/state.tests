@@ -7,7 +7,7 @@ import server/saved_state_disk
 import server/scenarios { anonymous, becomes_true, kill, start }
 import ./main
 import ./samples { add_copy, template }
-import ./scene { moths }
+import ./scene { moths, wait_for_rechecks }
 
 // Returns whether someone in this role may make this edit of a State that has the copies "a", "b"
 // and "c", a mark on "a", the report "r" on "b", and a template of each status, under its name.
@@ -225,7 +225,7 @@ test "a look-alike that was stored before the upgrade is held back from the firs
     expect anonymous().get("{moths}/versions/{old_id}/file").status() == 404
 
     // The copies are rechecked without a curator, and only once.
-    expect becomes_true(1m, () => curator.get("/rechecks").int_at("copies_left") == 0)
+    wait_for_rechecks(curator)
     kill()
     start([])
     expect anonymous().get(moths).body == listing.body

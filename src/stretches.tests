@@ -1,21 +1,21 @@
 import ./transcript { ink_of, Line }
 
-fn floating(source: Str) -> Pattern {
+fn floating_pattern(source: Str) -> Pattern {
   Pattern.read(pattern.anywhere + source) else panic("it isn't a pattern")
 }
 
 // The ink of each stretch that's found.
 fn found_in(source: Str, page: Str) -> List<Text> {
   written = ink_of(page)
-  search(Readings(written), floating(source)).map(each => "{written[each.start..each.end]}")
+  search(Readings(written), floating_pattern(source)).map(each => "{written[each.start..each.end]}")
 }
 
-const downloaded = `Downloaded by {text} on {date}`
+const ends_with_date = `Downloaded by {text} on {date}`
 
-expect found_in(downloaded, "Downloaded by moths. Downloaded by Ann\non 3/5/2026 12")
+expect found_in(ends_with_date, "Downloaded by moths. Downloaded by Ann\non 3/5/2026 12")
   == ["DownloadedbyAnnon3/5/2026"]
 
-expect found_in(downloaded, "Downloaded by Simon on 3 May 2026 on 4 May 2026")
+expect found_in(ends_with_date, "Downloaded by Simon on 3 May 2026 on 4 May 2026")
   == ["DownloadedbySimonon3May2026"]
 
 expect found_in(`{numeric} Licensed to {text}`, "1467, Licensed to Bo") == ["7,Licensedto"]
@@ -26,16 +26,16 @@ test "a stretch has at most 500 code points as it was sent, spacing aside" {
   letter = each("a", "ë ", "\u{ad}", "\u{fb03}", "\u{1f98b}\n")
   count = each(478, 479)
   page = "\u{ad}x Downloaded by {letter.repeat(count)} on 3 May 2026\u{ad}"
-  expect found_in(downloaded, page).size == if count == 478 { 1 } else { 0 }
+  expect found_in(ends_with_date, page).size == if count == 478 { 1 } else { 0 }
 }
 
 test "a match that's too long doesn't hide a later one" {
   page = "Downloaded by {"a".repeat(600)} on 3 May 2026 Downloaded by Bo on 4 May 2026"
-  expect found_in(downloaded, page) == ["DownloadedbyBoon4May2026"]
+  expect found_in(ends_with_date, page) == ["DownloadedbyBoon4May2026"]
 }
 
 test "a match in one form is left out if it has a shorter one in the other" {
-  expect found_in(downloaded, "Downloaded by moths. Down\u{ad}loaded by Ann on 3/5/2026")
+  expect found_in(ends_with_date, "Downloaded by moths. Down\u{ad}loaded by Ann on 3/5/2026")
     == ["Down\u{ad}loadedbyAnnon3/5/2026"]
   expect found_in(`Sent to {text} cafe`, "Sent to Ann's cafe\u{301} cafe") == ["SenttoAnn'scafe"]
   expect found_in("\u{ad}Private", "a \u{ad}Private") == ["Private"]
@@ -47,7 +47,7 @@ test "an edge takes the whole of a ligature, and leaves an accent that isn't the
   expect found_in("Private copy", "Private copy\u{301}") == ["Privatecopy"]
   expect found_in("Private copy", "Pri\u{ad}vate copy\u{301}") == []
   expect found_in("Copie priv\u{e9}", "e\u{301} Copie prive\u{301}\u{316}") == ["Copieprive\u{301}"]
-  expect found_in(downloaded, "Down\u{ad}loaded by Ann on 3/5/2026\u{301}\u{323}")
+  expect found_in(ends_with_date, "Down\u{ad}loaded by Ann on 3/5/2026\u{301}\u{323}")
     == ["Down\u{ad}loadedbyAnnon3/5/2026"]
 }
 
@@ -97,7 +97,7 @@ test "the stretches are those that trying every start and end finds" (pieces: Pi
   written = ink_of(page)
   edges = List.filled_by(written.size + 1, at => at).filter(at => written.is_boundary(at))
   for shape in Shape.all {
-    template = floating(shape.source)
+    template = floating_pattern(shape.source)
     var matches = List<Span>()
     for start in edges {
       for end in edges {

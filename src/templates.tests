@@ -1,6 +1,8 @@
 import tasks
 import server/scenarios { TestClient, anonymous, power_loss, start }
-import ./scene { admin, member_id, send_copy, sign_up, with_server }
+import ./scene {
+  admin, column, confirm_at, member_id, reject_at, send_copy, sign_up, template_paths, with_server,
+}
 
 with scenarios
 
@@ -17,7 +19,7 @@ test "a template is proposed, confirmed and later rejected" {
     expect curator.get("/templates?status=confirmed").text_at("templates.0.pattern")
       == `Licensed to {text}`
 
-    expect curator.post("{path}/reject", "").text_at("status") == "rejected"
+    reject_at(curator, path)
     expect scene.propose(curator, `Licensed to {text}`).text_at("status") == "rejected"
   })
 }
@@ -52,7 +54,7 @@ test "100 floating templates may be confirmed, even if two curators take the las
     curator = admin()
     paths = List.filled_by(99, i => scene.confirm(curator, "\{anywhere}Press {i}"))
     last = ["Private", "Licensed"].map(word => {
-      "/templates/{scene.propose(curator, "\{anywhere}{word}").text_at("id")}/confirm"
+      "{scene.write_template(curator, "\{anywhere}{word}")}/confirm"
     })
 
     statuses = tasks.map_index(2, i => curator.post(last[i], "").status())
@@ -61,7 +63,7 @@ test "100 floating templates may be confirmed, even if two curators take the las
 
     _ = scene.confirm(curator, "Private")
     expect curator.post(refused, "").status() == 409
-    expect curator.post("{paths[0]}/reject", "").status() == 200
+    reject_at(curator, paths[0])
     expect curator.post(refused, "").status() == 200
   })
 }
@@ -78,22 +80,18 @@ test "only curators see or decide templates" {
   })
 }
 
-const for_ann: List<Text> = [
+const anns_pages: List<Text> = [
   "Moths fly.\nDownloaded by Ann Lee on 3 May 2026",
   "Moths rest.\nDownloaded by Ann Lee on 3 May 2026",
 ]
 
-const for_bob: List<Text> = [
+const bobs_pages: List<Text> = [
   "Bats fly.\nLicensed to bob@x.org",
   "Bats rest.\nLicensed to bob@x.org",
 ]
 
 fn proposers(curator: TestClient, status: Str = "proposed") -> List<Text> {
-  listed = curator.get("/templates?status={status}")
-  List.filled_by(
-    listed.int_at("templates.size"),
-    at => listed.text_at("templates.{at}.proposed_by"),
-  )
+  column(curator.get("/templates?status={status}"), "templates", "proposed_by")
 }
 
 fn remove_for(client: TestClient, member_id: Str) -> Int {
@@ -104,8 +102,8 @@ test "a curator removes one member's waiting proposals, and no decided template"
   with_server(() => {
     (ann, bob, curator) = (sign_up("ann"), sign_up("bob"), admin())
     (ann_id, bob_id) = (member_id("ann"), member_id("bob"))
-    _ = send_copy(ann, "a", for_ann, "/papers/moths")
-    _ = send_copy(bob, "b", for_bob, "/papers/bats")
+    _ = send_copy(ann, "a", anns_pages, "/papers/moths")
+    _ = send_copy(bob, "b", bobs_pages, "/papers/bats")
     expect proposers(curator) == [ann_id, bob_id]
 
     expect remove_for(anonymous(), ann_id) == 401 and remove_for(bob, ann_id) == 403
@@ -117,12 +115,12 @@ test "a curator removes one member's waiting proposals, and no decided template"
     start([])
     expect proposers(curator) == [bob_id]
 
-    _ = send_copy(ann, "c", for_ann, "/papers/ants")
+    _ = send_copy(ann, "c", anns_pages, "/papers/ants")
     waiting = curator.get("/templates")
     expect proposers(curator) == [bob_id, ann_id]
     expect waiting.text_at("templates.1.pattern") == scene.downloaded
-    _ = curator.post("/templates/{waiting.text_at("templates.1.id")}/confirm", "")
-    _ = curator.post("/templates/{waiting.text_at("templates.0.id")}/reject", "")
+    confirm_at(curator, template_paths(waiting)[1])
+    reject_at(curator, template_paths(waiting)[0])
 
     expect remove_for(curator, ann_id) == 204 and remove_for(curator, bob_id) == 204
     expect proposers(curator, "confirmed") == [ann_id]
@@ -138,8 +136,8 @@ test "a proposal belongs to whoever first caused or wrote it" {
   with_server(() => {
     (ann, bob, curator) = (sign_up("ann"), sign_up("bob"), admin())
     (ann_id, bob_id) = (member_id("ann"), member_id("bob"))
-    _ = send_copy(ann, "a", for_ann)
-    _ = send_copy(bob, "b", for_ann)
+    _ = send_copy(ann, "a", anns_pages)
+    _ = send_copy(bob, "b", anns_pages)
     expect curator.put("/curators/{bob_id}", "").status() == 204
     expect scene.propose(bob, scene.downloaded).text_at("proposed_by") == ann_id
     expect scene.propose(bob, scene.confidential).text_at("proposed_by") == bob_id
@@ -151,11 +149,11 @@ test "proposals can be removed while the disk is full" {
   with_server(() => {
     (ann, curator) = (sign_up("ann"), admin())
     ann_id = member_id("ann")
-    _ = send_copy(ann, "a", for_ann)
+    _ = send_copy(ann, "a", anns_pages)
 
     // `set_disk_fault(:full)` would also refuse writes to the room that the store has set aside.
     scenarios.TestHost { id: 0 }.edit_disk(disk => { disk.free_bytes = 0 })
-    expect send_copy(ann, "b", for_bob).status() == 507
+    expect send_copy(ann, "b", bobs_pages).status() == 507
     expect remove_for(curator, ann_id) == 204 and proposers(curator).is_empty()
   })
 }
@@ -164,13 +162,13 @@ test "a proposal that's confirmed and removed at once is either confirmed or gon
   with_server(() => {
     (ann, curator) = (sign_up("ann"), admin())
     ann_id = member_id("ann")
-    _ = send_copy(ann, "a", for_ann)
-    id = curator.get("/templates").text_at("templates.0.id")
+    _ = send_copy(ann, "a", anns_pages)
+    template = template_paths(curator.get("/templates"))[0]
     simulate(only: [], () => {
       statuses = tasks.map_index(3, i => match i {
-        0 => Int(curator.post("/templates/{id}/confirm", "").status())
+        0 => Int(curator.post("{template}/confirm", "").status())
         1 => remove_for(curator, ann_id)
-        else => Int(send_copy(ann, "b", for_ann).status())
+        else => Int(send_copy(ann, "b", anns_pages).status())
       })
 
       expect statuses == [200, 204, 201] or statuses == [404, 204, 201]
