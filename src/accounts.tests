@@ -1,5 +1,5 @@
 import server/scenarios { anonymous, as_user }
-import ./scene { admin, moths, with_server }
+import ./scene { admin, moths, send_copy, sign_up, with_server }
 
 test "only an admin appoints and dismisses curators" with scenarios {
   with_server(() => {
@@ -15,5 +15,15 @@ test "only an admin appoints and dismisses curators" with scenarios {
     expect admin().delete(post).status() == 204
     expect cy.get("{moths}/copies").status() == 403
     expect admin().put("/curators/nobody", "").status() == 404
+  })
+}
+
+test "logging out ends just that session" with scenarios {
+  with_server(() => {
+    first = sign_up("ann")
+    login = anonymous().post("/login", "name=ann&password=ann+password", :form)
+    second = as_user("ann").with_login(login)
+    expect first.post("/logout", "").status() == 204
+    expect send_copy(first, "F").status() == 401 and send_copy(second, "F").status() == 201
   })
 }

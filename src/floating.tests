@@ -141,3 +141,26 @@ test "a template that doesn't float needs a whole line, and one that does applie
     }
   })
 }
+
+test "a line that begins as a stamp and ends in another date is set aside whole" {
+  with_server(() => {
+    curator = admin()
+    _ = confirm(curator, floating)
+    _ = send_copy(curator, "A", ["Moths fly."])
+    line = "Downloaded by Bob on 3 May 2026 It was stopped on 9 June 2025"
+    _ = send_copy(curator, "B", ["Moths fly.\n{line}"])
+    expect counts() == [(2, 1)] and anonymous().get(first_download()).body == "A"
+  })
+}
+
+test "a stamp begins late if the reader's name has its first word" {
+  with_server(() => {
+    curator = admin()
+    _ = confirm(curator, `{anywhere}For {text} on {date}`)
+    shown = send_and_show(curator, ["Moths fly. For Ann Ford on 3 May 2026"])
+    expect stamp_lines(shown) == ["Ford on 3 May 2026"]
+    listing = anonymous().get(moths)
+    expect listing.json_at("versions.0.original") == "null"
+    expect column(listing, "versions", "id") == [hash("Mothsfly.ForAnn")]
+  })
+}

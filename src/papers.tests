@@ -35,3 +35,22 @@ test "papers are kept apart, even if their text is the same" {
     expect anonymous().get(moths).int_at("versions.0.copies") == 1
   })
 }
+
+test "a paper's id has at most 300 characters, all ASCII" {
+  with_server(() => {
+    ann = sign_up("ann")
+    for (id, status) in [("a".repeat(300), 201), ("a".repeat(301), 400), ("%C3%A9", 400)] {
+      expect send_copy(ann, id, paper: "/papers/{id}").status() == status
+    }
+  })
+}
+
+test "a paper whose id ends in /copies is only listed in capitals" {
+  with_server(() => {
+    expect send_copy(sign_up("ann"), "F", paper: "/papers/10.1%2Fcopies").status() == 201
+    expect anonymous().get("/papers/10.1%2Fcopies").status() == 400
+    listing = anonymous().get("/papers/10.1%2FCOPIES")
+    expect listing.status() == 200 and listing.text_at("paper") == "10.1/copies"
+    expect listing.int_at("versions.size") == 1
+  })
+}

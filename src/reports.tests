@@ -199,3 +199,18 @@ test "a report that can't be saved is logged, and the refusal is the same" {
     expect since.was_logged("may have been lost") and not since.was_logged("Ann Lee")
   })
 }
+
+test "a clean file that was first sent with a stamp is held back, unreported, until it's removed" {
+  with_server(() => {
+    (ann, eve, curator) = (sign_up("ann"), sign_up("eve"), admin())
+    _ = confirm(curator, scene.licensed)
+    id = send_copy(eve, "F", ["Moths fly.\nLicensed to Eve"]).text_at("id")
+    refusal = send_copy(ann, "F", ["Moths fly."])
+    expect refusal.status() == 409 and refusal.text_at("error") == "other_text"
+    expect curator.get("/reports").int_at("reports.size") == 0
+
+    expect curator.delete("/copies/{id}").status() == 204
+    expect send_copy(ann, "F", ["Moths fly."]).status() == 201
+    expect anonymous().get(first_download()).body == "F"
+  })
+}

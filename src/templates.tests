@@ -177,3 +177,54 @@ test "a proposal that's confirmed and removed at once is either confirmed or gon
     })
   })
 }
+
+test "templates are listed in pages, and every list takes a limit from 1 to 200" {
+  with_server(() => {
+    curator = admin()
+    patterns = ["Licensed to", "Printed for", "Sold to"].map(words => "{words} \{text}")
+    for pattern in patterns { _ = scene.propose(curator, pattern) }
+    first = curator.get("/templates?limit=2")
+    expect column(first, "templates", "pattern") == patterns[..2]
+    rest = curator.get("/templates?limit=2&from={first.text_at("next")}")
+    expect column(rest, "templates", "pattern") == patterns[2..] and rest.json_at("next") == "null"
+
+    for list in ["/templates", "/reports", "{scene.moths}/copies"] {
+      for (limit, status) in [(0, 400), (1, 200), (200, 200), (201, 400)] {
+        expect curator.get("{list}?limit={limit}").status() == status
+      }
+    }
+  })
+}
+
+test "a template names the curator who last changed its status" {
+  with_server(() => {
+    (root, bob, bob_id) = (admin(), sign_up("bob"), member_id("bob"))
+    root_id = anonymous().post("/login", "name=root&password=a+long+secret", :form).text_at("id")
+    expect root.put("/curators/{bob_id}", "").status() == 204
+    written = scene.propose(root, scene.licensed)
+    expect written.json_at("decided_by") == "null" and written.json_at("decided_at") == "null"
+
+    template = "/templates/{written.text_at("id")}"
+    confirmed = root.post("{template}/confirm", "")
+    expect confirmed.text_at("decided_by") == root_id
+    scenarios.wait(1m)
+    expect bob.post("{template}/confirm", "").body == confirmed.body
+
+    rejected = bob.post("{template}/reject", "")
+    expect rejected.text_at("decided_by") == bob_id and rejected.text_at("proposed_by") == root_id
+  })
+}
+
+test "removing a copy leaves the example that it gave to a proposal" {
+  with_server(() => {
+    curator = admin()
+    id = send_copy(sign_up("ann"), "a", anns_pages).text_at("id")
+    waiting = curator.get("/templates")
+    expect waiting.int_at("templates.size") == 1
+    expect column(waiting, "templates.0.examples", "upload") == [id]
+
+    expect curator.delete("/copies/{id}").status() == 204
+    expect anonymous().get(scene.moths).status() == 404
+    expect curator.get("/templates").body == waiting.body
+  })
+}
