@@ -6,9 +6,10 @@ import timeit
 from concurrent.futures import ThreadPoolExecutor
 
 sys.path.insert(0, os.path.join(os.path.dirname(__file__), "../test"))
-from client import call, confirm, join, log_in, start, upload, versions
+from client import Server, call, join, log_in, upload, versions
+from junk_texts import confirm_floating_presses, false_dates
 
-JUNK = "\ufb01" + "11M" * 1_390_000 + "".join(f"press{number}" for number in range(100))
+JUNK = false_dates(1_390_000)
 
 
 def send_honest(token, file):
@@ -16,23 +17,17 @@ def send_honest(token, file):
 
 
 def main():
-    server = start()
-    try:
+    with Server() as server:
         curator, (_, mal), (_, ann) = log_in(), join("mal"), join("ann")
-        for number in range(100):
-            confirm(curator, "{anywhere}{date} press %d {text}" % number)
+        confirm_floating_presses(curator)
         with ThreadPoolExecutor(3) as pool:
-            list(pool.map(lambda file: upload(mal, "moths", file, [JUNK]), [b"a", b"b", b"c"]))
+            list(pool.map(lambda file: upload(mal, "moths", file, JUNK), [b"a", b"b", b"c"]))
 
         send_honest(ann, b"honest")
         assert call("GET", f"/papers/moths/versions/{versions('moths')[1]['id']}/file", 200) == b"honest"
 
-        server.kill()
-        server.wait()
-        server = start()
+        server.crash_and_restart()
         send_honest(ann, b"honest too")
-    finally:
-        server.kill()
 
 
 main()

@@ -1,4 +1,4 @@
-"""Starts the built server and calls it, for the scripts in this folder."""
+"""Starts the built server and calls it, for the scripts here and in slow/."""
 import http.client
 import json
 import os
@@ -14,13 +14,39 @@ class UnexpectedReply(Exception):
         return self.args[0]
 
 
-def start(**more_settings):
-    settings = dict(os.environ, ADMIN_NAME="root", ADMIN_PASSWORD="a long secret", **more_settings)
-    server = subprocess.Popen(
-        [os.environ["PROGRAM"]], env=settings, stdout=subprocess.PIPE, stderr=open("server.log", "a")
-    )
-    assert server.stdout.readline(), "the server didn't start"
-    return server
+class Server:
+    """Runs the server for as long as a `with` block lasts."""
+
+    def __init__(self, **more_settings):
+        self.settings = dict(
+            os.environ, ADMIN_NAME="root", ADMIN_PASSWORD="a long secret", **more_settings
+        )
+
+    def __enter__(self):
+        self.start()
+        return self
+
+    def __exit__(self, *_):
+        self.kill()
+
+    def start(self):
+        with open("server.log", "a") as log:
+            self.process = subprocess.Popen(
+                [os.environ["PROGRAM"]], env=self.settings, stdout=subprocess.PIPE, stderr=log
+            )
+        assert self.process.stdout.readline(), "the server didn't start"
+
+    def kill(self):
+        self.process.kill()
+        self.process.wait()
+
+    def crash_and_restart(self):
+        self.kill()
+        self.start()
+
+    def shut_down(self):
+        self.process.terminate()
+        assert self.process.wait(30) == 0
 
 
 def log_in():
@@ -75,11 +101,31 @@ def download(paper):
     return call("GET", f"/papers/{paper}/versions/{versions(paper)[0]['id']}/file", 200)
 
 
-def wait_for_rechecks(token, left=0, seconds=300):
+def all_pages(token, path, name):
+    """Returns every item of the list that each page has under this name."""
+    found, cursor = [], ""
+    while cursor is not None:
+        page = call("GET", f"{path}?limit=200&from={cursor}", 200, token=token)
+        found += page[name]
+        cursor = page["next"]
+    return found
+
+
+def rechecks(token):
+    return call("GET", "/rechecks", 200, token=token)
+
+
+def wait_for_progress(token, is_enough, seconds=300):
+    """Returns the first answer about the rechecks that `is_enough`."""
     deadline = time.monotonic() + seconds
-    while call("GET", "/rechecks", 200, token=token)["copies_left"] > left:
-        assert time.monotonic() < deadline, "the rechecks didn't finish"
+    while not is_enough(progress := rechecks(token)):
+        assert time.monotonic() < deadline, f"the rechecks only got as far as {progress}"
         time.sleep(0.1)
+    return progress
+
+
+def wait_for_rechecks(token, left=0, seconds=300):
+    wait_for_progress(token, lambda progress: progress["copies_left"] <= left, seconds)
 
 
 def pages_of(count, lines, width, foot=""):

@@ -4,7 +4,7 @@ import itertools
 import random
 import timeit
 
-from client import MAX_TEXT, call, confirm, download, log_in, start, upload, versions
+from client import MAX_TEXT, Server, call, confirm, download, log_in, upload, versions
 
 STAMP = "Downloaded by Ann\nLee on 3 May 2026"
 SHAPES = [
@@ -81,8 +81,7 @@ def within_a_second(token):
 
 
 def main():
-    server = start()
-    try:
+    with Server():
         token = log_in()
         confirm(token, "{anywhere}Downloaded by {text} on {date}")
         for number, shape in zip(range(99), itertools.cycle(SHAPES)):
@@ -96,8 +95,6 @@ def main():
         stamped_and_clean(token, "one-page", unplain, len(unplain))
         awkward_texts(token)
         far_apart(token)
-    finally:
-        server.kill()
 
 
 main()

@@ -4,9 +4,10 @@ import hashlib
 import os
 
 from client import (
-    MAX_TEXT, UnexpectedReply, call, confirm, download, log_in, pages_of, start, upload, versions,
+    MAX_TEXT, Server, UnexpectedReply, call, confirm, download, log_in, pages_of, upload, versions,
     wait_for_rechecks,
 )
+from junk_texts import JUNK
 
 MAX_UPLOAD = 64 << 20
 STAMP = "Downloaded by {text} on {numeric}"
@@ -34,7 +35,7 @@ def awkward_texts(token):
     for number, pages in enumerate([
         ["a " * (MAX_TEXT // 2 - 2)],
         [f"Sent by {page:x}" for page in range(200_000)],
-        [f"{page:x} " + "a 1 " * 95 for page in range(10_000)],
+        JUNK["words"],
     ]):
         upload(token, "awkward", b"awkward %d" % number, pages)
     assert download("awkward") == b"awkward 0"
@@ -75,8 +76,7 @@ def confirm_presses(token, numbers):
 
 
 def main():
-    server = start()
-    try:
+    with Server() as server:
         token = log_in()
         clean = largest_copies(token)
         most_copies(token)
@@ -95,17 +95,12 @@ def main():
         awkward_texts(token)
         wait_for_rechecks(token)
 
-        server.kill()
-        server.wait()
-        server = start()
+        server.crash_and_restart()
         assert download("large") == clean
         assert versions("popular")[0]["stamped_copies"] == 999
         reports = call("GET", "/reports", 200, token=token)["reports"]
         assert [report["line"] for report in reports] == reported
-        server.terminate()
-        assert server.wait(30) == 0
-    finally:
-        server.kill()
+        server.shut_down()
 
 
 main()

@@ -1,6 +1,6 @@
 #!/usr/bin/env python3
 """Marks copies in the largest papers through the built server, straight after a decision."""
-from client import call, confirm, download, log_in, pages_of, start, upload, versions
+from client import Server, all_pages, call, confirm, download, log_in, pages_of, upload, versions
 
 
 def mark(token, copy):
@@ -8,12 +8,8 @@ def mark(token, copy):
 
 
 def marked(token, paper):
-    found, cursor = [], ""
-    while cursor is not None:
-        page = call("GET", f"/papers/{paper}/copies?limit=200&from={cursor}", 200, token=token)
-        found += [copy["id"] for copy in page["copies"] if copy["is_preferred"]]
-        cursor = page["next"]
-    return found
+    copies = all_pages(token, f"/papers/{paper}/copies", "copies")
+    return [copy["id"] for copy in copies if copy["is_preferred"]]
 
 
 def fill(token, paper, count, pages, lines, width):
@@ -26,8 +22,7 @@ def fill(token, paper, count, pages, lines, width):
 
 
 def main():
-    server = start()
-    try:
+    with Server() as server:
         token = log_in()
         stamp = call("POST", "/templates", 201, '{"pattern": "Copy no. {numeric}"}', token)
         best = {
@@ -43,16 +38,12 @@ def main():
         for paper in ["long", "popular"]:
             mark(token, best[paper])
 
-        server.kill()
-        server.wait()
-        server = start()
+        server.crash_and_restart()
         for paper, copy in best.items():
             assert marked(token, paper) == [copy["id"]] and len(versions(paper)) == 1
             assert download(paper) == f"{paper} best".encode()
             call("DELETE", f"/copies/{copy['id']}/preferred", 204, token=token)
             assert download(paper) == f"{paper} scan".encode()
-    finally:
-        server.kill()
 
 
 main()

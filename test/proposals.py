@@ -5,7 +5,7 @@ import random
 import string
 from concurrent.futures import ThreadPoolExecutor
 
-from client import UnexpectedReply, call, join, log_in, start, upload
+from client import Server, UnexpectedReply, all_pages, call, join, log_in, upload
 
 STAMPED = [f"Moths {verb}.\nDownloaded by Ann Lee on 3 May 2026" for verb in ["fly", "rest"]]
 LETTERS = bytes(string.ascii_lowercase.encode()[byte % 26] for byte in range(256))
@@ -25,12 +25,7 @@ def flood(number):
 
 
 def waiting(token):
-    found, cursor = [], ""
-    while cursor is not None:
-        page = call("GET", f"/templates?limit=200&from={cursor}", 200, token=token)
-        found += page["templates"]
-        cursor = page["next"]
-    return found
+    return all_pages(token, "/templates", "templates")
 
 
 def fill_memory(curator, word):
@@ -50,8 +45,7 @@ def remove(curator, member):
 
 
 def main():
-    server = start(STET_MEMORY="512M")
-    try:
+    with Server(STET_MEMORY="512M"):
         curator = log_in()
         members = [flood(0)]
         with ThreadPoolExecutor(2) as pool:
@@ -75,8 +69,6 @@ def main():
         remove(curator, curator_id)
         assert not {each["proposed_by"] for each in waiting(curator)} & {members[1], curator_id}
         upload(ann, "ants", b"ants", STAMPED)
-    finally:
-        server.kill()
 
 
 main()
