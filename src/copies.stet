@@ -47,10 +47,10 @@ fn view(id: Str, row: PaperCopy, finding: Finding, is_preferred: Bool) -> CopyVi
 fn list(_: Staff<Text>, request: Request, paper: http.WithSlashes, wanted: Paging) -> CopyPage {
   of_paper = paper_id.from_path(paper)
   database.read(request, state => {
-    stamps = state.stamps()
+    detector = state.detector()
     rows = state.copies.all_with_key(it => it.paper, of_paper)
     page = rows.page(wanted.from, wanted.limit, (id, row) => {
-      view(id, row, state.finding_of(id, stamps), is_preferred: state.marks.has(id))
+      view(id, row, state.finding_of(id, detector), is_preferred: state.marks.has(id))
     })
 
     CopyPage { copies: page.items, next: page.next }
@@ -62,10 +62,10 @@ data TextView is Json { pages: List<Text>, stamps: List<StampView> }
 
 fn show_text(_: Staff<Text>, request: Request, id: Str) -> TextView {
   database.read(request, state => {
-    (text, stamps) = (error.found(state.texts.get(id)), state.stamps())
+    (text, detector) = (error.found(state.texts.get(id)), state.detector())
     var found = List<StampView>()
     for number, sent in text.pages {
-      for Excerpt { span, template } in stamps.excerpts(Page(sent, number)) {
+      for Excerpt { span, template } in detector.excerpts(Page(sent, number)) {
         found.push(StampView { page: number + 1, line: sent[span.start..span.end], template })
       }
     }

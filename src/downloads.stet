@@ -76,10 +76,10 @@ pub fn clean_original(state: State, paper: PaperId, version_id: Str) -> PaperCop
     else fail error.new(404, "every copy of this version is stamped", code: "no_clean_copy")
 
   // The choice may rest on a saved finding. A reader's privacy doesn't, so look at the text again.
-  stamps = state.stamps()
+  detector = state.detector()
   text = state.text_of(copy_id)
-  proof examining_is_right(state.templates, stamps, text)
-  if stamps.are_in(text) { stop_stamped_copy() }
+  proof examining_is_right(state.templates, detector, text)
+  if detector.finds_any(text) { stop_stamped_copy() }
   prove state.shows_no_match(copy_id)
 
   state.copy_at(copy_id)

@@ -73,7 +73,7 @@ test "a wrong saved finding stops the download, and doesn't let a stamped copy o
   sim.allow_panics(1)
   var state = State()
   samples.add_copy(edit state, "c", [for_ann])
-  wrong = state.finding_of("c", state.stamps())
+  wrong = state.finding_of("c", state.detector())
   state.templates.insert("t", samples.template(downloaded, :confirmed))
   expect tasks.isolated(
     () => clean_original(state, "moths", wrong.version)

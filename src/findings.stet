@@ -149,11 +149,11 @@ pub proof fn only_confirmed_count(a: Templates, b: Templates, text: Transcript) 
 // ## Reading and saving findings
 
 fn State.update_edition(edit self, before: State) {
-  has_same_stamps = @templates.all_changes(before.templates, (_, was, now) => {
+  confirms_the_same = @templates.all_changes(before.templates, (_, was, now) => {
     (was?.status is some(:confirmed)) == (now?.status is some(:confirmed))
   })
 
-  if not has_same_stamps { @edition += 1 }
+  if not confirms_the_same { @edition += 1 }
 }
 
 pub fn State.awaits_recheck(self, copy_id: Str) -> Bool {
@@ -165,74 +165,74 @@ pub fn State.adopt_current_method(edit self) {
   @edition += 1
 }
 
-// Whether these are just the confirmed templates, and the current edition.
-pub spec fn State.has_stamps(self, stamps: Stamps) -> Bool {
-  stamps.edition == @edition and lists_confirmed(@templates, stamps)
+// Whether it has just the confirmed templates, and the current edition.
+pub spec fn State.has_detector(self, detector: Detector) -> Bool {
+  detector.edition == @edition and lists_confirmed(@templates, detector)
 }
 
-spec fn lists_confirmed(templates: Templates, stamps: Stamps) -> Bool {
-  (every entry in stamps.confirmed { confirmed_at(templates, entry.0) == some(entry.1) })
+spec fn lists_confirmed(templates: Templates, detector: Detector) -> Bool {
+  (every entry in detector.confirmed { confirmed_at(templates, entry.0) == some(entry.1) })
     and every id: Text {
       if confirmed_at(templates, id) is not none {
-        any entry in stamps.confirmed { entry.0 == id }
+        any entry in detector.confirmed { entry.0 == id }
       }
     }
 }
 
-pub proof fn examining_is_right(templates: Templates, stamps: Stamps, text: Transcript) {
-  require lists_confirmed(templates, stamps)
+pub proof fn examining_is_right(templates: Templates, detector: Detector, text: Transcript) {
+  require lists_confirmed(templates, detector)
   claim every finding: Finding {
-    if stamps.find(text, finding) { is_right(templates, text, finding) }
+    if detector.agrees_with(text, finding) { is_right(templates, text, finding) }
   }
 
-  claim is_stamped(templates, text) == stamps.mark(text)
-  claim remaining_ink(templates, text) == stamps.leave(text.pages)
+  claim is_stamped(templates, text) == detector.calls_stamped(text)
+  claim remaining_ink(templates, text) == detector.leaves(text.pages)
 
   prove every page in text.pages {
     every stamp: Span {
-      stamps.describe(page, stamp) == is_stamp(templates, page, stamp)
+      detector.finds(page, stamp) == is_stamp(templates, page, stamp)
     }
   }
 
-  prove every page in text.pages { stamps.cover(page) == covered(templates, page) }
+  prove every page in text.pages { detector.cover(page) == covered(templates, page) }
 }
 
-pub fn State.stamps(self) -> Stamps {
-  claim @has_stamps(result)
+pub fn State.detector(self) -> Detector {
+  claim @has_detector(result)
 
   rows = @templates.all_with_key(it => it.status, Status.confirmed.name).to_list()
-  Stamps { edition: @edition, confirmed: rows.map(((id, template)) => (id, template.pattern)) }
+  Detector { edition: @edition, confirmed: rows.map(((id, template)) => (id, template.pattern)) }
 }
 
-// What the confirmed templates, `stamps`, make of a copy now.
-pub fn State.finding_of(self, copy_id: Str, stamps: Stamps) -> Finding {
-  claim result.edition == stamps.edition
-  claim if @is_valid() and @has_stamps(stamps) {
+// What the confirmed templates make of a copy now, given the current detector.
+pub fn State.finding_of(self, copy_id: Str, detector: Detector) -> Finding {
+  claim result.edition == detector.edition
+  claim if @is_valid() and @has_detector(detector) {
     @texts.row(copy_id) is some(text) and is_right(@templates, text, result)
   }
 
-  if @findings.get(copy_id) is some(saved) and saved.edition == stamps.edition { return saved }
+  if @findings.get(copy_id) is some(saved) and saved.edition == detector.edition { return saved }
   text = @text_of(copy_id)
-  proof if @has_stamps(stamps) { examining_is_right(@templates, stamps, text) }
-  stamps.examine(text)
+  proof if @has_detector(detector) { examining_is_right(@templates, detector, text) }
+  detector.examine(text)
 }
 
-// Call this in a change that saves what `stamps`, which were read before it, have found. It's cheap
-// next to examining a text again.
-pub fn State.check_stamps(self, stamps: Stamps) {
+// Call this in a change that saves what a detector found before it began. It's cheap next to
+// examining a text again.
+pub fn State.check_detector(self, detector: Detector) {
   claim every text: Transcript {
     every finding: Finding {
-      if stamps.find(text, finding) { @is_sound(text, finding) }
+      if detector.agrees_with(text, finding) { @is_sound(text, finding) }
     }
   }
 
-  if stamps.edition < @edition { return }
-  if stamps != @stamps() { panic("an edition has only one set of stamps") }
+  if detector.edition < @edition { return }
+  if detector != @detector() { panic("an edition has only one set of templates") }
   prove every text: Transcript {
     every finding: Finding {
-      if stamps.find(text, finding) { is_right(@templates, text, finding) }
+      if detector.agrees_with(text, finding) { is_right(@templates, text, finding) }
     }
   } by {
-    examining_is_right(@templates, stamps, text)
+    examining_is_right(@templates, detector, text)
   }
 }

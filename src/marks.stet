@@ -118,7 +118,7 @@ fn move_mark(edit state: State, id: Str) {
 fn refuse_if_stamped(state: State, id: Str) {
   claim if state.is_valid() { succeeds == state.is_clean(id) }
 
-  if state.finding_of(id, state.stamps()).is_stamped {
+  if state.finding_of(id, state.detector()).is_stamped {
     fail error.conflict("a stamped copy can't be preferred", code: "stamped")
   }
 }
@@ -133,8 +133,8 @@ fn marked_in_version(state: State, id: Str) -> List<Text> {
     }
   }
 
-  stamps = state.stamps()
-  version = state.finding_of(id, stamps).version
+  detector = state.detector()
+  version = state.finding_of(id, detector).version
   marked = marked_copies(state, state.copy_at(id).paper)
   var found = List<Text>()
   for done, other in marked {
@@ -144,7 +144,7 @@ fn marked_in_version(state: State, id: Str) -> List<Text> {
       }
     }
 
-    if state.finding_of(other, stamps).version == version { found.push(other) }
+    if state.finding_of(other, detector).version == version { found.push(other) }
   }
 
   found

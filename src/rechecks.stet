@@ -11,7 +11,7 @@ import server/store
 import server/verbs { Verbs }
 import ./effort
 import ./overrun { Overrun }
-import ./stamps { current_method, Finding, Stamps }
+import ./stamps { current_method, Detector, Finding }
 import ./state { database, State }
 import ./transcript { Transcript }
 
@@ -92,8 +92,8 @@ pub fn hurry(
   choose: fn(State) -> List<Text> fails error.Error,
 ) {
   batch = database.read(request, state => {
-    examine_batch(state.stamps(), choose(state), (stamps, copy_id) => {
-      recheck(stamps, copy_id, state.text_of(copy_id))
+    examine_batch(state.detector(), choose(state), (detector, copy_id) => {
+      recheck(detector, copy_id, state.text_of(copy_id))
     })
   })
 
@@ -102,21 +102,21 @@ pub fn hurry(
 
 data Recheck { copy_id: Text, text: Transcript, finding: Finding }
 
-fn recheck(stamps: Stamps, copy_id: Str, text: Transcript) -> Recheck {
-  claim stamps.find(result.text, result.finding)
+fn recheck(detector: Detector, copy_id: Str, text: Transcript) -> Recheck {
+  claim detector.agrees_with(result.text, result.finding)
 
-  Recheck { copy_id, text, finding: stamps.examine(text) }
+  Recheck { copy_id, text, finding: detector.examine(text) }
 }
 
 // `overran` is the copy at which it stopped, if that took too long.
-type Batch { stamps: Stamps, done: List<Recheck>, overran: Text? = none }
-  claim every each in @done { @stamps.find(each.text, each.finding) }
+type Batch { detector: Detector, done: List<Recheck>, overran: Text? = none }
+  claim every each in @done { @detector.agrees_with(each.text, each.finding) }
 
 fn examine_next(state: Frozen<State>, cpu_after: fn(Size) -> Duration) -> Batch {
-  (confirmed, copy_ids) = store.read_state(state, saved => (saved.stamps(), next_in_line(saved)))
-  examine_batch(confirmed, copy_ids, (stamps, copy_id) => {
+  (confirmed, copy_ids) = store.read_state(state, saved => (saved.detector(), next_in_line(saved)))
+  examine_batch(confirmed, copy_ids, (detector, copy_id) => {
     cpu = cpu_after(state.overruns.get(copy_id)?.tries else 0)
-    effort.attempt(state, copy_id, cpu, text => recheck(stamps, copy_id, text))
+    effort.attempt(state, copy_id, cpu, text => recheck(detector, copy_id, text))
   })
 }
 
@@ -137,21 +137,21 @@ fn next_in_line(state: State) -> List<Text> {
 }
 
 fn examine_batch(
-  stamps: Stamps,
+  detector: Detector,
   copy_ids: [Text],
-  try_copy: fn(Stamps, Text) -> Recheck? fails error.Error,
+  try_copy: fn(Detector, Text) -> Recheck? fails error.Error,
 ) -> Batch {
   var done = List<Recheck>(), text_bytes = 0
   for copy_id in copy_ids.first_items(batch_copies) {
-    invariant every each in done { stamps.find(each.text, each.finding) }
+    invariant every each in done { detector.agrees_with(each.text, each.finding) }
 
-    next = try_copy(stamps, copy_id) else return Batch { stamps, done, overran: copy_id }
+    next = try_copy(detector, copy_id) else return Batch { detector, done, overran: copy_id }
     text_bytes += next.text.footprint()
     done.push(next)
     if text_bytes >= batch_text_bytes { break }
   }
 
-  Batch { stamps, done }
+  Batch { detector, done }
 }
 
 fn save(edit state: State, edit tx: Tx, _job: Text, batch: Batch) {
@@ -161,7 +161,7 @@ fn save(edit state: State, edit tx: Tx, _job: Text, batch: Batch) {
   // A curator may have removed or marked the copy meanwhile.
   if batch.overran is some(copy_id) and state.awaits_recheck(copy_id) {
     tries = (state.overruns.get(copy_id)?.tries else 0) + 1
-    state.overruns.put(copy_id, Overrun { tries, edition: batch.stamps.edition })
+    state.overruns.put(copy_id, Overrun { tries, edition: batch.detector.edition })
   }
 
   if has_work(state) { Rechecks {}.add(edit tx, job_owner, "") }
@@ -172,7 +172,7 @@ fn has_work(state: State) -> Bool {
 }
 
 fn save_findings(edit state: State, batch: Batch) {
-  state.check_stamps(batch.stamps)
+  state.check_detector(batch.detector)
   spec before = state
   for Recheck { copy_id, text, finding } in batch.done {
     invariant every id: Text {

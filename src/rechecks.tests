@@ -55,7 +55,9 @@ test "a text of 200,000 blank pages fills a batch" {
   var state = State()
   for id in ["a", "b"] {
     samples.add_copy(edit state, id, List.filled(200_000, ""))
-    state.findings.put(id, Stamps { edition: -1, confirmed: [] }.examine(Transcript { pages: [] }))
+    state.findings.put(id, Detector { edition: -1, confirmed: [] }.examine(Transcript {
+      pages: [],
+    }))
   }
 
   expect examine_next(Frozen.of(state), _ => 1m).done.size == 1
@@ -128,7 +130,7 @@ test "an overrun isn't saved for a copy that was removed or rechecked meanwhile"
   var state = outdated_store([false]), tx = saved_state.fake_tx("", Moment.epoch())
   expect run_job(edit state) is none
   save(edit state, edit tx, "", Batch {
-    stamps: state.stamps(),
+    detector: state.detector(),
     done: [],
     overran: each("0", "gone"),
   })
@@ -154,11 +156,11 @@ test "the oldest 100 stuck copies are listed, and none that has only had its sho
 test "a stuck copy is held back as soon as a confirmed template matches it" {
   var state = State()
   samples.add_copy(edit state, "a", [for_ann])
-  clean_id = state.finding_of("a", state.stamps()).version
+  clean_id = state.finding_of("a", state.detector()).version
   state.templates.insert("t", samples.template(downloaded, :confirmed))
   state.adopt_current_method()
   state.overruns.insert("a", Overrun { tries: 4, edition: state.edition })
-  for version in [clean_id, state.finding_of("a", state.stamps()).version] {
+  for version in [clean_id, state.finding_of("a", state.detector()).version] {
     expect downloads.clean_original(state, "moths", version) fails error.Error { status: 404, .. }
   }
 }

@@ -91,11 +91,11 @@ fn find_evidence(state: State, contributor: Str, file_hash: Str, text: Transcrip
   }
 
   (copy_id, _) = try state.copies.find(it => it.sha256, file_hash)
-  stamps = state.stamps()
-  if state.finding_of(copy_id, stamps).is_stamped { return none }
+  detector = state.detector()
+  if state.finding_of(copy_id, detector).is_stamped { return none }
 
-  proof examining_is_right(state.templates, stamps, text)
-  Evidence { copy_id, contributor, line: shortened(try stamps.first_in(text)) }
+  proof examining_is_right(state.templates, detector, text)
+  Evidence { copy_id, contributor, line: shortened(try detector.first_stamp(text)) }
 }
 
 fn shortened(line: Str) -> Str {

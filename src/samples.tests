@@ -18,7 +18,7 @@ pub fn row(file: Str) -> PaperCopy {
 pub fn add_copy(edit state: State, id: Str, pages: [Text] = ["Moths fly."]) {
   state.copies.insert(id, row(id))
   state.texts.insert(id, Transcript { pages })
-  state.findings.insert(id, state.finding_of(id, state.stamps()))
+  state.findings.insert(id, state.finding_of(id, state.detector()))
 }
 
 pub fn template(source: Str, status: Status) -> Template {

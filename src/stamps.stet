@@ -16,8 +16,9 @@ import ./wording { ink_on, inks_on, line_edge }
 // it rechecks the stored copies. Method 0 only matched lines as they were written.
 pub const current_method = 1
 
-// The confirmed templates' ids and patterns. Each change to that set has a new `edition`.
-pub data Stamps { edition: Int, confirmed: List<(Text, Pattern)> }
+// Finds the stamps of the confirmed templates, whose ids and patterns it holds. Each change to that
+// set has a new `edition`.
+pub data Detector { edition: Int, confirmed: List<(Text, Pattern)> }
 
 // `version` is the SHA-256 of the text that remains once stamps and spacing are set aside.
 pub type Finding {
@@ -56,27 +57,27 @@ pub spec fn shows(page: Str, pattern: Pattern) -> Bool {
     or (pattern.floats and has_match(pattern, ink_on(page)))
 }
 
-pub spec fn Stamps.describe(self, page: Str, stamp: Span) -> Bool {
+pub spec fn Detector.finds(self, page: Str, stamp: Span) -> Bool {
   opaque
   any entry in @confirmed { is_stamp_of(entry.1, page, stamp) }
 }
 
-pub spec fn Stamps.mark(self, text: Transcript) -> Bool {
+pub spec fn Detector.calls_stamped(self, text: Transcript) -> Bool {
   opaque
   any page in text.pages {
-    any stamp: Span { @describe(page, stamp) }
+    any stamp: Span { @finds(page, stamp) }
   }
 }
 
 // Says of each byte of the page's ink whether it's in a stamp.
-pub spec fn Stamps.cover(self, page: Str) -> [Bool] {
+pub spec fn Detector.cover(self, page: Str) -> [Bool] {
   opaque
   range_list(0, ink_on(page).size)
-    .map(at => any stamp: Span { @describe(page, stamp) and stamp.has(at) })
+    .map(at => any stamp: Span { @finds(page, stamp) and stamp.has(at) })
 }
 
 // The ink that's in no stamp.
-pub spec fn Stamps.leave(self, pages: [Text]) -> [u8] {
+pub spec fn Detector.leaves(self, pages: [Text]) -> [u8] {
   opaque
   pages.flat_map(page => without(ink_on(page), @cover(page)))
 }
@@ -84,11 +85,11 @@ pub spec fn Stamps.leave(self, pages: [Text]) -> [u8] {
 // The id of the version that has this ink.
 pub spec fn version_id(ink: [u8]) -> Text { codec.hex_of(sha256.sha256_of(ink)) }
 
-// Whether this is what they make of the text.
-pub spec fn Stamps.find(self, text: Transcript, finding: Finding) -> Bool {
+// Whether this is what it makes of the text.
+pub spec fn Detector.agrees_with(self, text: Transcript, finding: Finding) -> Bool {
   finding.edition == @edition
-    and finding.is_stamped == @mark(text)
-    and finding.version == version_id(@leave(text.pages))
+    and finding.is_stamped == @calls_stamped(text)
+    and finding.version == version_id(@leaves(text.pages))
 }
 
 // A span of a page's ink, and the index in `confirmed` of a template that finds it.
@@ -101,39 +102,39 @@ spec fn includes(found: [Stamp], span: Span) -> Bool {
 }
 
 // They come in no order, and may overlap or repeat.
-fn Stamps.on_page(self, page: Page) -> List<Stamp> {
-  claim every span: Span { includes(result, span) == @describe(page.text, span) }
-  claim result.is_empty() == not any span: Span { @describe(page.text, span) }
+fn Detector.on_page(self, page: Page) -> List<Stamp> {
+  claim every span: Span { includes(result, span) == @finds(page.text, span) }
+  claim result.is_empty() == not any span: Span { @finds(page.text, span) }
   claim if result.is_empty() {
     every entry in @confirmed { not shows(page.text, entry.1) }
   }
 
   found = @whole_lines(page) + @floating(page)
-  prove every span: Span { includes(found, span) == @describe(page.text, span) }
-  prove if found.size > 0 { @describe(page.text, found[0].span) }
+  prove every span: Span { includes(found, span) == @finds(page.text, span) }
+  prove if found.size > 0 { @finds(page.text, found[0].span) }
   found
 }
 
-spec fn Stamps.match_line(self, ink: [u8]) -> Bool {
+spec fn Detector.matches_line(self, ink: [u8]) -> Bool {
   any entry in @confirmed { entry.1.describes(ink) }
 }
 
-fn Stamps.whole_lines(self, page: Page) -> List<Stamp> {
+fn Detector.whole_lines(self, page: Page) -> List<Stamp> {
   claim every span: Span {
     includes(result, span) == any line in 0..inks_on(page.text).size {
-      @match_line(inks_on(page.text)[line]) and is_line(page.text, line, span)
+      @matches_line(inks_on(page.text)[line]) and is_line(page.text, line, span)
     }
   }
 
   claim if result.is_empty() {
-    every ink in inks_on(page.text) { not @match_line(ink) }
+    every ink in inks_on(page.text) { not @matches_line(ink) }
   }
 
   var found = List<Stamp>()
   for index, line in page.lines {
     invariant every span: Span {
       includes(found, span) == any done in 0..index {
-        @match_line(inks_on(page.text)[done]) and is_line(page.text, done, span)
+        @matches_line(inks_on(page.text)[done]) and is_line(page.text, done, span)
       }
     }
 
@@ -145,13 +146,13 @@ fn Stamps.whole_lines(self, page: Page) -> List<Stamp> {
 }
 
 // Returns the index of the first template that the line matches.
-fn Stamps.template_of(self, line: Line) -> Size? {
-  claim (result is not none) == @match_line(line.ink.written)
+fn Detector.template_of(self, line: Line) -> Size? {
+  claim (result is not none) == @matches_line(line.ink.written)
 
   @confirmed.find_where(((_, pattern)) => pattern.matches(line))
 }
 
-fn Stamps.floating(self, page: Page) -> List<Stamp> {
+fn Detector.floating(self, page: Page) -> List<Stamp> {
   claim every span: Span {
     includes(result, span)
       == any entry in @confirmed { is_floating_stamp(entry.1, page.text, span) }
@@ -187,12 +188,12 @@ fn search(page: Page, readings: Readings, pattern: Pattern, template: Size) -> L
     .map(stretch => Stamp { span: page.extend(stretch, reach), reach, template })
 }
 
-pub fn Stamps.examine(self, text: Transcript) -> Finding {
-  claim @find(text, result)
+pub fn Detector.examine(self, text: Transcript) -> Finding {
+  claim @agrees_with(text, result)
 
   var remaining = List<u8>(), is_stamped = false
   for number, sent in text.pages {
-    invariant remaining == @leave(text.pages[..number])
+    invariant remaining == @leaves(text.pages[..number])
 
     page = Page(sent, number)
     found = @on_page(page)
@@ -205,8 +206,8 @@ pub fn Stamps.examine(self, text: Transcript) -> Finding {
   Finding { edition: @edition, is_stamped, version: codec.hex(sha256.sha256(remaining)) }
 }
 
-pub fn Stamps.are_in(self, text: Transcript) -> Bool {
-  claim result == @mark(text)
+pub fn Detector.finds_any(self, text: Transcript) -> Bool {
+  claim result == @calls_stamped(text)
   claim result or every page in text.pages {
     every entry in @confirmed { not shows(page, entry.1) }
   }
@@ -222,8 +223,8 @@ pub fn Stamps.are_in(self, text: Transcript) -> Bool {
 pub data Excerpt { span: Span, template: Text }
 
 // The page's stamps in order, leaving out repeats and any that's inside another.
-pub fn Stamps.excerpts(self, page: Page) -> List<Excerpt> {
-  claim result.is_empty() == not any stamp: Span { @describe(page.text, stamp) }
+pub fn Detector.excerpts(self, page: Page) -> List<Excerpt> {
+  claim result.is_empty() == not any stamp: Span { @finds(page.text, stamp) }
 
   found = @on_page(page)
   spans = page.as_sent(found.map(stamp => (stamp.span, stamp.reach)))
@@ -242,8 +243,8 @@ pub fn Stamps.excerpts(self, page: Page) -> List<Excerpt> {
 }
 
 // The first stamp as it was sent, line breaks included.
-pub fn Stamps.first_in(self, text: Transcript) -> Text? {
-  claim (result is not none) == @mark(text)
+pub fn Detector.first_stamp(self, text: Transcript) -> Text? {
+  claim (result is not none) == @calls_stamped(text)
 
   for number, sent in text.pages {
     first = @excerpts(Page(sent, number)).first() else continue
@@ -254,12 +255,12 @@ pub fn Stamps.first_in(self, text: Transcript) -> Text? {
 }
 
 // The lines that are left once the stamps are cut out, along with any line breaks inside them.
-pub fn Stamps.remaining_lines(self, text: Transcript) -> List<Line> {
-  claim all_ink(result) == @leave(text.pages)
+pub fn Detector.remaining_lines(self, text: Transcript) -> List<Line> {
+  claim all_ink(result) == @leaves(text.pages)
 
   var lines = List<Line>()
   for number, sent in text.pages {
-    invariant all_ink(lines) == @leave(text.pages[..number])
+    invariant all_ink(lines) == @leaves(text.pages[..number])
 
     page = Page(sent, number)
     found = @on_page(page)

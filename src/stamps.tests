@@ -2,7 +2,7 @@ import ./samples
 
 fn examined(pages: [Text]) -> Finding {
   pattern = samples.template(`Downloaded by {text} on {numeric}`, :confirmed).pattern
-  Stamps { edition: 1, confirmed: [("t", pattern)] }.examine(Transcript { pages })
+  Detector { edition: 1, confirmed: [("t", pattern)] }.examine(Transcript { pages })
 }
 
 // This is the SHA-256 of "abc".
@@ -101,7 +101,7 @@ test "a page's stamps, its version and what remains are as the model says" (piec
   page = pieces.map(piece => "{piece.text}").join("")
   text = Transcript { pages: ["", page] }
   for chosen in Floating.all.map(each => [each].list()) + [Floating.all.list()] {
-    stamps = Stamps {
+    detector = Detector {
       edition: 1,
       confirmed: chosen.map(each => {
         ("{each.name}", samples.template(`{anywhere}` + each.source, :confirmed).pattern)
@@ -111,9 +111,9 @@ test "a page's stamps, its version and what remains are as the model says" (piec
     all = chosen.flat_map(each => slow_stamps(each, page))
     listed =
       Set.of(all.filter(inner => not all.any(outer => is_inside(inner, outer)))).keys().sorted()
-    expect stamps.excerpts(Page(page, 1)).map(each => (Int(each.span.start), Int(each.span.end)))
+    expect detector.excerpts(Page(page, 1)).map(each => (Int(each.span.start), Int(each.span.end)))
       == listed
-    expect stamps.first_in(text) == listed.first().map(((start, end)) => "{page[start..end]}")
+    expect detector.first_stamp(text) == listed.first().map(((start, end)) => "{page[start..end]}")
 
     var kept = List<u8>()
     for at, byte in page.bytes {
@@ -121,10 +121,11 @@ test "a page's stamps, its version and what remains are as the model says" (piec
     }
 
     rest = kept.utf8_lossy()
-    finding = stamps.examine(text)
-    expect finding.is_stamped == not all.is_empty() and stamps.are_in(text) == finding.is_stamped
+    finding = detector.examine(text)
+    expect finding.is_stamped == not all.is_empty()
+      and detector.finds_any(text) == finding.is_stamped
     expect finding.version == codec.hex(sha256.sha256(rest.replace("\u{a0}", "").replace("\n", "")))
-    expect stamps.remaining_lines(text).map(line => line.text)
+    expect detector.remaining_lines(text).map(line => line.text)
       == Transcript { pages: [rest] }.lines().map(line => line.text)
   }
 }

@@ -10,7 +10,7 @@ import ./paper_id { PaperId }
 import ./pattern { Pattern }
 import ./roles
 import ./span { Span, without }
-import ./stamps { current_method, Finding, is_stamp_of, shows, Stamps, version_id }
+import ./stamps { current_method, Detector, Finding, is_stamp_of, shows, version_id }
 import ./transcript { Transcript }
 import ./wording { ink_on }
 

@@ -63,7 +63,7 @@ test "an overrun is on a copy that awaits its recheck" {
   before.adopt_current_method()
   before.overruns.insert("c", overrun)
   var after = copy before
-  after.findings.put("c", after.finding_of("c", after.stamps()))
+  after.findings.put("c", after.finding_of("c", after.detector()))
   removes_overrun = each(false, true)
   if removes_overrun { after.overruns.remove("c") }
   saved_state.run_rules(before, after, edit tx)
@@ -163,22 +163,22 @@ test "findings can't be saved under an edition whose templates they didn't use" 
   sim.allow_panics(1)
   var state = State {}
   save_template(edit state, "t", template("Licensed", :confirmed))
-  state.check_stamps(state.stamps())
-  forged = Stamps { edition: state.edition + each(0, 1), confirmed: [] }
-  expect tasks.isolated(() => state.check_stamps(forged)) fails tasks.StopReport { .. }
+  state.check_detector(state.detector())
+  forged = Detector { edition: state.edition + each(0, 1), confirmed: [] }
+  expect tasks.isolated(() => state.check_detector(forged)) fails tasks.StopReport { .. }
 }
 
 test "a finding that a decision overtook may be saved, and is ignored" {
   var state = State {}
   add_copy(edit state, "c", ["Moths fly.\nLicensed"])
   save_template(edit state, "t", template("Licensed", :confirmed))
-  stamps = state.stamps()
-  finding = state.finding_of("c", stamps)
+  detector = state.detector()
+  finding = state.finding_of("c", detector)
 
   save_template(edit state, "t", template("Licensed", :rejected))
-  state.check_stamps(stamps)
+  state.check_detector(detector)
   state.findings.put("c", finding)
-  expect finding.is_stamped and not state.finding_of("c", state.stamps()).is_stamped
+  expect finding.is_stamped and not state.finding_of("c", state.detector()).is_stamped
 }
 
 // Leaves the store as a release without plain form did, if no line matches as it's written, and
@@ -187,7 +187,7 @@ fn make_store_old() {
   with saved_state.Store = saved_state_disk.open(database) {
     database.change(rules.no_caller(), (state, _) => {
       state.method = 0
-      blind = Stamps { edition: state.edition, confirmed: [] }
+      blind = Detector { edition: state.edition, confirmed: [] }
       for id in state.copies.all().keys() {
         state.findings.put(id, blind.examine(state.text_of(id)))
       }
@@ -221,7 +221,7 @@ test "a look-alike that was stored before the upgrade is held back from the firs
     expect listing.int_at("versions.0.copies") == 2
     expect listing.int_at("versions.0.stamped_copies") == 1
     expect anonymous().get(scene.first_download()).body == "%PDF-clean"
-    old_id = Stamps { edition: 0, confirmed: [] }.examine(stamped).version
+    old_id = Detector { edition: 0, confirmed: [] }.examine(stamped).version
     expect anonymous().get("{moths}/versions/{old_id}/file").status() == 404
 
     // The copies are rechecked without a curator, and only once.

@@ -13,7 +13,7 @@ import ./paper_id { PaperId }
 import ./proposals
 import ./rechecks
 import ./reports
-import ./stamps { clean_text_is_left, Finding, Stamps }
+import ./stamps { clean_text_is_left, Detector, Finding }
 import ./state { database, examining_is_right, FileKind, PaperCopy, remaining_ink, State }
 import ./transcript { all_ink, Transcript }
 
@@ -51,11 +51,11 @@ type Arrival {
   kind: FileKind,
   text: Transcript,
   text_bytes: Size,
-  stamps: Stamps,
+  detector: Detector,
   finding: Finding,
   suggestions: List<Suggestion> = [],
 }
-  claim @stamps.find(@text, @finding)
+  claim @detector.agrees_with(@text, @finding)
 
 fn upload(
   caller: SignedIn<Text>,
@@ -112,23 +112,23 @@ fn study(state: State, paper: PaperId, kind: FileKind, text: Transcript) -> Stud
   }
 
   claim every other: Transcript {
-    result.arrival.stamps.leave(other.pages) == remaining_ink(state.templates, other)
+    result.arrival.detector.leaves(other.pages) == remaining_ink(state.templates, other)
   }
 
   claim every id in result.others { state.copies.row(id) is some(row) and row.paper == paper }
 
-  stamps = state.stamps()
-  finding = stamps.examine(text)
+  detector = state.detector()
+  finding = detector.examine(text)
   prove every each: Transcript {
-    stamps.leave(each.pages) == remaining_ink(state.templates, each)
+    detector.leaves(each.pages) == remaining_ink(state.templates, each)
   } by {
-    examining_is_right(state.templates, stamps, each)
+    examining_is_right(state.templates, detector, each)
   }
 
-  proof if not finding.is_stamped { clean_text_is_left(stamps, text) }
-  lines = if finding.is_stamped { stamps.remaining_lines(text) } else { text.lines() }
+  proof if not finding.is_stamped { clean_text_is_left(detector, text) }
+  lines = if finding.is_stamped { detector.remaining_lines(text) } else { text.lines() }
   Study {
-    arrival: Arrival { paper, kind, text, text_bytes: text.footprint(), stamps, finding },
+    arrival: Arrival { paper, kind, text, text_bytes: text.footprint(), detector, finding },
     survey: Survey(lines, text.pages.size),
     others: copies_to_compare(state, paper),
   }
@@ -151,9 +151,11 @@ fn compare_in_time(state: Frozen<State>, studied: Study, cpu: Duration) -> List<
 }
 
 fn Study.compare(self, other: Transcript) -> Comparison {
-  claim before Survey.compare(_, theirs) { all_ink(theirs) == @arrival.stamps.leave(other.pages) }
+  claim before Survey.compare(_, theirs) {
+    all_ink(theirs) == @arrival.detector.leaves(other.pages)
+  }
 
-  @survey.compare(@arrival.stamps.remaining_lines(other))
+  @survey.compare(@arrival.detector.remaining_lines(other))
 }
 
 // The oldest copy and the two newest, so that an upload's cost doesn't grow with their number.
@@ -172,12 +174,12 @@ fn save(edit state: State, edit tx: Tx, arrival: Arrival, file: attachments.File
   // It proposes only what `prepare` suggested.
   claim before proposals.record(_, _, _, proposed) { identical(proposed, arrival.suggestions) }
 
-  Arrival { paper, kind, text, text_bytes, stamps, finding, suggestions } = arrival
+  Arrival { paper, kind, text, text_bytes, detector, finding, suggestions } = arrival
   row = PaperCopy { paper, file, kind, text_bytes, contributor: tx.user_id, uploaded_at: tx.now }
 
   if admit(state, row, text) is some(id) { return receipt(200, id, row) }
 
-  state.check_stamps(stamps)
+  state.check_detector(detector)
   id = tx.new_id()
   state.copies.insert(id, row)
   state.texts.insert(id, text)

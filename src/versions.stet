@@ -91,9 +91,9 @@ pub fn members_of(state: State, paper: PaperId) -> List<Member> {
   claim are_copies_of(state, paper, result)
   claim if state.is_valid() { are_members(state, paper, result) }
 
-  stamps = state.stamps()
+  detector = state.detector()
   state.copies.all_with_key(it => it.paper, paper).keys().map(copy_id => {
-    Member { copy_id, finding: state.finding_of(copy_id, stamps) }
+    Member { copy_id, finding: state.finding_of(copy_id, detector) }
   })
 }
 
