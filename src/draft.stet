@@ -16,7 +16,7 @@ pub fn Draft.new(line: Str) -> Draft {
   words = transcript.words_of(line)
   var draft = Draft {}, is_in_name = false
   for at, word in words {
-    if has_digit(word) or is_date_word(words, at) or words_after_names.has(plain(word)) {
+    if has_digit(word) or is_date_word(words, at) or words_after_names.has(bare_lower(word)) {
       is_in_name = false
     }
 
@@ -113,7 +113,9 @@ const weekdays: List<Text> = [
   "monday", "tuesday", "wednesday", "thursday", "friday", "saturday", "sunday",
 ]
 
-fn plain(word: Str) -> Text { word.trim_chars(punctuation).lower_ascii() }
+// The word in lower case, without the punctuation around it.
+fn bare_lower(word: Str) -> Text { word.trim_chars(punctuation).lower_ascii() }
+
 fn has_digit(word: Str) -> Bool { word.bytes.any(byte => byte.is_digit()) }
 
 // An e-mail address isn't one, even if it has a digit.
@@ -123,20 +125,20 @@ fn is_number_at(words: [Str], at: Int) -> Bool {
 
 // An initial or a title, such as "J." or "Prof.", doesn't end one.
 fn ends_sentence(word: Str) -> Bool {
-  word.ends_with(".") and word.char_count() > 3 and plain(word) != "prof"
+  word.ends_with(".") and word.char_count() > 3 and bare_lower(word) != "prof"
 }
 
 // As in "Downloaded by", "Licensed to" or "Prepared for".
 fn introduces_name(words: [Str], at: Size) -> Bool {
-  match plain(words[at]) {
+  match bare_lower(words[at]) {
     "by" => true
-    "to" | "for" => at > 0 and plain(words[at - 1]).ends_with("ed")
+    "to" | "for" => at > 0 and bare_lower(words[at - 1]).ends_with("ed")
     else => false
   }
 }
 
 fn abbreviates_one_of(names: [Text], word: Str) -> Bool {
-  short = plain(word)
+  short = bare_lower(word)
   short.size >= 3 and names.any(name => name.starts_with(short))
 }
 
@@ -146,7 +148,7 @@ fn is_date_word(words: [Str], at: Size) -> Bool {
   (is_number_at(words, at - 1) or is_number_at(words, at + 1))
     and (abbreviates_one_of(months, word)
       or abbreviates_one_of(weekdays, word)
-      or plain(word) is "am" | "pm")
+      or bare_lower(word) is "am" | "pm")
 }
 
 // As in "3 May 2026" or "May 3, 2026", but not a volume and its issue, as in "12 (May 2026)".
@@ -156,7 +158,7 @@ fn is_month_of_full_date(words: [Str], at: Size) -> Bool {
   follows_day or starts_with_day(words[at + 1])
 }
 
-fn starts_with_day(word: Str) -> Bool { plain(word).bytes.skip(0, digits) is 1 | 2 }
+fn starts_with_day(word: Str) -> Bool { bare_lower(word).bytes.skip(0, digits) is 1 | 2 }
 
 // As in 2026-05-03, 5/3/26, 10:15:02 or 192.0.2.7, but not a DOI or a range of pages.
 fn is_digit_groups(word: Str) -> Bool {

@@ -35,12 +35,12 @@ pub fn listing(state: State, paper: PaperId) -> PaperView {
 }
 
 pub fn view(state: State, version: Version) -> VersionView {
-  first = state.copy_at(version.members[0].copy_id)
+  first = state.copy_at(version.copies[0].copy_id)
   VersionView {
     id: version.id,
     first_seen: first.uploaded_at,
-    copies: version.members.size,
-    stamped_copies: version.members.count(member => member.finding.is_stamped),
+    copies: version.copies.size,
+    stamped_copies: version.copies.count(examined => examined.finding.is_stamped),
     original: version.original(state.marks).map(copy_id => {
       file = state.copy_at(copy_id).file
       OriginalView { sha256: file.sha256, bytes: file.blob.size }

@@ -11,7 +11,7 @@ import ./state {
 }
 import ./transcript { Transcript }
 import ./uploads
-import ./versions { Member, Version }
+import ./versions { ExaminedCopy, Version }
 
 // Two stores that have the same confirmed templates, and the same copies but for their stamps.
 // Their proposals, example lines, reports and saved findings may differ in any way.
@@ -49,10 +49,10 @@ pub fn stamps_change_no_listing(a: State, b: State, paper: PaperId) -> ProofOnly
 
   ours = outcome(() => papers.listing(a, paper))
   theirs = outcome(() => papers.listing(b, paper))
-  members = versions.members_of(a, paper)
-  proof if differ_only_in_stamps(a, b) { members_agree(a, b, paper, members) }
-  found = versions.group(members)
-  proof if differ_only_in_stamps(a, b) { listings_agree(a, b, paper, members, found) }
+  copies = versions.examined_copies(a, paper)
+  proof if differ_only_in_stamps(a, b) { copies_agree(a, b, paper, copies) }
+  found = versions.group(copies)
+  proof if differ_only_in_stamps(a, b) { listings_agree(a, b, paper, copies, found) }
   proof_only(if differ_only_in_stamps(a, b) { identical(ours, theirs) })
 }
 
@@ -66,8 +66,8 @@ pub fn stamps_change_no_download(
 
   ours = outcome(() => downloads.clean_original(a, paper, version))
   theirs = outcome(() => downloads.clean_original(b, paper, version))
-  members = versions.members_of(a, paper)
-  proof if differ_only_in_stamps(a, b) { members_agree(a, b, paper, members) }
+  copies = versions.examined_copies(a, paper)
+  proof if differ_only_in_stamps(a, b) { copies_agree(a, b, paper, copies) }
   proof_only(if differ_only_in_stamps(a, b) { identical(ours, theirs) })
 }
 

@@ -5,19 +5,20 @@ import ./paper_id { PaperId }
 import ./stamps { Finding }
 import ./state { is_right, Marks, State }
 
-pub data Member { copy_id: Text, finding: Finding }
+// A stored copy, and what the confirmed templates make of it.
+pub data ExaminedCopy { copy_id: Text, finding: Finding }
 
 // Copies whose remaining text agrees, oldest first.
-pub data Version { id: Text, members: List<Member> }
+pub data Version { id: Text, copies: List<ExaminedCopy> }
 
 pub spec fn Version.has(self, copy_id: Text) -> Bool {
-  any member in @members { member.copy_id == copy_id }
+  any examined in @copies { examined.copy_id == copy_id }
 }
 
 // Ids sort in the order of their uploads.
-pub spec fn is_oldest_first(members: [Member]) -> Bool {
-  every j in 0..members.size {
-    every i in 0..j { members[i].copy_id < members[j].copy_id }
+pub spec fn is_oldest_first(copies: [ExaminedCopy]) -> Bool {
+  every j in 0..copies.size {
+    every i in 0..j { copies[i].copy_id < copies[j].copy_id }
   }
 }
 
@@ -37,9 +38,7 @@ pub fn of_paper(state: State, paper: PaperId) -> List<Version> {
     }
   }
 
-  claim every version in result {
-    version.members.size > 0 and is_oldest_first(version.members)
-  }
+  claim every version in result { version.copies.size > 0 and is_oldest_first(version.copies) }
 
   claim every j in 0..result.size {
     every i in 0..j { result[i].id != result[j].id }
@@ -47,93 +46,93 @@ pub fn of_paper(state: State, paper: PaperId) -> List<Version> {
 
   claim if state.is_valid() {
     every version in result {
-      every member in version.members {
-        member.finding.is_stamped == not state.is_clean(member.copy_id)
+      every examined in version.copies {
+        examined.finding.is_stamped == not state.is_clean(examined.copy_id)
       }
     }
   }
 
   // They depend on nothing else in the store.
-  claim every members: List<Member> {
-    if state.is_valid() and are_members(state, paper, members) { result == group(members) }
+  claim every copies: List<ExaminedCopy> {
+    if state.is_valid() and are_examined_copies(state, paper, copies) { result == group(copies) }
   }
 
-  found = members_of(state, paper)
-  prove every members: List<Member> {
-    if state.is_valid() and are_members(state, paper, members) { found == members }
+  found = examined_copies(state, paper)
+  prove every copies: List<ExaminedCopy> {
+    if state.is_valid() and are_examined_copies(state, paper, copies) { found == copies }
   } by {
-    members_are_unique(state, paper, found, members)
+    examined_copies_are_unique(state, paper, found, copies)
   }
 
   group(found)
 }
 
 // Whether these are the paper's copies, oldest first.
-spec fn are_copies_of(state: State, paper: Str, members: [Member]) -> Bool {
-  is_oldest_first(members) and every id: Text {
-    (any member in members { member.copy_id == id })
+spec fn are_copies_of(state: State, paper: Str, copies: [ExaminedCopy]) -> Bool {
+  is_oldest_first(copies) and every id: Text {
+    (any examined in copies { examined.copy_id == id })
       == (state.copies.row(id) is some(row) and row.paper == paper)
   }
 }
 
-pub spec fn has_right_finding(state: State, member: Member) -> Bool {
-  member.finding.edition == state.edition
-    and state.texts.row(member.copy_id) is some(text)
-    and is_right(state.templates, text, member.finding)
+pub spec fn has_right_finding(state: State, examined: ExaminedCopy) -> Bool {
+  examined.finding.edition == state.edition
+    and state.texts.row(examined.copy_id) is some(text)
+    and is_right(state.templates, text, examined.finding)
 }
 
-pub spec fn are_members(state: State, paper: Str, members: [Member]) -> Bool {
-  are_copies_of(state, paper, members)
-    and every member in members { has_right_finding(state, member) }
+pub spec fn are_examined_copies(state: State, paper: Str, copies: [ExaminedCopy]) -> Bool {
+  are_copies_of(state, paper, copies)
+    and every examined in copies { has_right_finding(state, examined) }
 }
 
-pub fn members_of(state: State, paper: PaperId) -> List<Member> {
+pub fn examined_copies(state: State, paper: PaperId) -> List<ExaminedCopy> {
   claim are_copies_of(state, paper, result)
-  claim if state.is_valid() { are_members(state, paper, result) }
+  claim if state.is_valid() { are_examined_copies(state, paper, result) }
 
   detector = state.detector()
   state.copies.all_with_key(it => it.paper, paper).keys().map(copy_id => {
-    Member { copy_id, finding: state.finding_of(copy_id, detector) }
+    ExaminedCopy { copy_id, finding: state.finding_of(copy_id, detector) }
   })
 }
 
-pub fn group(members: [Member]) -> List<Version> {
+pub fn group(copies: [ExaminedCopy]) -> List<Version> {
   // Copies are together exactly when their findings agree, and keep their order.
   claim every version in result {
-    version.members.size > 0
-      and version.members == members.filter(member => member.finding.version == version.id)
+    version.copies.size > 0
+      and version.copies == copies.filter(examined => examined.finding.version == version.id)
   }
 
   claim every j in 0..result.size {
     every i in 0..j { result[i].id != result[j].id }
   }
 
-  claim every member in members {
-    any version in result { version.members.has(member) }
+  claim every examined in copies {
+    any version in result { version.copies.has(examined) }
   }
 
-  members
-    .group_by(member => member.finding.version)
-    .map((id, same) => Version { id, members: same })
+  copies
+    .group_by(examined => examined.finding.version)
+    .map((id, same) => Version { id, copies: same })
 }
 
 // The copy that readers get, which is always a clean one. Unless a curator prefers another, it's
 // the oldest, so that nobody can displace it by sending another file with the same text.
 pub fn Version.original(self, marks: Marks) -> Text? {
-  claim (result is none) == every member in @members { member.finding.is_stamped }
+  claim (result is none) == every examined in @copies { examined.finding.is_stamped }
   claim if result is some(id) {
-    any member in @members { member.copy_id == id and not member.finding.is_stamped }
+    any examined in @copies { examined.copy_id == id and not examined.finding.is_stamped }
   }
 
-  claim if is_oldest_first(@members) and result is some(id) {
-    every member in @members {
-      member.finding.is_stamped or goes_first(marks, id, member.copy_id)
+  claim if is_oldest_first(@copies) and result is some(id) {
+    every examined in @copies {
+      examined.finding.is_stamped or goes_first(marks, id, examined.copy_id)
     }
   }
 
   preferred =
-    @members.last_where(member => not member.finding.is_stamped and marks.has(member.copy_id))
-  preferred?.copy_id else @members.first_where(member => not member.finding.is_stamped)?.copy_id
+    @copies.last_where(examined => not examined.finding.is_stamped and marks.has(examined.copy_id))
+  preferred?.copy_id else @copies.first_where(examined => not examined.finding.is_stamped)?.copy_id
 }
 
 // The order in which a version's clean copies are chosen. A preferred copy comes ahead of every

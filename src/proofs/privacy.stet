@@ -13,19 +13,25 @@ proof fn texts_agree(a: State, b: State, id: Text) {
   if b.texts.row(id) is some(theirs) { only_confirmed_count(a.templates, b.templates, theirs) }
 }
 
-proof fn members_agree(a: State, b: State, paper: PaperId, members: [Member]) {
-  require differ_only_in_stamps(a, b), versions.are_members(a, paper, members)
-  claim versions.are_members(b, paper, members)
+proof fn copies_agree(a: State, b: State, paper: PaperId, copies: [ExaminedCopy]) {
+  require differ_only_in_stamps(a, b), versions.are_examined_copies(a, paper, copies)
+  claim versions.are_examined_copies(b, paper, copies)
 
-  prove every member in members { versions.has_right_finding(b, member) } by {
-    texts_agree(a, b, member.copy_id)
+  prove every examined in copies { versions.has_right_finding(b, examined) } by {
+    texts_agree(a, b, examined.copy_id)
   }
 }
 
-proof fn listings_agree(a: State, b: State, paper: PaperId, members: [Member], found: [Version]) {
-  require differ_only_in_stamps(a, b), versions.are_members(a, paper, members)
+proof fn listings_agree(
+  a: State,
+  b: State,
+  paper: PaperId,
+  copies: [ExaminedCopy],
+  found: [Version],
+) {
+  require differ_only_in_stamps(a, b), versions.are_examined_copies(a, paper, copies)
   require every version in found {
-    version.members.size > 0 and every member in version.members { members.has(member) }
+    version.copies.size > 0 and every examined in version.copies { copies.has(examined) }
   }
 
   claim found.map(version => papers.view(a, version))

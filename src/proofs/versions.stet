@@ -1,19 +1,24 @@
-// Why a store has only one list of a paper's members.
+// Why a store has only one list of a paper's examined copies.
 part of versions
 
-proof fn is_among(state: State, paper: Str, members: [Member], member: Member) {
-  require are_members(state, paper, members), has_right_finding(state, member)
-  require state.copies.row(member.copy_id) is some(row) and row.paper == paper
-  claim members.has(member)
+proof fn is_among(state: State, paper: Str, copies: [ExaminedCopy], examined: ExaminedCopy) {
+  require are_examined_copies(state, paper, copies), has_right_finding(state, examined)
+  require state.copies.row(examined.copy_id) is some(row) and row.paper == paper
+  claim copies.has(examined)
 }
 
-proof fn members_are_unique(state: State, paper: Str, a: [Member], b: [Member]) {
-  require are_members(state, paper, a), are_members(state, paper, b)
+proof fn examined_copies_are_unique(
+  state: State,
+  paper: Str,
+  a: [ExaminedCopy],
+  b: [ExaminedCopy],
+) {
+  require are_examined_copies(state, paper, a), are_examined_copies(state, paper, b)
   claim a == b
 
-  // Each has all of the other's members.
-  prove every member in a { b.has(member) } by { is_among(state, paper, b, member) }
-  prove every member in b { a.has(member) } by { is_among(state, paper, a, member) }
+  // Each has all of the other's copies.
+  prove every examined in a { b.has(examined) } by { is_among(state, paper, b, examined) }
+  prove every examined in b { a.has(examined) } by { is_among(state, paper, a, examined) }
 
   // And both are in the same order.
   same_members_sorted(a, b, (x, y) => x.copy_id < y.copy_id)
