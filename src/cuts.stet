@@ -2,7 +2,7 @@
 part proofs/cuts
 
 import unicode
-import ./page { Reach }
+import ./page { Reach, Stamp }
 import ./span { coverage, Span, without }
 import ./transcript { Line }
 import ./wording { ink_in, is_blank }
@@ -16,16 +16,16 @@ pub type Cuts {
 }
   claim @is_inside.size == @is_cut.size + 1 and not @is_inside[@is_cut.size]
 
-pub fn Cuts.new(stamps: [(Span, Reach)], ink_size: Size) -> Cuts {
-  claim result.is_cut == coverage(ink_size, stamps.map(stamp => stamp.0))
+pub fn Cuts.new(stamps: [Stamp], ink_size: Size) -> Cuts {
+  claim result.is_cut == coverage(ink_size, stamps.map(stamp => stamp.span))
 
   var reaches = List.filled(ink_size + 1, Reach { to_start: false, to_end: false })
-  for (stamp, reach) in stamps {
-    if reach.to_start { reaches[stamp.start].to_start = true }
-    if reach.to_end { reaches[stamp.end].to_end = true }
+  for stamp in stamps {
+    if stamp.reach.to_start { reaches[stamp.span.start].to_start = true }
+    if stamp.reach.to_end { reaches[stamp.span.end].to_end = true }
   }
 
-  spans = stamps.map(stamp => stamp.0)
+  spans = stamps.map(stamp => stamp.span)
   insides = spans.map(each => Span { start: each.start + 1, end: each.end })
   Cuts { is_cut: span.mask(ink_size, spans), is_inside: span.mask(ink_size + 1, insides), reaches }
 }

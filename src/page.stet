@@ -53,6 +53,9 @@ fn Page.last_line(self, span: Span) -> Int { @edges.partition_point(edge => edge
 // Which ends of a stamp reach to the edges of its lines.
 pub data Reach { to_start: Bool, to_end: Bool }
 
+// A span of a page's ink, and the index in a Detector's `confirmed` of a template that finds it.
+pub data Stamp { span: Span, reach: Reach, template: Size }
+
 pub spec fn is_extended(page: [u8], stretch: Span, reach: Reach, stamp: Span) -> Bool {
   opaque
   starts_right = if reach.to_start {
@@ -86,13 +89,16 @@ pub fn Page.extend(self, stretch: Span, reach: Reach) -> Span {
   }
 }
 
-// Turns spans of the ink into spans of the text as it was sent. One that reaches to a line's edge
-// takes in the spacing there.
-pub fn Page.as_sent(self, spans: [(Span, Reach)]) -> List<Span> {
+// Returns each stamp's span in the text as it was sent. One that reaches to a line's edge takes in
+// the spacing there.
+pub fn Page.as_sent(self, stamps: [Stamp]) -> List<Span> {
   var offsets = List<u32>()
-  if spans.any(((_, reach)) => not (reach.to_start and reach.to_end)) { offsets = @ink_offsets() }
+  if stamps.any(stamp => not (stamp.reach.to_start and stamp.reach.to_end)) {
+    offsets = @ink_offsets()
+  }
 
-  spans.map(((span, reach)) => {
+  stamps.map(stamp => {
+    Stamp { span, reach, .. } = stamp
     (first, last) = (@lines[@first_line(span)], @lines[@last_line(span)])
     Span {
       start: if reach.to_start { first.offset } else { Int(offsets[span.start]) },
@@ -112,20 +118,20 @@ fn Page.ink_offsets(self) -> List<u32> {
   offsets
 }
 
-// The lines that are left once these spans of the ink are cut out, with the spacing that `as_sent`
-// gives them. Where one has a line break, what's on either side of it becomes one line.
-pub fn Page.lines_without(take self, spans: [(Span, Reach)]) -> List<Line> {
+// The lines that are left once these stamps are cut out, with the spacing that `as_sent` gives
+// them. Where one has a line break, what's on either side of it becomes one line.
+pub fn Page.lines_without(take self, stamps: [Stamp]) -> List<Line> {
   claim all_ink(result)
-    == without(ink_on(old @text), coverage(ink_on(old @text).size, spans.map(each => each.0)))
+    == without(ink_on(old @text), coverage(ink_on(old @text).size, stamps.map(stamp => stamp.span)))
 
   spec ink = ink_on(@text)
-  if spans.is_empty() {
-    proof span.run_is_kept(ink, coverage(ink.size, spans.map(each => each.0)), 0, ink.size)
+  if stamps.is_empty() {
+    proof span.run_is_kept(ink, coverage(ink.size, stamps.map(stamp => stamp.span)), 0, ink.size)
     return @lines
   }
 
   proof last_edge_ends_ink(@text)
-  cuts = Cuts(spans, @edges[@lines.size])
+  cuts = Cuts(stamps, @edges[@lines.size])
   Page { text, lines, edges } = take self
   var left = List<Line>(), kept = ""
   for index, line in take lines {

@@ -22,7 +22,8 @@ test "the lines that are left are those of the text without its stamps as they w
   stamps = picks.first_items(4).map(pick => {
     first = Int(pick.first) % (edges.size - 1)
     last = min(first + Int(pick.last) % 3, edges.size - 2)
-    (page.extend(Span { start: edges[first], end: edges[last + 1] }, pick.reach), pick.reach)
+    stretch = Span { start: edges[first], end: edges[last + 1] }
+    Stamp { span: page.extend(stretch, pick.reach), reach: pick.reach, template: 0 }
   })
 
   rest = span.outside(text, page.as_sent(stamps)).utf8_lossy()

@@ -4,7 +4,7 @@ part proofs/stamps
 import codec
 import sha256
 import server/store
-import ./page { is_extended, Page, Reach }
+import ./page { is_extended, Page, Reach, Stamp }
 import ./pattern { Pattern }
 import ./readings { Readings }
 import ./span { coverage, Span, without }
@@ -91,9 +91,6 @@ pub spec fn Detector.agrees_with(self, text: Transcript, finding: Finding) -> Bo
     and finding.is_stamped == @calls_stamped(text)
     and finding.version == version_id(@leaves(text.pages))
 }
-
-// A span of a page's ink, and the index in `confirmed` of a template that finds it.
-data Stamp { span: Span, reach: Reach, template: Size }
 
 const whole_line = Reach { to_start: true, to_end: true }
 
@@ -227,7 +224,7 @@ pub fn Detector.excerpts(self, page: Page) -> List<Excerpt> {
   claim result.is_empty() == not any stamp: Span { @finds(page.text, stamp) }
 
   found = @on_page(page)
-  spans = page.as_sent(found.map(stamp => (stamp.span, stamp.reach)))
+  spans = page.as_sent(found)
   var sent = List.filled_by(found.size, at => (spans[at], found[at].template))
   sent.sort_by(((span, template)) => (span.start, -span.end, template))
 
@@ -264,9 +261,8 @@ pub fn Detector.remaining_lines(self, text: Transcript) -> List<Line> {
 
     page = Page(sent, number)
     found = @on_page(page)
-    spans = found.map(stamp => (stamp.span, stamp.reach))
-    proof spans_cover(self, sent, found, spans.map(each => each.0))
-    lines += page.lines_without(spans)
+    proof spans_cover(self, sent, found, found.map(stamp => stamp.span))
+    lines += page.lines_without(found)
   }
 
   lines
