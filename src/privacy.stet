@@ -3,6 +3,7 @@
 part proofs/privacy
 
 import error
+import ./admission
 import ./downloads
 import ./paper_id { PaperId }
 import ./papers
@@ -10,7 +11,6 @@ import ./state {
   confirm_the_same, is_stamped, only_confirmed_count, PaperCopy, remaining_ink, State, version_of,
 }
 import ./transcript { Transcript }
-import ./uploads
 import ./versions { ExaminedCopy, Version }
 
 // Two stores that have the same confirmed templates, and the same copies but for their stamps.
@@ -82,8 +82,8 @@ pub fn stamps_change_no_admission(
 ) -> ProofOnly<Bool> fails nothing {
   claim result
 
-  ours = outcome(() => uploads.admit(a, row, text))
-  theirs = outcome(() => uploads.admit(b, row, text))
+  ours = outcome(() => admission.admit(a, row, text))
+  theirs = outcome(() => admission.admit(b, row, text))
   proof_only(if have_the_same_files(a, b, row.file.sha256) { identical(ours, theirs) })
 }
 

@@ -7,6 +7,7 @@ import server/attachments
 import server/http { Request, Response, SignedIn }
 import server/saved_state { Tx }
 import server/verbs { Verbs }
+import ./admission { admit }
 import ./effort
 import ./learning { Comparison, Suggestion, Survey }
 import ./paper_id { PaperId }
@@ -16,22 +17,9 @@ import ./reports
 import ./stamps { clean_text_is_left, Detector, Finding }
 import ./state { database, examining_is_right, FileKind, PaperCopy, remaining_ink, State }
 import ./transcript { all_ink, Transcript }
+import ./upload_form { UploadForm }
 
 const max_upload_bytes = 64 << 20
-const max_text_bytes = 4 << 20
-const max_lines = 200_000
-
-// A paper's copies are all read to list it, so they're limited. But each contributor has a few
-// places of their own, or anyone could fill a paper and keep its clean copy out.
-const shared_places_per_paper = 1_000
-const own_places_per_paper = 10
-
-// The library's quota only counts the files.
-const max_text_bytes_per_contributor = 10 << 30
-
-// After a decision, a read examines all of a paper's text. This limit is for each contributor,
-// since a shared one would let them fill a paper, and measure the stamps in other people's copies.
-const max_text_bytes_per_share = 128 << 20
 
 const cpu_per_comparison = 2s
 const time_to_save = 10s  // of the request's 30
@@ -64,19 +52,15 @@ fn upload(
   form: multipart.Form,
 ) -> Response {
   of_paper = paper_id.from_path(paper)
-  sent = form.file("file") else fail error.bad_request("the form has no file called \"file\"")
-  pages = form.fields.get("pages") else fail error.bad_request("the form has no field \"pages\"")
-  error.check(not sent.content.is_empty(), "the file is empty")
-  kind: FileKind = if sent.content.starts_with("%PDF-") { :pdf } else { :other }
-  text = read_text(pages)
+  UploadForm { file, kind, text } = upload_form.read(form)
   arrival = prepare(request, of_paper, kind, text)
 
-  (folder, contents) = (database.upload_folder(), [sent.content[..]])
+  (folder, contents) = (database.upload_folder(), [file])
   attachments.create_many(caller, caller.id, folder, contents, database, (state, tx, files) => {
     save(edit state, edit tx, arrival, files[0])
   }) catch refusal {
     if refusal.client_code() is "other_text" | "other_paper" and arrival.finding.is_stamped {
-      reports.consider(request, caller.id, sent.content, text)
+      reports.consider(request, caller.id, file, text)
     }
 
     fail refusal
@@ -189,66 +173,6 @@ fn save(edit state: State, edit tx: Tx, arrival: Arrival, file: attachments.File
   // A curator may have decided something since the text was examined.
   if finding.edition != state.edition { rechecks.schedule(edit tx) }
   receipt(201, id, row)
-}
-
-fn read_text(pages_json: Str) -> Transcript {
-  if pages_json.size > max_text_bytes { fail error.new(413, "\"pages\" is over 4 MiB") }
-  pages = json.try_decode<List<Text>>(pages_json)
-  text = Transcript { pages: error.check_field("pages", pages, "must be a JSON array of strings") }
-
-  // Only the strict reader refuses these. Reading them as U+FFFD would make different texts alike.
-  _ = json.decode_strict<List<Text>>(pages_json) catch _ {
-    fail error.bad_request("\"pages\" has half of a surrogate pair")
-  }
-
-  if text.line_count() > max_lines { fail error.new(413, "the text has over 200,000 lines") }
-
-  // A copy with no text would pass for clean, whatever is stamped on it.
-  has_text = text.pages.any(page => not transcript.ink_of(page).is_empty())
-  error.check(has_text, "the pages have no text", code: "no_text")
-  text
-}
-
-// Refuses the upload, or returns the id of the copy that it repeats, if any. privacy.stet proves
-// that this doesn't depend on any other copy's text, or on the templates.
-pub fn admit(state: State, row: PaperCopy, text: Transcript) -> Text? {
-  earlier = earlier_upload(state, row, text)
-  if earlier is none { check_quotas(state, row) }
-  earlier
-}
-
-// A file has only one text, or it could be held back as one copy and served as another.
-fn earlier_upload(state: State, row: PaperCopy, text: Transcript) -> Text? {
-  (id, earlier) = try state.copies.find(it => it.sha256, row.file.sha256)
-  if earlier.paper != row.paper {
-    fail error.conflict("this file is stored under another paper", code: "other_paper")
-  }
-
-  if state.text_of(id) != text {
-    fail error.conflict("this file is stored with another text", code: "other_text")
-  }
-
-  id
-}
-
-fn check_quotas(state: State, row: PaperCopy) {
-  share = (row.paper, row.contributor)
-  if state.copies.count_by(it => it.paper, row.paper) >= shared_places_per_paper
-      and state.copies.count_by(it => it.share, share) >= own_places_per_paper {
-    fail error.conflict(
-      "this paper is full, and has 10 or more of your copies",
-      code: "too_many_copies",
-    )
-  }
-
-  if state.copies.sum_by(it => it.share, share) + row.text_bytes > max_text_bytes_per_share {
-    fail error.forbidden("you have sent too much text for this paper", code: "over_quota")
-  }
-
-  if state.copies.sum_by(it => it.text_bytes, row.contributor) + row.text_bytes
-      > max_text_bytes_per_contributor {
-    fail error.forbidden("you have sent too much text", code: "over_quota")
-  }
 }
 
 fn receipt(status: u16, id: Str, row: PaperCopy) -> Response {
