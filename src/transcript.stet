@@ -35,16 +35,13 @@ pub fn Transcript.footprint(self) -> Size {
   @pages.sum(page => page.size) + bytes_per_line * @line_count()
 }
 
-// The ink of each line that isn't blank. Claims about a copy's text start from this.
-pub spec fn Transcript.inks(self) -> [[u8]] { @pages.flat_map(page => inks_on(page)) }
-
 pub spec fn inks_of(lines: [Line]) -> [[u8]] { lines.map(line => line.ink.written.bytes) }
 
 // The lines' ink, end to end.
 pub spec fn all_ink(lines: [Line]) -> [u8] { inks_of(lines).flat_map(ink => ink) }
 
 pub fn Transcript.lines(self) -> List<Line> {
-  claim inks_of(result) == @inks()
+  claim inks_of(result) == @pages.flat_map(page => inks_on(page))
 
   var lines = List<Line>()
   for number, page in @pages { add_lines(edit lines, page, number) }

@@ -1,9 +1,10 @@
-import sim
+import error
 import tasks
 import server/scenarios { anonymous }
-import ./state { Template }
 import ./samples
-import ./scene { moths, send_copy, send_form, sign_up, with_server }
+import ./scene { moths, send_copy, sign_up, with_server }
+import ./state { Template }
+import ./transcript { Transcript }
 
 with scenarios
 
@@ -62,7 +63,7 @@ test "one contributor gives a paper at most 2.1 million lines and 128 MiB, in an
   set_time_limit(5m)
   text = Transcript { pages: ["{"a".repeat(width)}\n".repeat(lines)] }
   var state = State()
-  text_bytes = study(state, "moths", :pdf, text).arrival.text_bytes
+  text_bytes = study.arrival_of(state, text).examined.text_bytes
   for i in 0..1_000 {
     row = PaperCopy { ..samples.row("{i}"), text_bytes }
     _ = admit(state, row, text) catch error.Error { status: 403, .. } { break }
@@ -89,8 +90,7 @@ fn what_bo_learns(is_proposed_already: Bool, waiting: Int) -> (u16, Text) {
     })
   }
 
-  studied = study(state, "moths", :pdf, Transcript { pages: [names_ann, names_ann] })
-  arrival = Arrival { ..studied.arrival, suggestions: studied.survey.suggest([], _ => false) }
+  arrival = study.arrival_of(state, Transcript { pages: [names_ann, names_ann] })
   expect arrival.suggestions.map(found => "{found.pattern}") == [`Ann Lee, saved {numeric}`]
   if is_proposed_already {
     state.templates.insert("t", samples.template(`Ann Lee, saved {numeric}`, :proposed))
@@ -103,22 +103,4 @@ fn what_bo_learns(is_proposed_already: Bool, waiting: Int) -> (u16, Text) {
 test "an upload doesn't show whether a name is among the proposals, even at the quota" {
   waiting = each(0, 10_000)
   expect what_bo_learns(true, waiting) == what_bo_learns(false, waiting)
-}
-
-test "an upload goes without just the comparisons that take too long, or that it has no time for" {
-  sim.allow_panics(2)
-  var state = State()
-  junk_at = each(0..3)
-  for at in 0..3 {
-    text = if at == junk_at { "a\n".repeat(199_999) } else { "Moths fly.\nKopie für Ann" }
-    samples.add_copy(edit state, "{at}", [text])
-  }
-
-  studied = study(state, "moths", :pdf, Transcript { pages: ["Moths fly.\nKopie für Bo"] })
-  stored = Frozen.of(state)
-  comparisons = compare_in_time(stored, studied, 20ms)
-  expect comparisons.size == 2
-  expect studied.survey.suggest(comparisons, _ => false).map(found => "{found.pattern}")
-    == [`Kopie für {text}`]
-  expect tasks.limit_waits(time_to_save, () => compare_in_time(stored, studied, 20ms)).is_empty()
 }

@@ -11,7 +11,8 @@ proof fn spans_cover(detector: Detector, page: Str, found: [Stamp], spans: [Span
 
 pub proof fn clean_text_is_left(detector: Detector, text: Transcript) {
   require not detector.calls_stamped(text)
-  claim detector.leaves(text.pages) == text.inks().flat_map(ink => ink)
+  claim detector.leaves(text.pages)
+    == text.pages.flat_map(page => inks_on(page)).flat_map(ink => ink)
 
   prove every page in text.pages {
     without(ink_on(page), detector.cover(page)) == ink_on(page)
