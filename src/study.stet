@@ -2,6 +2,7 @@
 // it, since other writers wait for a change.
 import tasks
 import server/http { Request }
+import server/saved_state
 import ./effort
 import ./learning { Comparison, Suggestion, Survey }
 import ./paper_id { PaperId }
@@ -22,6 +23,21 @@ pub data Arrival {
 }
 
 pub fn prepare(request: Request, paper: PaperId, kind: FileKind, text: Transcript) -> Arrival {
+  // Each text that it's compared with is a stored copy's, of the same paper, without its stamps.
+  // The copy is chosen in one look at the store, and its text is read in a later one.
+  claim before Survey.compare(_, theirs) {
+    any Study.new(earlier, _, _) returned _ {
+      any saved_state.Database<State>.state(_) returned later {
+        any id: Text {
+          earlier.copies.row(id) is some(row)
+            and row.paper == paper
+            and later.texts.row(id) is some(other)
+            and all_ink(theirs) == remaining_ink(earlier.templates, other)
+        }
+      }
+    }
+  }
+
   claim if succeeds {
     any Survey.suggest(_, _, _) returned suggested { identical(suggested, result.suggestions) }
   }
@@ -67,7 +83,7 @@ type Study { examined: ExaminedText, survey: Survey, others: List<Text> }
 
 fn Study.new(state: State, paper: PaperId, text: Transcript) -> Study {
   // Proposals are drawn from all the text that confirmed templates leave, and from no other, in
-  // this copy and in those that it's compared with (`Study.compare`).
+  // this copy and in those that it's compared with (`prepare`).
   claim any Survey.new(lines, _) returned survey {
     all_ink(lines) == remaining_ink(state.templates, text) and identical(survey, result.survey)
   }
@@ -99,6 +115,13 @@ fn copies_to_compare(state: State, paper: PaperId) -> List<Text> {
 // much.
 fn compare_in_time(state: Frozen<State>, study: Study, cpu: Duration) -> List<Comparison>
     fails nothing {
+  claim before Survey.compare(_, theirs) {
+    any id in study.others {
+      state.texts.row(id) is some(other)
+        and all_ink(theirs) == study.examined.detector.leaves(other.pages)
+    }
+  }
+
   tasks.limit_waits(max(tasks.deadline_left() - time_to_save, 0s), () => {
     study.others.filter_map(id => {
       comparison = effort.attempt(state, id, cpu, other => study.compare(other)) catch _ { none }

@@ -1,5 +1,6 @@
 import sim
 import ./samples
+import ./state { PaperCopy }
 
 // What `prepare` makes of a copy of "moths" if it's compared with no other.
 pub fn arrival_of(state: State, text: Transcript) -> Arrival {
@@ -23,4 +24,17 @@ test "an upload goes without just the comparisons that take too long, or that it
   expect study.survey.suggest(comparisons, _ => false).map(found => "{found.pattern}")
     == [`Kopie für {text}`]
   expect tasks.limit_waits(time_to_save, () => compare_in_time(stored, study, 20ms)).is_empty()
+}
+
+test "an upload is compared with its own paper's oldest copy and two newest" {
+  var state = State()
+  for at, word in ["Kopie", "Abzug", "Druck", "Exemplar", "Abschrift", "Ausgabe"] {
+    samples.add_copy(edit state, "{at}", ["Moths fly.\n{word} by Ann on 3 May 2026"])
+  }
+
+  state.copies.put("5", PaperCopy { ..samples.row("5"), paper: "bats" })
+  study = Study(state, "moths", Transcript { pages: ["Moths fly."] })
+  comparisons = compare_in_time(Frozen.of(state), study, 1m)
+  expect study.survey.suggest(comparisons, _ => false).map(found => "{found.line.cut(' ').0}")
+    == ["Kopie", "Exemplar", "Abschrift"]
 }
