@@ -2,8 +2,8 @@
 import error
 import server/http { Request, Response, Staff }
 import server/verbs { Verbs }
+import ./batch { Batch }
 import ./downloads { is_original }
-import ./rechecks
 import ./state { database, Mark, State, version_of }
 
 pub fn add_routes(edit router: http.Router<Text>) {
@@ -26,12 +26,13 @@ fn mark(caller: Staff<Text>, request: Request, id: Str) -> Response {
       http.empty(204)
     }) catch refusal {
       if refusal.client_code() is not "awaiting_recheck" { fail refusal }
-      rechecks.hurry(caller, request, state => {
+      batch = database.read(request, state => {
         // A refusal has to come before any recheck is saved, or it gets the header x-partly-done.
         if state.copies.has(id) { refuse_if_stamped(state, id) }
-        awaiting_recheck(state, id)
+        Batch.of(state, awaiting_recheck(state, id))
       })
 
+      database.change(caller, (state, _) => batch.save(edit state))
       continue
     }
   }

@@ -1,6 +1,5 @@
 // After a new edition begins, this brings the saved findings up to date, a batch at a time. That
 // only saves work: until a copy's turn comes, `State.finding_of` examines it on each read.
-import error
 import json { Json }
 import tasks
 import server/http { Request, Staff }
@@ -9,14 +8,12 @@ import server/rules
 import server/saved_state { Tx }
 import server/store
 import server/verbs { Verbs }
+import ./batch { Batch, max_copies, Recheck }
 import ./effort
 import ./overrun { Overrun }
-import ./stamps { current_method, Detector, Finding }
+import ./stamps { current_method, Detector }
 import ./state { database, State }
-import ./transcript { Transcript }
 
-const batch_copies = 200
-const batch_text_bytes = 1 << 20
 const max_stuck_listed = 100
 
 data Rechecks {}
@@ -85,39 +82,27 @@ pub fn outdate_other_methods() {
   })
 }
 
-// Rechecks a batch of the copies that `choose` picks, ahead of their turn.
-pub fn hurry(
-  caller: Staff<Text>,
-  request: Request,
-  choose: fn(State) -> List<Text> fails error.Error,
-) {
-  batch = database.read(request, state => {
-    examine_batch(state.detector(), choose(state), (detector, copy_id) => {
-      recheck(detector, copy_id, state.text_of(copy_id))
-    })
-  })
+// What one job has done. `overran` is the copy at which it stopped, if that took too long.
+type Round { batch: Batch, overran: Text? = none }
 
-  database.change(caller, (state, _) => save_findings(edit state, batch))
-}
-
-data Recheck { copy_id: Text, text: Transcript, finding: Finding }
-
-fn recheck(detector: Detector, copy_id: Str, text: Transcript) -> Recheck {
-  claim detector.agrees_with(result.text, result.finding)
-
-  Recheck { copy_id, text, finding: detector.examine(text) }
-}
-
-// `overran` is the copy at which it stopped, if that took too long.
-type Batch { detector: Detector, done: List<Recheck>, overran: Text? = none }
-  claim every each in @done { @detector.agrees_with(each.text, each.finding) }
-
-fn examine_next(state: Frozen<State>, cpu_after: fn(Size) -> Duration) -> Batch {
-  (confirmed, copy_ids) = store.read_state(state, saved => (saved.detector(), next_in_line(saved)))
-  examine_batch(confirmed, copy_ids, (detector, copy_id) => {
+fn examine_next(state: Frozen<State>, cpu_after: fn(Size) -> Duration) -> Round {
+  (detector, copy_ids) = store.read_state(state, saved => (saved.detector(), next_in_line(saved)))
+  var batch = Batch(detector)
+  for copy_id in copy_ids {
     cpu = cpu_after(state.overruns.get(copy_id)?.tries else 0)
-    effort.attempt(state, copy_id, cpu, text => recheck(detector, copy_id, text))
-  })
+    recheck = try_recheck(state, batch.detector, copy_id, cpu)
+      else return Round { batch, overran: copy_id }
+    batch.add(recheck)
+    if batch.is_full() { break }
+  }
+
+  Round { batch }
+}
+
+fn try_recheck(state: Frozen<State>, detector: Detector, copy_id: Str, cpu: Duration) -> Recheck? {
+  claim if succeeds and result is some(done) { detector.agrees_with(done.text, done.finding) }
+
+  effort.attempt(state, copy_id, cpu, text => Recheck(detector, copy_id, text))
 }
 
 // Copies that haven't overrun come first, and then the one that has done so least.
@@ -125,7 +110,7 @@ fn next_in_line(state: State) -> List<Text> {
   var found = List<Text>()
   for row in state.findings.all_by(it => it.edition).before(state.edition) {
     if not state.overruns.has(row.key()) { found.push(row.key()) }
-    if found.size == batch_copies { break }
+    if found.size == max_copies { break }
   }
 
   if not found.is_empty() { return found }
@@ -136,32 +121,14 @@ fn next_in_line(state: State) -> List<Text> {
   []
 }
 
-fn examine_batch(
-  detector: Detector,
-  copy_ids: [Text],
-  try_copy: fn(Detector, Text) -> Recheck? fails error.Error,
-) -> Batch {
-  var done = List<Recheck>(), text_bytes = 0
-  for copy_id in copy_ids.first_items(batch_copies) {
-    invariant every each in done { detector.agrees_with(each.text, each.finding) }
-
-    next = try_copy(detector, copy_id) else return Batch { detector, done, overran: copy_id }
-    text_bytes += next.text.footprint()
-    done.push(next)
-    if text_bytes >= batch_text_bytes { break }
-  }
-
-  Batch { detector, done }
-}
-
-fn save(edit state: State, edit tx: Tx, _job: Text, batch: Batch) {
+fn save(edit state: State, edit tx: Tx, _job: Text, round: Round) {
   tx.allow_when_full()  // Or junk that has filled the store would stay first in line.
-  save_findings(edit state, batch)
+  round.batch.save(edit state)
 
   // A curator may have removed or marked the copy meanwhile.
-  if batch.overran is some(copy_id) and state.awaits_recheck(copy_id) {
+  if round.overran is some(copy_id) and state.awaits_recheck(copy_id) {
     tries = (state.overruns.get(copy_id)?.tries else 0) + 1
-    state.overruns.put(copy_id, Overrun { tries, edition: batch.detector.edition })
+    state.overruns.put(copy_id, Overrun { tries, edition: round.batch.detector.edition })
   }
 
   if has_work(state) { Rechecks {}.add(edit tx, job_owner, "") }
@@ -169,24 +136,4 @@ fn save(edit state: State, edit tx: Tx, _job: Text, batch: Batch) {
 
 fn has_work(state: State) -> Bool {
   copies_left(state) > state.overruns.count_by(it => it.given_up_in, state.edition)
-}
-
-fn save_findings(edit state: State, batch: Batch) {
-  state.check_detector(batch.detector)
-  spec before = state
-  for Recheck { copy_id, text, finding } in batch.done {
-    invariant every id: Text {
-      state.findings.row(id) == before.findings.row(id)
-        or (state.findings.row(id) is some(saved)
-          and before.copies.row(id) is not none
-          and before.texts.row(id) is some(stored)
-          and before.is_sound(stored, saved))
-    }
-
-    // A curator may have removed the copy meanwhile.
-    if state.copies.has(copy_id) and state.text_of(copy_id) == text {
-      state.findings.put(copy_id, finding)
-      state.overruns.remove(copy_id)
-    }
-  }
 }

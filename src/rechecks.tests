@@ -1,3 +1,4 @@
+import error
 import sim
 import tasks
 import server/saved_state
@@ -7,17 +8,19 @@ import ./samples
 import ./scene {
   admin, confirm, downloaded, for_ann, moths, reject_at, send_copy, wait_for_rechecks, with_server,
 }
+import ./stamps { Detector }
+import ./transcript { Transcript }
 
 test "several batches are rechecked across a power loss, and readers needn't wait" with scenarios {
   with_server(() => {
     curator = admin()
-    for i in 0..=batch_copies { _ = send_copy(curator, "file {i}", [for_ann]) }
+    for i in 0..=max_copies { _ = send_copy(curator, "file {i}", [for_ann]) }
 
     _ = confirm(curator, downloaded)
     power_loss()
     start([])
     at_once = anonymous().get(moths)
-    expect at_once.int_at("versions.0.stamped_copies") == batch_copies + 1
+    expect at_once.int_at("versions.0.stamped_copies") == max_copies + 1
 
     wait_for_rechecks(curator)
     expect anonymous().get(moths).body == at_once.body
@@ -60,7 +63,7 @@ test "a text of 200,000 blank pages fills a batch" {
     }))
   }
 
-  expect examine_next(Frozen.of(state), _ => 1m).done.size == 1
+  expect examine_next(Frozen.of(state), _ => 1m).batch.done.size == 1
 }
 
 // Begins a new edition in a store whose copies have the ids "0", "1" and so on.
@@ -79,10 +82,10 @@ fn outdated_store(are_junk: [Bool]) -> State {
 
 // Runs one job, in which a try has too little time for junk. Returns the copy that overran, if any.
 fn run_job(edit state: State) -> Text? {
-  batch = examine_next(Frozen.of(copy state), _ => 20ms)
+  round = examine_next(Frozen.of(copy state), _ => 20ms)
   var tx = saved_state.fake_tx("", Moment.epoch())
-  save(edit state, edit tx, "", batch)
-  batch.overran
+  save(edit state, edit tx, "", round)
+  round.overran
 }
 
 type FewCopies = List<Bool> where it.size <= 5
@@ -119,8 +122,8 @@ test "a copy that only needs more time is rechecked at a later try" {
   sim.allow_panics(2)
   var state = outdated_store([true]), tx = saved_state.fake_tx("", Moment.epoch())
   for _ in 0..2 {
-    batch = examine_next(Frozen.of(copy state), tries => if tries == 0 { 20ms } else { 1m })
-    save(edit state, edit tx, "", batch)
+    round = examine_next(Frozen.of(copy state), tries => if tries == 0 { 20ms } else { 1m })
+    save(edit state, edit tx, "", round)
   }
 
   expect copies_left(state) == 0 and state.overruns.size() == 0 and not has_work(state)
@@ -129,9 +132,8 @@ test "a copy that only needs more time is rechecked at a later try" {
 test "an overrun isn't saved for a copy that was removed or rechecked meanwhile" {
   var state = outdated_store([false]), tx = saved_state.fake_tx("", Moment.epoch())
   expect run_job(edit state) is none
-  save(edit state, edit tx, "", Batch {
-    detector: state.detector(),
-    done: [],
+  save(edit state, edit tx, "", Round {
+    batch: Batch(state.detector()),
     overran: each("0", "gone"),
   })
 
