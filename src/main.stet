@@ -8,6 +8,7 @@ import server/auth
 import server/config
 import server/http
 import server/members
+import server/rules
 import server/saved_state
 import server/saved_state_disk
 import ./accounts
@@ -16,9 +17,11 @@ import ./downloads
 import ./marks
 import ./papers
 import ./privacy
+import ./progress
 import ./rechecks
 import ./reports
 import ./roles
+import ./stamps { current_method }
 import ./state { database }
 import ./templates
 import ./uploads
@@ -36,12 +39,24 @@ fn add_routes(edit router: http.Router<Text>) {
   marks.add_routes(edit router)
   templates.add_routes(edit router)
   reports.add_routes(edit router)
-  rechecks.add_routes(edit router)
+  progress.add_routes(edit router)
+  rechecks.run_in_background(edit router)
   router.health("/healthz", () => true)
 }
 
 fn sign_in(request: http.SignInRequest) -> auth.SignIn<Text> {
   members.identify_caller(request, database.members())
+}
+
+// This has to come before any request is served, since another release's findings may call a
+// stamped copy clean.
+fn outdate_other_methods() {
+  if database.state().method == current_method { return }
+  database.change(rules.no_caller(), (state, tx) => {
+    tx.allow_when_full()
+    state.adopt_current_method()
+    rechecks.schedule(edit tx)
+  })
 }
 
 pub fn main() {
@@ -58,7 +73,7 @@ pub fn main() {
   http_config.validate(host)
   with saved_state.Store = saved_state_disk.open(database, store_options),
       reports.Unsaved = reports.Backlog.new() {
-    rechecks.outdate_other_methods()
+    outdate_other_methods()
     members.add_admin_from_env("ADMIN_NAME", "ADMIN_PASSWORD", database, role: roles.admin)
     cores.each(config.core_count(port), _ => {
       http.serve(

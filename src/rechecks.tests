@@ -3,7 +3,10 @@ import sim
 import tasks
 import server/saved_state
 import server/scenarios { anonymous, becomes_true, power_loss, start }
+import ./batch { max_copies }
 import ./downloads
+import ./progress
+import ./recheck_order { copies_left, Overrun }
 import ./samples
 import ./scene {
   admin, confirm, downloaded, for_ann, moths, reject_at, send_copy, wait_for_rechecks, with_server,
@@ -63,7 +66,7 @@ test "a text of 200,000 blank pages fills a batch" {
     }))
   }
 
-  expect examine_next(Frozen.of(state), _ => 1m).batch.done.size == 1
+  expect examine_next(Frozen.of(state), [1m]).batch.done.size == 1
 }
 
 // Begins a new edition in a store whose copies have the ids "0", "1" and so on.
@@ -82,7 +85,7 @@ fn outdated_store(are_junk: [Bool]) -> State {
 
 // Runs one job, in which a try has too little time for junk. Returns the copy that overran, if any.
 fn run_job(edit state: State) -> Text? {
-  round = examine_next(Frozen.of(copy state), _ => 20ms)
+  round = examine_next(Frozen.of(copy state), [20ms])
   var tx = saved_state.fake_tx("", Moment.epoch())
   save(edit state, edit tx, "", round)
   round.overran
@@ -104,7 +107,7 @@ test "wherever junk is, the other copies are rechecked before any of it has a se
   }
 
   expect overran == junk + junk + junk + junk and copies_left(state) == junk.size
-  expect oldest_stuck(state).map(stuck => stuck.id) == junk
+  expect progress.stuck_ids(state) == junk
 
   // After a decision each has one more try, and that comes last.
   state.adopt_current_method()
@@ -122,7 +125,7 @@ test "a copy that only needs more time is rechecked at a later try" {
   sim.allow_panics(2)
   var state = outdated_store([true]), tx = saved_state.fake_tx("", Moment.epoch())
   for _ in 0..2 {
-    round = examine_next(Frozen.of(copy state), tries => if tries == 0 { 20ms } else { 1m })
+    round = examine_next(Frozen.of(copy state), [20ms, 1m])
     save(edit state, edit tx, "", round)
   }
 
@@ -138,21 +141,6 @@ test "an overrun isn't saved for a copy that was removed or rechecked meanwhile"
   })
 
   expect state.overruns.size() == 0
-}
-
-test "the oldest 100 stuck copies are listed, and none that has only had its short tries" {
-  var state = State()
-  for at in 0..200 {
-    samples.add_copy(edit state, at.zero_pad(3))
-    state.overruns.insert(at.zero_pad(3), Overrun { tries: at % 5 + 1, edition: 0 })
-  }
-
-  stuck = List
-    .filled_by(200, at => at)
-    .filter(at => at % 5 >= 2)
-    .first_items(100)
-    .map(at => at.zero_pad(3))
-  expect oldest_stuck(state) == stuck.map(id => StuckCopy { id, paper: "moths" })
 }
 
 test "a stuck copy is held back as soon as a confirmed template matches it" {

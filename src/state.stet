@@ -5,9 +5,9 @@ import server/attachments
 import server/saved_state { Tx }
 import server/store
 import ./learning { Clue }
-import ./overrun { Overrun, OverrunIndexes }
 import ./paper_id { PaperId }
 import ./pattern { Pattern }
+import ./recheck_order { Overrun, OverrunIndexes }
 import ./roles
 import ./span { Span, without }
 import ./stamps { current_method, Detector, Finding, is_stamp_of, shows, version_id }
