@@ -1,5 +1,6 @@
 import tasks
 import server/scenarios { TestClient, anonymous, kill, power_loss, start }
+import ./batch { max_copies }
 import ./scene {
   admin, confirm, confirm_at, downloaded, hash, items, licensed, moths, reject_at, send_copy,
   sign_up, with_server,
@@ -283,5 +284,36 @@ test "a mark that overlaps a decision is made before it or after it" {
       expect was_confirmed[0] and served() == ["B"]
       expect marked(curator) == [b] or (not was_confirmed[1] and marked(curator) == [b, stamped])
     })
+  })
+}
+
+test "a repeat under an idempotency key gets its first answer, though the copy is stamped since" {
+  with_server(() => {
+    curator = admin()
+    (_, c) = send_with_licensed(curator)
+    keyed = curator.with_header("idempotency-key", "k")
+    expect prefer(keyed, c) == 204 and unprefer(curator, c) == 204
+    _ = confirm(curator, licensed)
+    expect prefer(keyed, c) == 204 and marked(curator).is_empty()
+  })
+}
+
+test "marking rechecks more marked copies than fit in a batch, unless it's refused" {
+  set_time_limit(2m)
+  with_server(() => {
+    curator = admin()
+    for i in 0..1_000 { _ = send(curator, "bat {i}", "Bats fly.", "/papers/bats") }
+    (b, c) = send_with_licensed(curator)
+    for i in 0..=max_copies {
+      expect prefer(curator, send(curator, "for {i}", "Moths fly.\nLicensed to {i}")) == 204
+    }
+
+    _ = confirm(curator, licensed)
+    expect_refused_as_stamped(curator, c)
+    expect prefer(curator, b) == 204 and marked(curator) == [b]
+    first = curator.get("{moths}/copies?limit=200")
+    rest = curator.get("{moths}/copies?from={first.text_at("next")}")
+    expect rest.int_at("copies.size") == 4 and not rest.body.contains(`"is_preferred":true`)
+    expect first.body.count(`"is_preferred":true`) == 1
   })
 }
