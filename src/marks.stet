@@ -11,31 +11,50 @@ pub fn add_routes(edit router: http.Router<Text>) {
   router.write("DELETE /copies/:id/preferred", unmark)
 }
 
-// Examining texts can take longer than a change may, so after a decision this first has the copies
-// that it compares rechecked.
+// Marking goes by the copies' findings. After a decision those are out of date, and examining the
+// texts can take longer than a change may, so it's done between tries, a batch at a time.
 fn mark(caller: Staff<Text>, request: Request, id: Str) -> Response {
+  var unsaved: Batch? = none
   loop {
-    return database.write(request, caller, (state, tx) => {
-      if not state.copies.has(id) { fail error.not_found() }
-      if not awaiting_recheck(state, id).is_empty() {
-        tx.rollback()  // This lets the request write again.
-        fail error.conflict(code: "awaiting_recheck")
-      }
+    if try_to_mark(caller, request, id, unsaved) is some(reply) { return reply }
 
-      move_mark(edit state, id)
-      http.empty(204)
-    }) catch refusal {
-      if refusal.client_code() is not "awaiting_recheck" { fail refusal }
-      batch = database.read(request, state => {
-        // A refusal has to come before any recheck is saved, or it gets the header x-partly-done.
-        if state.copies.has(id) { refuse_if_stamped(state, id) }
-        Batch.of(state, awaiting_recheck(state, id))
-      })
-
+    // A batch is only saved by itself once a try with it has found the copy clean. A refusal that
+    // came after a save would get the header x-partly-done.
+    if unsaved is some(batch) {
       database.change(caller, (state, _) => batch.save(edit state))
-      continue
     }
+
+    unsaved = database.read(request, state => Batch.of(state, to_examine_first(state, id)))
   }
+}
+
+// Saves the batch and the mark together. Returns none, and saves neither, if there's more to
+// examine.
+fn try_to_mark(caller: Staff<Text>, request: Request, id: Str, unsaved: Batch?) -> Response? {
+  too_early: u16 = 425
+  reply = database.write(request, caller, (state, tx) => {
+    if not state.copies.has(id) { fail error.not_found() }
+    if unsaved is some(batch) { batch.save(edit state) }
+    if not to_examine_first(state, id).is_empty() {
+      // The library only lets a request write again if it has rolled back and answered with a 4xx.
+      tx.rollback()
+      return http.empty(too_early)
+    }
+
+    move_mark(edit state, id)
+    http.empty(204)
+  })
+
+  if reply.status == too_early { none } else { reply }
+}
+
+// The next copies whose findings `move_mark` needs, and that are out of date. This one comes alone,
+// since the others don't matter if it's stamped.
+fn to_examine_first(state: State, id: Str) -> List<Text> {
+  finding = state.findings.get(id) else return []
+  if state.awaits_recheck(id) { return [id] }
+  if finding.is_stamped { return [] }
+  marked_copies(state, state.copy_at(id).paper).filter(other => state.awaits_recheck(other))
 }
 
 fn unmark(caller: Staff<Text>, request: Request, id: Str) -> Response {
@@ -96,11 +115,14 @@ fn move_mark(edit state: State, id: Str) {
     }
   }
 
-  // Only a stamped copy is refused, and then nothing changes.
-  claim if (old state).is_valid() and fails { not (old state).is_clean(id) }
+  // It's refused exactly when the copy is stamped, and then nothing changes.
+  claim if (old state).is_valid() { succeeds == (old state).is_clean(id) }
   claim if fails { identical(state, old state) }
 
-  refuse_if_stamped(state, id)
+  if state.finding_of(id, state.detector()).is_stamped {
+    fail error.conflict("a stamped copy can't be preferred", code: "stamped")
+  }
+
   replaced = marked_in_version(state, id)
   spec before = state
   for done, other in replaced {
@@ -114,14 +136,6 @@ fn move_mark(edit state: State, id: Str) {
   }
 
   state.marks.put(id, Mark {})
-}
-
-fn refuse_if_stamped(state: State, id: Str) {
-  claim if state.is_valid() { succeeds == state.is_clean(id) }
-
-  if state.finding_of(id, state.detector()).is_stamped {
-    fail error.conflict("a stamped copy can't be preferred", code: "stamped")
-  }
 }
 
 // The marked copies of this copy's version.
@@ -149,14 +163,6 @@ fn marked_in_version(state: State, id: Str) -> List<Text> {
   }
 
   found
-}
-
-// The copies whose text `move_mark` would have to examine, beginning with this one.
-fn awaiting_recheck(state: State, id: Str) -> List<Text> {
-  row = state.copies.get(id) else return []
-  var compared = marked_copies(state, row.paper).filter(other => other != id)
-  compared.insert(0, id)
-  compared.filter(other => state.awaits_recheck(other))
 }
 
 fn marked_copies(state: State, paper: Str) -> List<Text> {
