@@ -188,7 +188,9 @@ pub State is saved_state.Stored {
     )
     proved require kept_templates
 
-    guard_decisions(before, after, edit tx)
+    guard_copies(before, after, edit tx)
+    guard_templates(before, after, edit tx)
+    guard_template_limits(after, edit tx)
     guard_overruns(before, after, edit tx)
     guard_marks(before, after, edit tx)
     guard_reports(before, after, edit tx)
@@ -202,6 +204,8 @@ pub State is saved_state.Stored {
     }
   }
 }
+
+// ## Rules that are proved of every change, and also checked
 
 fn copies_are_fixed(before: State, after: State) -> Bool {
   after.copies.all_changes(before.copies, (_, was, now) => was is none or now is none)
@@ -225,21 +229,27 @@ fn templates_are_kept(before: State, after: State) -> Bool {
   })
 }
 
-// These are only checked as each change runs. Roles come from the library, and the last two rules
-// are how one confirmation too many is refused.
-fn guard_decisions(before: State, after: State, edit tx: Tx) {
+// ## Rules that are checked as each change runs
+// These aren't proved. Roles come from the library, and a limit is how one too many is refused.
+
+fn guard_copies(before: State, after: State, edit tx: Tx) {
   none_removed = after.copies.all_changes(before.copies, (_, _, now) => now is not none)
   tx.guard_rule("only a curator removes a copy", none_removed or tx.role >= roles.curator)
+}
 
-  nothing_decided = after.templates.all_changes(before.templates, (_, was, now) => {
-    now?.status == (was?.status else Status.proposed)
+fn guard_templates(before: State, after: State, edit tx: Tx) {
+  none_removed = after.templates.all_changes(before.templates, (_, _, now) => now is not none)
+  tx.guard_rule("only a curator removes a template", none_removed or tx.role >= roles.curator)
+
+  // A new template is undecided if it's only proposed.
+  none_decided = after.templates.all_changes(before.templates, (_, was, now) => {
+    now is none or now?.status == (was?.status else Status.proposed)
   })
 
-  tx.guard_rule(
-    "only a curator decides what is a stamp",
-    nothing_decided or tx.role >= roles.curator,
-  )
+  tx.guard_rule("only a curator decides what is a stamp", none_decided or tx.role >= roles.curator)
+}
 
+fn guard_template_limits(after: State, edit tx: Tx) {
   // Every line of every copy is tried against each of these.
   tx.guard_rule(
     "at most 1,000 templates are confirmed",
@@ -255,7 +265,7 @@ fn guard_decisions(before: State, after: State, edit tx: Tx) {
   )
 }
 
-// Rechecks go on for as long as more copies are left than have been given up, which needs this.
+// `recheck_order.has_work` counts on this to tell when the rechecks are over.
 fn guard_overruns(before: State, after: State, edit tx: Tx) {
   added_rightly = after.overruns.all_changes(before.overruns, (id, _, now) => {
     now is none or after.awaits_recheck(id)

@@ -143,6 +143,18 @@ test "at most 1,000 templates are confirmed" {
   expect is_saved == (total == 1_000)
 }
 
+test "at most 100 floating templates are confirmed" {
+  total = each(100, 101)
+  is_saved = is_allowed(
+    1,
+    state => for i in 0..total {
+      state.templates.insert("{i}", template("\{anywhere}Press {i}", :confirmed))
+    },
+  )
+
+  expect is_saved == (total == 100)
+}
+
 // Saves a template as a change would, with a new edition if it needs one.
 fn save_template(edit state: State, id: Str, row: Template) {
   before = copy state
